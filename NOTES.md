@@ -1,0 +1,26 @@
+# Notes
+
+## Open questions about the spec
+- **Which fix is "the boundary fix"?** Here it's the last fix before the crossing, since that's the
+  one whose report releases the strip. The first fix beyond the crossing may go unreported.
+- **May an airway be flown backwards?** Here it may. If the exit is listed before the entry, the
+  leg has the fixes between them in the opposite order.
+- **What ends a hold?** The spec gives instructors no way to end one. Here a held strip stays held
+  until its boundary fix is reported in order, and that releases it.
+- **Does the departure sector get a strip?** Here it doesn't, since the flight crosses no boundary
+  to get there. It gets one if the flight leaves and comes back.
+- **Is a lost strip better than a repeated one?** The spec says "at most once", so a strip is saved
+  as sent before it's written to the console. If the connection or the server fails just then, the
+  console never sees it, and the instructor's list shows it as sent.
+- **Who may do what?** The spec names roles but no sign-in, so every client may use every command.
+
+## Rules that must always hold
+1. No sector gets a flight's strip before the flight has reported the fix before the crossing.
+2. No sector gets the same flight's strip twice, even after a crash.
+3. Every sector that a flight enters has a strip for it, which is released as soon as that fix is
+   reported. No other sector has one.
+4. A report that goes backwards or skips a boundary fix is rejected and holds the strip. It never
+   moves the flight or releases anything.
+5. An airway leg has exactly the airway's fixes from its entry to its exit, in order. A route that
+   names a fix that isn't on its airway is rejected with the position of that token.
+6. Whatever the server has confirmed is still there after a crash or a restart.
