@@ -1,0 +1,39 @@
+// Runs commands on the Exercise one at a time, and saves each before its caller gets the answer.
+import bytes { Bytes }
+import error
+import server/state_machine
+import ./exercise { Exercise }
+import ./geometry { Point }
+import ./names { Name }
+import ./refusal { Refusal }
+
+pub type Command = add_fix(name: Name, position: Point)
+
+pub Command is Bytes
+
+pub type Answer = | loaded
+
+pub shared port Engine = state_machine.Machine<Exercise, Command, (), Answer, Refusal, ()>
+
+// Loads the exercise that's saved in `folder`, and takes commands for as long as `serve` runs.
+pub fn run(folder: Path, serve: concurrent fn() fails error.Error) {
+  state_machine.run(
+    Engine,
+    folder,
+    Exercise.new,
+    execute: apply,
+    look_up: (_, _) => (),
+    serve: serve,
+  )
+}
+
+pub fn execute(command: Command) -> Answer { state_machine.execute(Engine, command) }
+
+fn apply(edit exercise: Exercise, command: Command) -> Answer {
+  match command {
+    :add_fix(name, position) => {
+      exercise.add_fix(name, position)
+      :loaded
+    }
+  }
+}

@@ -1,0 +1,13 @@
+// All that the server saves, and the ways to change it.
+import bytes { Bytes }
+import ./chart { Chart }
+import ./geometry { Point }
+import ./names { Name }
+
+pub type Exercise { chart: Chart = Chart.new() }
+
+pub Exercise is Bytes
+
+pub fn Exercise.new() -> Exercise { Exercise {} }
+
+pub fn Exercise.add_fix(edit self, name: Name, position: Point) { @chart.add_fix(name, position) }

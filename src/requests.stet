@@ -1,0 +1,35 @@
+// Parses a line into a request. README.md describes the commands.
+import ./engine { Command }
+import ./geometry { Coordinate, Point }
+import ./names { Name }
+import ./refusal { Refusal }
+
+pub fn parse(line: [u8]) -> Command {
+  text = line.utf8() else fail Refusal.unknown_command
+  match text.words().list()[..] {
+    ["FIX", name, position] => :add_fix(parse_name(name), parse_point(position))
+    ["FIX", ..] => fail Refusal.bad_arguments
+    else => fail Refusal.unknown_command
+  }
+}
+
+fn parse_name(word: Str) -> Name { Name.of(word) else fail Refusal.bad_arguments }
+
+fn parse_point(word: Str) -> Point {
+  (x, rest) = word.cut(',')
+  y = rest else fail Refusal.bad_arguments
+  Point { x: parse_coordinate(x), y: parse_coordinate(y) }
+}
+
+fn parse_coordinate(word: Str) -> Coordinate {
+  number = word.to_int() else fail Refusal.bad_arguments
+  Coordinate.of(number) else fail Refusal.bad_arguments
+}
+
+expect parse("FIX A -1000000,1000000") == :add_fix("A", Point { x: -1_000_000, y: 1_000_000 })
+
+expect parse(
+  each("FIX", "FIX A", "FIX a 0,0", "FIX A 0", "FIX A 0,1000001", "FIX A 0,0,0")
+) fails :bad_arguments
+
+expect parse(each("", "fix A 0,0", "GET / HTTP/1.1")) fails :unknown_command

@@ -1,0 +1,54 @@
+// Handles one connection: it reads each line, carries it out, and sends the reply.
+import error
+import logging
+import net
+import tasks
+import server/listener
+import ./engine
+import ./refusal { Refusal }
+import ./replies
+import ./requests
+
+const max_line_size = 32 << 10
+
+pub const options: listener.Options = listener.Options {
+  idle_timeout: 1h,  // An exercise may be paused for a debriefing.
+  request_read_timeout: 30s,
+  shutdown_timeout: 4s,
+  files_per_connection: 0,
+  memory_per_connection: 2 * max_line_size,
+  limits: tasks.Limits { cpu: :per_slice(10s), memory: 32 << 20 },
+}
+
+pub fn handle_connection(edit connection: listener.Connection) {
+  loop {
+    connection.mark_idle()  // A shutdown doesn't wait for a connection that is between requests.
+    line = connection.read_line(max_line_size)
+    reply = respond(line) catch e {
+      match e {
+        // The client may be speaking another protocol, so its later lines mustn't run as commands.
+        Refusal(:unknown_command) =>
+          return connection.send("{replies.for_refusal(:unknown_command)}\n")
+        Refusal(refusal) => replies.for_refusal(refusal)
+        // Later lines may depend on this one, as a report depends on the one before it.
+        error.Error(failure) => {
+          logging.error("can't serve a request", [("error", "{failure}")])
+          return connection.send("ERR down\n")
+        }
+      }
+    }
+
+    connection.send("{reply}\n")
+  }
+}
+
+fn respond(line: [u8]) -> Text { replies.for_answer(engine.execute(requests.parse(line))) }
+
+// The listener calls this whenever a connection ends, unless handle_connection returned normally.
+pub fn send_goodbye(socket: net.Conn, reason: listener.EndReason) {
+  match reason {
+    :full => _ = Net.write(socket, "ERR busy\n")
+    :too_long => _ = Net.write(socket, "ERR line-too-long\n")
+    :draining | :idle | :stopped(_) | :closed | :aborted => {}
+  }
+}
