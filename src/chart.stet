@@ -6,8 +6,16 @@ import ./names { Name }
 import ./refusal { Refusal }
 
 const max_fixes = 10_000
+const max_airways = 2_000
+const max_fixes_per_airway = 500
 
-pub type Chart { pub readonly fixes: Map<Name, Point> = Map() }
+// In a route, this takes the place of an airway for a leg that goes straight to the next fix.
+pub const direct = "DCT"
+
+pub type Chart {
+  pub readonly fixes: Map<Name, Point> = Map(),
+  pub readonly airways: Map<Name, List<Name>> = Map(),
+}
 
 pub Chart is Bytes
 
@@ -17,4 +25,19 @@ pub fn Chart.add_fix(edit self, name: Name, position: Point) {
   if @fixes.has(name) { fail Refusal.exists }
   if @fixes.size >= max_fixes { fail Refusal.over_quota }
   @fixes[name] = position
+}
+
+pub fn Chart.add_airway(edit self, name: Name, fixes: [Name]) {
+  if name == direct or fixes.size < 2 { fail Refusal.bad_arguments }
+  if @airways.has(name) { fail Refusal.exists }
+  if @airways.size >= max_airways or fixes.size > max_fixes_per_airway { fail Refusal.over_quota }
+
+  // If an airway passed a fix twice, a route couldn't say at which of them it joins or leaves.
+  var seen = Set<Name>()
+  for fix in fixes {
+    if not @fixes.has(fix) { fail Refusal.unknown_fix(fix) }
+    if not seen.add(fix) { fail Refusal.repeated_fix(fix) }
+  }
+
+  @airways[name] = copy fixes
 }

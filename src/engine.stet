@@ -7,7 +7,7 @@ import ./geometry { Point }
 import ./names { Name }
 import ./refusal { Refusal }
 
-pub type Command = add_fix(name: Name, position: Point)
+pub type Command = add_fix(name: Name, position: Point) | add_airway(name: Name, fixes: List<Name>)
 
 pub Command is Bytes
 
@@ -33,6 +33,10 @@ fn apply(edit exercise: Exercise, command: Command) -> Answer {
   match command {
     :add_fix(name, position) => {
       exercise.add_fix(name, position)
+      :loaded
+    }
+    :add_airway(name, fixes) => {
+      exercise.add_airway(name, fixes)
       :loaded
     }
   }

@@ -11,3 +11,5 @@ pub Exercise is Bytes
 pub fn Exercise.new() -> Exercise { Exercise {} }
 
 pub fn Exercise.add_fix(edit self, name: Name, position: Point) { @chart.add_fix(name, position) }
+
+pub fn Exercise.add_airway(edit self, name: Name, fixes: [Name]) { @chart.add_airway(name, fixes) }

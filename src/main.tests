@@ -24,6 +24,18 @@ test "a fix is kept through a power failure, and can't be moved" {
   })
 }
 
+test "an airway needs two or more different fixes that are already loaded" {
+  with_server(() => {
+    for fix in ["A 0,0", "B 1,0"] { expect send("author", "FIX {fix}") == "OK" }
+    expect send("author", "AIRWAY J1 A") == "ERR bad-arguments"
+    expect send("author", "AIRWAY DCT A B") == "ERR bad-arguments"
+    expect send("author", "AIRWAY J1 A B C") == "ERR unknown-fix C"
+    expect send("author", "AIRWAY J1 A B A") == "ERR repeated-fix A"
+    expect send("author", "AIRWAY J1 A B") == "OK"
+    expect send("author", "AIRWAY J1 B A") == "ERR exists"
+  })
+}
+
 test "a line that isn't a command closes the connection, and the lines after it aren't run" {
   with_server(() => {
     reply = write_bytes("stranger", "HELLO\nFIX A 0,0\n", 1s)

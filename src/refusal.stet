@@ -1,2 +1,8 @@
 // Why a request was refused. A refused request changes nothing.
-pub type Refusal = unknown_command | bad_arguments | exists | over_quota
+pub type Refusal =
+  | unknown_command
+  | bad_arguments
+  | exists  // The name is taken.
+  | over_quota
+  | unknown_fix(name: Text)
+  | repeated_fix(name: Text)  // An airway lists it twice.

@@ -14,5 +14,7 @@ pub fn for_refusal(refusal: Refusal) -> Text {
     :bad_arguments => "ERR bad-arguments"
     :exists => "ERR exists"
     :over_quota => "ERR over-quota"
+    :unknown_fix(name) => "ERR unknown-fix {name}"
+    :repeated_fix(name) => "ERR repeated-fix {name}"
   }
 }

@@ -6,9 +6,11 @@ import ./refusal { Refusal }
 
 pub fn parse(line: [u8]) -> Command {
   text = line.utf8() else fail Refusal.unknown_command
-  match text.words().list()[..] {
+  words = text.words().list()
+  match words[..] {
     ["FIX", name, position] => :add_fix(parse_name(name), parse_point(position))
-    ["FIX", ..] => fail Refusal.bad_arguments
+    ["AIRWAY", name, ..] => :add_airway(parse_name(name), words[2..].map(parse_name))
+    ["FIX" | "AIRWAY", ..] => fail Refusal.bad_arguments
     else => fail Refusal.unknown_command
   }
 }
