@@ -1,0 +1,105 @@
+// Expands a route string into every fix that the flight passes. The string's tokens alternate
+// between a fix and the way to the next one, which is an airway or DCT.
+import ./chart { Chart, direct }
+import ./names { Name }
+
+const max_fixes = 500
+
+pub table Problem | code: Str {
+  unknown_fix     | "unknown-fix"
+  unknown_airway  | "unknown-airway"
+  not_on_airway   | "not-on-airway"
+  same_fix        | "same-fix"
+  missing_token   | "missing-token"
+  too_many_fixes  | "too-many-fixes"
+}
+
+// `position` counts tokens from 1.
+pub data BadRoute { problem: Problem, position: Int }
+
+// Whether the token at `fix_position` names a fix on the airway at `way_position`. Any fix can be
+// reached directly.
+spec fn is_on_way(chart: Chart, tokens: [Text], fix_position: Int, way_position: Int) -> Bool {
+  fix = tokens.get(fix_position - 1) else return false
+  way = tokens.get(way_position - 1) else return false
+  way == direct or (chart.airways.get(way) is some(airway) and airway.any(name => name == fix))
+}
+
+pub fn expand(chart: Chart, tokens: [Text]) -> List<Name> fails BadRoute {
+  // No route is accepted if it joins or leaves an airway at a fix that isn't on it.
+  claim if succeeds {
+    every way in 2..=tokens.size {
+      if way % 2 == 0 {
+        is_on_way(chart, tokens, way - 1, way) and is_on_way(chart, tokens, way + 1, way)
+      }
+    }
+  }
+
+  // The position in that rejection is of a fix that isn't on an airway beside it.
+  claim if fails BadRoute { problem: :not_on_airway, position } {
+    position % 2 == 1
+      and ((position > 1 and not is_on_way(chart, tokens, position, position - 1))
+        or (position < tokens.size and not is_on_way(chart, tokens, position, position + 1)))
+  }
+
+  var fixes: List<Name> = [fix_at(chart, tokens, 1)], entry_position = 1
+  loop {
+    invariant entry_position % 2 == 1 and 1 <= entry_position <= tokens.size
+    invariant every way in 2..entry_position {
+      if way % 2 == 0 {
+        is_on_way(chart, tokens, way - 1, way) and is_on_way(chart, tokens, way + 1, way)
+      }
+    }
+
+    exit_position = entry_position + 2
+    fixes.append(expand_leg(chart, tokens, entry_position))
+    if fixes.size > max_fixes {
+      fail BadRoute { problem: :too_many_fixes, position: exit_position }
+    }
+
+    if exit_position == tokens.size { return fixes }
+    entry_position = exit_position
+  }
+}
+
+// Returns the fixes after a leg's entry, up to and including its exit.
+fn expand_leg(chart: Chart, tokens: [Text], entry_position: Int) -> List<Name> fails BadRoute {
+  way_position = entry_position + 1
+  exit_position = entry_position + 2
+  entry = fix_at(chart, tokens, entry_position)
+  way = token_at(tokens, way_position)
+  if way == direct { return [exit_at(chart, tokens, exit_position, entry)] }
+
+  airway = chart.airways.get(way)
+    else fail BadRoute { problem: :unknown_airway, position: way_position }
+  from = airway.find(entry) else fail BadRoute { problem: :not_on_airway, position: entry_position }
+  to = airway.find(exit_at(chart, tokens, exit_position, entry))
+    else fail BadRoute { problem: :not_on_airway, position: exit_position }
+  stretch(airway, from, to)
+}
+
+// Returns the fixes after index `from` on the way to index `to`, in either direction.
+fn stretch(airway: [Name], from: Size, to: Size) -> List<Name> {
+  require from < airway.size and to < airway.size
+  claim result.size == (to - from).abs()
+  claim every i, fix in result {
+    fix == airway[if from < to { from + 1 + i } else { from - 1 - i }]
+  }
+
+  if from < to { copy airway[from + 1..to + 1] } else { airway[to..from].reversed() }
+}
+
+fn exit_at(chart: Chart, tokens: [Text], position: Int, entry: Name) -> Name fails BadRoute {
+  exit = fix_at(chart, tokens, position)
+  if exit == entry { fail BadRoute { problem: :same_fix, position } }
+  exit
+}
+
+fn fix_at(chart: Chart, tokens: [Text], position: Int) -> Name fails BadRoute {
+  if Name.of(token_at(tokens, position)) is some(name) and chart.fixes.has(name) { return name }
+  fail BadRoute { problem: :unknown_fix, position }
+}
+
+fn token_at(tokens: [Text], position: Int) -> Str fails BadRoute {
+  tokens.get(position - 1) else fail BadRoute { problem: :missing_token, position }
+}
