@@ -1,13 +1,15 @@
 // The airspace that an exercise's author loads. Nothing in it can be changed or removed, so a route
 // that was expanded from it stays right.
 import bytes { Bytes }
-import ./geometry { Point }
+import ./geometry { Boundary, Point }
 import ./names { Name }
 import ./refusal { Refusal }
 
 const max_fixes = 10_000
 const max_airways = 2_000
 const max_fixes_per_airway = 500
+const max_sectors = 100
+const max_corners_per_sector = 200
 
 // In a route, this takes the place of an airway for a leg that goes straight to the next fix.
 pub const direct = "DCT"
@@ -15,6 +17,7 @@ pub const direct = "DCT"
 pub type Chart {
   pub readonly fixes: Map<Name, Point> = Map(),
   pub readonly airways: Map<Name, List<Name>> = Map(),
+  pub readonly sectors: Map<Name, Boundary> = Map(),
 }
 
 pub Chart is Bytes
@@ -40,4 +43,13 @@ pub fn Chart.add_airway(edit self, name: Name, fixes: [Name]) {
   }
 
   @airways[name] = copy fixes
+}
+
+pub fn Chart.add_sector(edit self, name: Name, corners: [Point]) {
+  if @sectors.has(name) { fail Refusal.exists }
+  if @sectors.size >= max_sectors or corners.size > max_corners_per_sector {
+    fail Refusal.over_quota
+  }
+
+  @sectors[name] = Boundary.through(corners) else fail Refusal.bad_boundary
 }

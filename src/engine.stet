@@ -7,7 +7,10 @@ import ./geometry { Point }
 import ./names { Name }
 import ./refusal { Refusal }
 
-pub type Command = add_fix(name: Name, position: Point) | add_airway(name: Name, fixes: List<Name>)
+pub type Command =
+  | add_fix(name: Name, position: Point)
+  | add_airway(name: Name, fixes: List<Name>)
+  | add_sector(name: Name, corners: List<Point>)
 
 pub Command is Bytes
 
@@ -37,6 +40,10 @@ fn apply(edit exercise: Exercise, command: Command) -> Answer {
     }
     :add_airway(name, fixes) => {
       exercise.add_airway(name, fixes)
+      :loaded
+    }
+    :add_sector(name, corners) => {
+      exercise.add_sector(name, corners)
       :loaded
     }
   }

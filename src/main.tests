@@ -36,6 +36,15 @@ test "an airway needs two or more different fixes that are already loaded" {
   })
 }
 
+test "a sector needs a boundary that encloses an area" {
+  with_server(() => {
+    expect send("author", "SECTOR WEST 0,0 9,9") == "ERR bad-boundary"
+    expect send("author", "SECTOR WEST 0,0 9,0 9") == "ERR bad-arguments"
+    expect send("author", "SECTOR WEST 0,0 9,0 9,9") == "OK"
+    expect send("author", "SECTOR WEST 0,0 5,0 5,5") == "ERR exists"
+  })
+}
+
 test "a line that isn't a command closes the connection, and the lines after it aren't run" {
   with_server(() => {
     reply = write_bytes("stranger", "HELLO\nFIX A 0,0\n", 1s)

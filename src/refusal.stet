@@ -6,3 +6,4 @@ pub type Refusal =
   | over_quota
   | unknown_fix(name: Text)
   | repeated_fix(name: Text)  // An airway lists it twice.
+  | bad_boundary              // A sector's corners don't enclose one area.

@@ -16,5 +16,6 @@ pub fn for_refusal(refusal: Refusal) -> Text {
     :over_quota => "ERR over-quota"
     :unknown_fix(name) => "ERR unknown-fix {name}"
     :repeated_fix(name) => "ERR repeated-fix {name}"
+    :bad_boundary => "ERR bad-boundary"
   }
 }

@@ -10,7 +10,8 @@ pub fn parse(line: [u8]) -> Command {
   match words[..] {
     ["FIX", name, position] => :add_fix(parse_name(name), parse_point(position))
     ["AIRWAY", name, ..] => :add_airway(parse_name(name), words[2..].map(parse_name))
-    ["FIX" | "AIRWAY", ..] => fail Refusal.bad_arguments
+    ["SECTOR", name, ..] => :add_sector(parse_name(name), words[2..].map(parse_point))
+    ["FIX" | "AIRWAY" | "SECTOR", ..] => fail Refusal.bad_arguments
     else => fail Refusal.unknown_command
   }
 }

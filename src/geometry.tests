@@ -1,0 +1,104 @@
+fn at(x: Int, y: Int) -> Point { Point { x, y } }
+
+fn square() -> List<Point> { [at(0, 0), at(4, 0), at(4, 4), at(0, 4)] }
+
+// The square, with a notch from its top edge down to its center.
+fn notched() -> List<Point> { [at(0, 0), at(4, 0), at(4, 4), at(2, 2), at(0, 4)] }
+
+fn enters(corners: [Point], start: Point, end: Point) -> Bool {
+  (Boundary.through(corners) else panic("not an outline")).is_entered(start, end)
+}
+
+test "an outline has to enclose one area" {
+  expect Boundary.through([]) is none
+  expect Boundary.through([at(0, 0), at(1, 1)]) is none
+  expect Boundary.through([at(0, 0), at(1, 1), at(2, 2)]) is none
+  expect Boundary.through([at(0, 0), at(5, 4), at(4, 0), at(0, 2)]) is none
+  expect Boundary.through([at(0, 0), at(4, 0), at(2, 0), at(2, 2)]) is none
+  expect Boundary.through([at(0, 0), at(4, 0), at(4, 4), at(2, 0), at(0, 4)]) is none
+  expect Boundary.through(square() + [at(0, 0)]) is none
+  expect Boundary.through([at(0, 0), at(2, 0), at(4, 0), at(2, 2)]) is not none
+}
+
+test "a leg enters a sector that it ends in, passes through or touches" {
+  corners = each(square(), square().reversed())
+  expect enters(corners, at(-1, 2), each(at(2, 2), at(9, 2), at(0, 2), at(1, 6)))
+  expect enters(corners, at(-2, 0), at(2, 0))
+  expect not enters(corners, at(-1, 2), at(0, 5))
+}
+
+test "a leg that starts in a sector enters it only by leaving and coming back" {
+  expect not enters(
+    square(),
+    each(at(2, 2), at(0, 2), at(0, 0)),
+    each(at(3, 3), at(4, 4), at(9, 2)),
+  )
+  expect not enters(notched(), at(1, 2), at(3, 2))
+  expect enters(notched(), at(0, 3), at(4, 3))
+}
+
+test "the map's far corners are within range" {
+  far = 1_000_000
+  half = [at(-far, -far), at(far, -far), at(far, far)]
+  expect enters(half, at(-far, far), at(far, -far))
+  expect not enters(half, at(-far, 1 - far), at(far - 1, far))
+}
+
+// On this small grid, legs often pass through corners and run along edges.
+type GridLine = Int where 0 <= it <= 4
+type Spot { x: GridLine, y: GridLine }
+
+// A leg on the grid meets an edge at a fraction of its length whose denominator is at most 32, so
+// two such meetings are over 1/1024 apart. It meets a corner at a multiple of 1/12.
+const steps = 1200
+
+// Casts a ray to the east, and counts the edges that it crosses. x and y are multiplied by `steps`.
+fn model_contains(corners: [Point], x: Int, y: Int) -> Bool {
+  var is_inside = false
+  for i, a in corners {
+    b = corners[(i + 1) % corners.size]
+    (ax, ay, bx, by) = (a.x * steps - x, a.y * steps - y, b.x * steps - x, b.y * steps - y)
+    cross = ax * by - ay * bx
+    if cross == 0 and ax * bx + ay * by <= 0 { return true }
+    if (ay > 0) != (by > 0) and (cross > 0) == (by > ay) { is_inside = not is_inside }
+  }
+
+  is_inside
+}
+
+fn model_enters(corners: [Point], start: Point, end: Point) -> Bool {
+  var has_been_outside = false
+  for step in 0..=steps {
+    x = start.x * (steps - step) + end.x * step
+    y = start.y * (steps - step) + end.y * step
+    is_inside = model_contains(corners, x, y)
+    if is_inside and has_been_outside { return true }
+    if not is_inside { has_been_outside = true }
+  }
+
+  false
+}
+
+fn expect_model_agrees(corners: [Point], start: Point) {
+  for x in 0..=4 {
+    for y in 0..=4 {
+      expect enters(corners, start, at(x, y)) == model_enters(corners, start, at(x, y))
+    }
+  }
+}
+
+test "every leg on the grid enters a notched sector when a slow walk along it does" {
+  expect_model_agrees(notched(), at(each(0..=4), each(0..=4)))
+}
+
+test "a leg enters any sector when a slow walk along it does" (spots: [Spot; 8], start: Spot) {
+  // Few lists of points make an outline, so keep each point that this one can take.
+  var corners = List<Point>()
+  for spot in spots {
+    longer = corners + [at(spot.x, spot.y)]
+    if corners.has(at(spot.x, spot.y)) { continue }
+    if longer.size < 3 or Boundary.through(longer) is not none { corners = longer }
+  }
+
+  if corners.size >= 3 { expect_model_agrees(corners, at(start.x, start.y)) }
+}
