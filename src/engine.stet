@@ -2,7 +2,8 @@
 import bytes { Bytes }
 import error
 import server/state_machine
-import ./exercise { Exercise }
+import ./exercise { Exercise, ListedStrip }
+import ./flight { Status }
 import ./geometry { Point }
 import ./names { Name }
 import ./refusal { Refusal }
@@ -11,12 +12,17 @@ pub type Command =
   | add_fix(name: Name, position: Point)
   | add_airway(name: Name, fixes: List<Name>)
   | add_sector(name: Name, corners: List<Point>)
+  | file(callsign: Name, tokens: List<Text>)
 
 pub Command is Bytes
 
-pub type Answer = | loaded
+pub type Answer = loaded | filed(route: List<Name>)
 
-pub shared port Engine = state_machine.Machine<Exercise, Command, (), Answer, Refusal, ()>
+pub type Query = strips(status: Status?)
+pub type QueryResult = strips(List<ListedStrip>)
+
+pub shared port Engine =
+  state_machine.Machine<Exercise, Command, Query, Answer, Refusal, QueryResult>
 
 // Loads the exercise that's saved in `folder`, and takes commands for as long as `serve` runs.
 pub fn run(folder: Path, serve: concurrent fn() fails error.Error) {
@@ -25,12 +31,17 @@ pub fn run(folder: Path, serve: concurrent fn() fails error.Error) {
     folder,
     Exercise.new,
     execute: apply,
-    look_up: (_, _) => (),
+    look_up: answer_query,
     serve: serve,
   )
 }
 
 pub fn execute(command: Command) -> Answer { state_machine.execute(Engine, command) }
+
+pub fn list_strips(status: Status?) -> List<ListedStrip> {
+  :strips(listed) = state_machine.look_up(Engine, :strips(status))
+  listed
+}
 
 fn apply(edit exercise: Exercise, command: Command) -> Answer {
   match command {
@@ -46,5 +57,12 @@ fn apply(edit exercise: Exercise, command: Command) -> Answer {
       exercise.add_sector(name, corners)
       :loaded
     }
+    :file(callsign, tokens) => :filed(exercise.file(callsign, tokens))
+  }
+}
+
+fn answer_query(exercise: Exercise, query: Query) -> QueryResult {
+  match query {
+    :strips(status) => :strips(exercise.list_strips(status))
   }
 }

@@ -1,10 +1,16 @@
 // All that the server saves, and the ways to change it.
 import bytes { Bytes }
 import ./chart { Chart }
+import ./flight { Flight, Status, Strip }
 import ./geometry { Point }
 import ./names { Name }
+import ./refusal { Refusal }
+import ./route
 
-pub type Exercise { chart: Chart = Chart.new() }
+const max_flights = 5_000
+const max_strips = 50_000
+
+pub type Exercise { chart: Chart = Chart.new(), flights: Map<Name, Flight> = Map() }
 
 pub Exercise is Bytes
 
@@ -15,5 +21,40 @@ pub fn Exercise.add_fix(edit self, name: Name, position: Point) { @chart.add_fix
 pub fn Exercise.add_airway(edit self, name: Name, fixes: [Name]) { @chart.add_airway(name, fixes) }
 
 pub fn Exercise.add_sector(edit self, name: Name, corners: [Point]) {
+  // A flight that's already filed would enter the new sector with no strip.
+  if not @flights.is_empty() { fail Refusal.flights_filed }
   @chart.add_sector(name, corners)
+}
+
+// Returns the expanded route.
+pub fn Exercise.file(edit self, callsign: Name, tokens: [Text]) -> List<Name> {
+  if @flights.has(callsign) { fail Refusal.exists }
+  if @flights.size >= max_flights { fail Refusal.over_quota }
+  fixes = route.expand(@chart, tokens) catch fault { fail Refusal.bad_route(fault) }
+  filed = Flight.new(@chart, fixes)
+  if @strip_count() + filed.strips.size > max_strips { fail Refusal.over_quota }
+  @flights[callsign] = filed
+  fixes
+}
+
+fn Exercise.strip_count(self) -> Int {
+  var count = 0
+  for _, filed in @flights { count += filed.strips.size }
+  count
+}
+
+pub data ListedStrip { callsign: Name, sector: Name, boundary_fix: Name, status: Status }
+
+// Lists the strips that have this status, or all of them, in the order their flights were filed.
+pub fn Exercise.list_strips(self, status: Status?) -> List<ListedStrip> {
+  var listed = List<ListedStrip>()
+  for callsign, filed in @flights {
+    for sector, strip in filed.strips {
+      if status is some(wanted) and strip.status != wanted { continue }
+      boundary_fix = filed.boundary_fix(strip)
+      listed.push(ListedStrip { callsign, sector, boundary_fix, status: strip.status })
+    }
+  }
+
+  listed
 }

@@ -2,6 +2,7 @@
 import server/scenarios {
   checkpoint, power_loss, send_sigterm, set_disk_fault, start, wait, write_bytes,
 }
+import ./sample
 
 with scenarios
 
@@ -13,6 +14,23 @@ fn with_server(scenario: fn()) {
 // none came within five seconds.
 fn send(connection: Str, request: Str) -> Text {
   write_bytes(connection, "{request}\n", 5s).bytes().utf8_lossy().trim_end()
+}
+
+// Starts the server with the sample airspace, and files these flights.
+fn with_flights(flights: [Str], scenario: fn()) {
+  with_server(() => {
+    expect send("author", sample.airspace.join("\n")).lines().all(line => line == "OK")
+    for flight in flights { expect send("author", "FILE {flight}").starts_with("OK ") }
+    scenario()
+  })
+}
+
+// Returns the lines of an instructor's listing.
+fn strips(status: Str = "") -> List<Text> {
+  reply = send("instructor", "STRIPS {status}")
+  lines = reply.lines()
+  expect lines.first() == "OK {lines.size - 1}"
+  lines[1..].map(line => Text(line))
 }
 
 test "a fix is kept through a power failure, and can't be moved" {
@@ -42,6 +60,43 @@ test "a sector needs a boundary that encloses an area" {
     expect send("author", "SECTOR WEST 0,0 9,0 9") == "ERR bad-arguments"
     expect send("author", "SECTOR WEST 0,0 9,0 9,9") == "OK"
     expect send("author", "SECTOR WEST 0,0 5,0 5,5") == "ERR exists"
+  })
+}
+
+test "a filed flight has a pending strip for each sector that it enters" {
+  with_flights([], () => {
+    expect send("author", "FILE EB1 A J1 H") == "OK A B C D E F G H"
+    expect send("author", "FILE WB1 G J1 E") == "OK G F E"
+    expect send("author", "FILE LOCAL A J1 C") == "OK A B C"
+    expect send("author", "FILE EB1 A J1 D") == "ERR exists"
+    expect strips() == ["EB1 MID C pending", "EB1 EAST F pending", "WB1 MID G pending"]
+    expect strips("pending") == strips()
+    expect strips(each("held", "released")).is_empty()
+    expect send("instructor", "STRIPS lost") == "ERR bad-arguments"
+  })
+}
+
+test "a sector gets one strip, whether the flight passes no fix in it or enters it twice" {
+  with_flights(["OVER A DCT H", "BACK B J1 D J1 C DCT E"], () => {
+    expect strips()
+      == ["OVER MID A pending", "OVER EAST A pending", "BACK MID C pending", "BACK WEST D pending"]
+  })
+}
+
+test "a rejected route is logged, and files nothing" {
+  with_flights([], () => {
+    expect send("author", "FIX Z 0,500") == "OK"
+    since = checkpoint()
+    expect send("author", "FILE EB1 A J1 D J1 Z") == "ERR route not-on-airway 5"
+    expect since.was_logged(`route rejected flight="EB1" problem="not-on-airway" token=5`)
+    expect strips().is_empty()
+    expect send("author", "FILE EB1 A J1 D DCT Z") == "OK A B C D Z"
+  })
+}
+
+test "a sector can't be added once a flight is filed" {
+  with_flights(["EB1 A J1 H"], () => {
+    expect send("author", "SECTOR LATE 20,0 40,0 30,100") == "ERR flights-filed"
   })
 }
 

@@ -1,3 +1,5 @@
+import ./route { BadRoute }
+
 // Why a request was refused. A refused request changes nothing.
 pub type Refusal =
   | unknown_command
@@ -7,3 +9,5 @@ pub type Refusal =
   | unknown_fix(name: Text)
   | repeated_fix(name: Text)  // An airway lists it twice.
   | bad_boundary              // A sector's corners don't enclose one area.
+  | flights_filed             // It's too late to add a sector.
+  | bad_route(BadRoute)

@@ -1,11 +1,22 @@
 // The text of each reply, without its last newline.
 import ./engine { Answer }
+import ./exercise { ListedStrip }
 import ./refusal { Refusal }
 
 pub fn for_answer(answer: Answer) -> Text {
   match answer {
     :loaded => "OK"
+    :filed(route) => "OK {route.join(" ")}"
   }
+}
+
+pub fn for_listing(strips: [ListedStrip]) -> Text {
+  var text = "OK {strips.size}"
+  for strip in strips {
+    text.add("\n{strip.callsign} {strip.sector} {strip.boundary_fix} {strip.status.name}")
+  }
+
+  text
 }
 
 pub fn for_refusal(refusal: Refusal) -> Text {
@@ -17,5 +28,7 @@ pub fn for_refusal(refusal: Refusal) -> Text {
     :unknown_fix(name) => "ERR unknown-fix {name}"
     :repeated_fix(name) => "ERR repeated-fix {name}"
     :bad_boundary => "ERR bad-boundary"
+    :flights_filed => "ERR flights-filed"
+    :bad_route(fault) => "ERR route {fault.problem.code} {fault.position}"
   }
 }

@@ -1,20 +1,30 @@
 // Parses a line into a request. README.md describes the commands.
 import ./engine { Command }
+import ./flight { Status }
 import ./geometry { Coordinate, Point }
 import ./names { Name }
 import ./refusal { Refusal }
 
-pub fn parse(line: [u8]) -> Command {
+pub type Request = command(Command) | list_strips(status: Status?)
+
+pub fn parse(line: [u8]) -> Request {
   text = line.utf8() else fail Refusal.unknown_command
   words = text.words().list()
   match words[..] {
-    ["FIX", name, position] => :add_fix(parse_name(name), parse_point(position))
-    ["AIRWAY", name, ..] => :add_airway(parse_name(name), words[2..].map(parse_name))
-    ["SECTOR", name, ..] => :add_sector(parse_name(name), words[2..].map(parse_point))
-    ["FIX" | "AIRWAY" | "SECTOR", ..] => fail Refusal.bad_arguments
+    ["FIX", name, position] => :command(:add_fix(parse_name(name), parse_point(position)))
+    ["AIRWAY", name, ..] => :command(:add_airway(parse_name(name), words[2..].map(parse_name)))
+    ["SECTOR", name, ..] => :command(:add_sector(parse_name(name), words[2..].map(parse_point)))
+    // The route's tokens are checked as it's expanded, so that a bad one is given its position.
+    ["FILE", callsign, ..] =>
+      :command(:file(parse_name(callsign), words[2..].map(word => Text(word))))
+    ["STRIPS"] => :list_strips(none)
+    ["STRIPS", status] => :list_strips(parse_status(status))
+    ["FIX" | "AIRWAY" | "SECTOR" | "FILE" | "STRIPS", ..] => fail Refusal.bad_arguments
     else => fail Refusal.unknown_command
   }
 }
+
+fn parse_status(word: Str) -> Status { Status.from_name(word) else fail Refusal.bad_arguments }
 
 fn parse_name(word: Str) -> Name { Name.of(word) else fail Refusal.bad_arguments }
 
@@ -29,7 +39,8 @@ fn parse_coordinate(word: Str) -> Coordinate {
   Coordinate.of(number) else fail Refusal.bad_arguments
 }
 
-expect parse("FIX A -1000000,1000000") == :add_fix("A", Point { x: -1_000_000, y: 1_000_000 })
+expect parse("FIX A -1000000,1000000")
+  == :command(:add_fix("A", Point { x: -1_000_000, y: 1_000_000 }))
 
 expect parse(
   each("FIX", "FIX A", "FIX a 0,0", "FIX A 0", "FIX A 0,1000001", "FIX A 0,0,0")

@@ -4,12 +4,13 @@ import logging
 import net
 import tasks
 import server/listener
-import ./engine
+import ./engine { Answer, Command }
 import ./refusal { Refusal }
 import ./replies
 import ./requests
 
 const max_line_size = 32 << 10
+const listing_memory = 24 << 20  // This is enough to list as many strips as an exercise can have.
 
 pub const options: listener.Options = listener.Options {
   idle_timeout: 1h,  // An exercise may be paused for a debriefing.
@@ -24,8 +25,9 @@ pub fn handle_connection(edit connection: listener.Connection) {
   loop {
     connection.mark_idle()  // A shutdown doesn't wait for a connection that is between requests.
     line = connection.read_line(max_line_size)
-    reply = respond(line) catch e {
+    reply = respond(edit connection, line) catch e {
       match e {
+        listener.EndReason(reason) => fail reason
         // The client may be speaking another protocol, so its later lines mustn't run as commands.
         Refusal(:unknown_command) =>
           return connection.send("{replies.for_refusal(:unknown_command)}\n")
@@ -42,7 +44,30 @@ pub fn handle_connection(edit connection: listener.Connection) {
   }
 }
 
-fn respond(line: [u8]) -> Text { replies.for_answer(engine.execute(requests.parse(line))) }
+fn respond(edit connection: listener.Connection, line: [u8]) -> Text {
+  match requests.parse(line) {
+    :command(command) => replies.for_answer(execute_and_log(command))
+    :list_strips(status) => {
+      connection.reserve_memory(listing_memory)
+      replies.for_listing(engine.list_strips(status))
+    }
+  }
+}
+
+// The engine can't log, since it runs its commands again at a restart.
+fn execute_and_log(command: Command) -> Answer {
+  engine.execute(command) catch Refusal(refusal) {
+    if command is :file(callsign, _) and refusal is :bad_route(fault) {
+      logging.warn("route rejected", [
+        ("flight", "{callsign}"),
+        ("problem", "{fault.problem.code}"),
+        ("token", "{fault.position}"),
+      ])
+    }
+
+    fail refusal
+  }
+}
 
 // The listener calls this whenever a connection ends, unless handle_connection returned normally.
 pub fn send_goodbye(socket: net.Conn, reason: listener.EndReason) {

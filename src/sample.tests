@@ -1,0 +1,18 @@
+// The airspace that most tests use. The fixes lie on one line, along the airway J1:
+//
+//     |   WEST  |   MID   |  EAST |
+//       A  B  C   D  E  F   G   H
+pub const airspace: List<Text> = [
+  "FIX A 10,50",
+  "FIX B 50,50",
+  "FIX C 90,50",
+  "FIX D 110,50",
+  "FIX E 150,50",
+  "FIX F 190,50",
+  "FIX G 210,50",
+  "FIX H 290,50",
+  "AIRWAY J1 A B C D E F G H",
+  "SECTOR WEST 0,0 100,0 100,100 0,100",
+  "SECTOR MID 100,0 200,0 200,100 100,100",
+  "SECTOR EAST 200,0 300,0 300,100 200,100",
+]
