@@ -3,7 +3,7 @@ import bytes { Bytes }
 import error
 import server/state_machine
 import ./exercise { Exercise, ListedStrip }
-import ./flight { Status }
+import ./flight { Outcome, Status }
 import ./geometry { Point }
 import ./names { Name }
 import ./refusal { Refusal }
@@ -13,10 +13,12 @@ pub type Command =
   | add_airway(name: Name, fixes: List<Name>)
   | add_sector(name: Name, corners: List<Point>)
   | file(callsign: Name, tokens: List<Text>)
+  | report(callsign: Name, fix: Name)
 
 pub Command is Bytes
 
-pub type Answer = loaded | filed(route: List<Name>)
+// A rejected report is an Answer and not a Refusal, because it may hold a strip.
+pub type Answer = loaded | filed(route: List<Name>) | reported(Outcome)
 
 pub type Query = strips(status: Status?)
 pub type QueryResult = strips(List<ListedStrip>)
@@ -58,6 +60,7 @@ fn apply(edit exercise: Exercise, command: Command) -> Answer {
       :loaded
     }
     :file(callsign, tokens) => :filed(exercise.file(callsign, tokens))
+    :report(callsign, fix) => :reported(exercise.report(callsign, fix))
   }
 }
 

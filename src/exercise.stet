@@ -1,7 +1,7 @@
 // All that the server saves, and the ways to change it.
 import bytes { Bytes }
 import ./chart { Chart }
-import ./flight { Flight, Status, Strip }
+import ./flight { Flight, Outcome, Status }
 import ./geometry { Point }
 import ./names { Name }
 import ./refusal { Refusal }
@@ -41,6 +41,11 @@ fn Exercise.strip_count(self) -> Int {
   var count = 0
   for _, filed in @flights { count += filed.strips.size }
   count
+}
+
+pub fn Exercise.report(edit self, callsign: Name, fix: Name) -> Outcome {
+  edit filed = @flights.get(callsign) else fail Refusal.unknown_flight
+  filed.report(fix)
 }
 
 pub data ListedStrip { callsign: Name, sector: Name, boundary_fix: Name, status: Status }

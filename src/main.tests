@@ -33,6 +33,8 @@ fn strips(status: Str = "") -> List<Text> {
   lines[1..].map(line => Text(line))
 }
 
+fn report(words: Str) -> Text { send("simulator", "REPORT {words}") }
+
 test "a fix is kept through a power failure, and can't be moved" {
   with_server(() => {
     expect send("before", "FIX ALPHA 10,50") == "OK"
@@ -97,6 +99,67 @@ test "a rejected route is logged, and files nothing" {
 test "a sector can't be added once a flight is filed" {
   with_flights(["EB1 A J1 H"], () => {
     expect send("author", "SECTOR LATE 20,0 40,0 30,100") == "ERR flights-filed"
+  })
+}
+
+test "a strip is released by its boundary fix, and other fixes may go unreported" {
+  with_flights(["EB1 A J1 H"], () => {
+    expect report("EB1 B") == "OK"
+    expect strips("released").is_empty()
+    expect report("EB1 C") == "OK released MID"
+    expect strips() == ["EB1 MID C released", "EB1 EAST F pending"]
+    expect report("EB1 F") == "OK released EAST"
+    expect report("EB1 H") == "OK"
+  })
+}
+
+test "skipping a boundary fix holds its strip until that fix is reported" {
+  with_flights(["EB1 A J1 H"], () => {
+    since = checkpoint()
+    expect report("EB1 D") == "ERR skips-boundary held MID"
+    expect since.was_logged(
+      `strip held flight="EB1" sector="MID" report="D" fault="skips-boundary"`
+    )
+    expect report("EB1 F") == "ERR skips-boundary held MID"
+    expect strips() == ["EB1 MID C held", "EB1 EAST F pending"]
+
+    expect report("EB1 G") == "ERR skips-boundary held MID EAST"
+    expect report("EB1 B") == "OK"
+    expect strips("held") == ["EB1 MID C held", "EB1 EAST F held"]
+    expect report("EB1 C") == "OK released MID"
+    expect strips("held") == ["EB1 EAST F held"]
+  })
+}
+
+test "going backwards holds the next strip, and doesn't take back a released one" {
+  with_flights(["EB1 A J1 H"], () => {
+    expect report("EB1 B") == "OK"
+    expect report("EB1 A") == "ERR backwards held MID"
+    expect report("EB1 C") == "OK released MID"
+    expect report("EB1 B") == "ERR backwards held EAST"
+    expect report("EB1 F") == "OK released EAST"
+    expect report("EB1 C") == "ERR backwards"
+    expect strips() == ["EB1 MID C released", "EB1 EAST F released"]
+  })
+}
+
+test "a repeated report, or one that's off the route, holds nothing" {
+  with_flights(["EB1 B J1 D"], () => {
+    expect report("EB1 B") == "OK"
+    expect report("EB1 B") == "ERR repeated"
+    expect report(each("EB1 H", "EB1 NOWHERE")) == "ERR off-route"
+    expect report("EB2 C") == "ERR unknown-flight"
+    expect strips() == ["EB1 MID C pending"]
+  })
+}
+
+test "a stale report isn't taken for a later visit to the same fix" {
+  with_flights(["LOOP A J1 C DCT A DCT E"], () => {
+    expect report("LOOP A") == "OK"
+    expect report("LOOP B") == "OK"
+    expect report("LOOP A") == "ERR backwards held MID"
+    expect report("LOOP C") == "OK"
+    expect report("LOOP A") == "OK released MID"
   })
 }
 

@@ -11,3 +11,4 @@ pub type Refusal =
   | bad_boundary              // A sector's corners don't enclose one area.
   | flights_filed             // It's too late to add a sector.
   | bad_route(BadRoute)
+  | unknown_flight

@@ -1,13 +1,20 @@
 // The text of each reply, without its last newline.
 import ./engine { Answer }
 import ./exercise { ListedStrip }
+import ./names { Name }
 import ./refusal { Refusal }
 
 pub fn for_answer(answer: Answer) -> Text {
   match answer {
     :loaded => "OK"
     :filed(route) => "OK {route.join(" ")}"
+    :reported(:accepted(released)) => "OK{list_sectors("released", released)}"
+    :reported(:rejected(fault, held)) => "ERR {fault.code}{list_sectors("held", held)}"
   }
+}
+
+fn list_sectors(label: Str, sectors: [Name]) -> Text {
+  if sectors.is_empty() { "" } else { " {label} {sectors.join(" ")}" }
 }
 
 pub fn for_listing(strips: [ListedStrip]) -> Text {
@@ -30,5 +37,6 @@ pub fn for_refusal(refusal: Refusal) -> Text {
     :bad_boundary => "ERR bad-boundary"
     :flights_filed => "ERR flights-filed"
     :bad_route(fault) => "ERR route {fault.problem.code} {fault.position}"
+    :unknown_flight => "ERR unknown-flight"
   }
 }

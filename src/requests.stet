@@ -17,9 +17,10 @@ pub fn parse(line: [u8]) -> Request {
     // The route's tokens are checked as it's expanded, so that a bad one is given its position.
     ["FILE", callsign, ..] =>
       :command(:file(parse_name(callsign), words[2..].map(word => Text(word))))
+    ["REPORT", callsign, fix] => :command(:report(parse_name(callsign), parse_name(fix)))
     ["STRIPS"] => :list_strips(none)
     ["STRIPS", status] => :list_strips(parse_status(status))
-    ["FIX" | "AIRWAY" | "SECTOR" | "FILE" | "STRIPS", ..] => fail Refusal.bad_arguments
+    ["FIX" | "AIRWAY" | "SECTOR" | "FILE" | "REPORT" | "STRIPS", ..] => fail Refusal.bad_arguments
     else => fail Refusal.unknown_command
   }
 }

@@ -56,7 +56,7 @@ fn respond(edit connection: listener.Connection, line: [u8]) -> Text {
 
 // The engine can't log, since it runs its commands again at a restart.
 fn execute_and_log(command: Command) -> Answer {
-  engine.execute(command) catch Refusal(refusal) {
+  answer = engine.execute(command) catch Refusal(refusal) {
     if command is :file(callsign, _) and refusal is :bad_route(fault) {
       logging.warn("route rejected", [
         ("flight", "{callsign}"),
@@ -67,6 +67,19 @@ fn execute_and_log(command: Command) -> Answer {
 
     fail refusal
   }
+
+  if command is :report(callsign, fix) and answer is :reported(:rejected(fault, held)) {
+    for sector in held {
+      logging.warn("strip held", [
+        ("flight", "{callsign}"),
+        ("sector", "{sector}"),
+        ("report", "{fix}"),
+        ("fault", "{fault.code}"),
+      ])
+    }
+  }
+
+  answer
 }
 
 // The listener calls this whenever a connection ends, unless handle_connection returned normally.
