@@ -2,7 +2,7 @@
 import bytes { Bytes }
 import error
 import server/state_machine
-import ./exercise { Exercise, ListedStrip }
+import ./exercise { Exercise, Handoff, ListedStrip }
 import ./flight { Outcome, Status }
 import ./geometry { Point }
 import ./names { Name }
@@ -14,11 +14,12 @@ pub type Command =
   | add_sector(name: Name, corners: List<Point>)
   | file(callsign: Name, tokens: List<Text>)
   | report(callsign: Name, fix: Name)
+  | hand_off(sector: Name)
 
 pub Command is Bytes
 
 // A rejected report is an Answer and not a Refusal, because it may hold a strip.
-pub type Answer = loaded | filed(route: List<Name>) | reported(Outcome)
+pub type Answer = loaded | filed(route: List<Name>) | reported(Outcome) | handed_off(Handoff?)
 
 pub type Query = strips(status: Status?)
 pub type QueryResult = strips(List<ListedStrip>)
@@ -61,6 +62,7 @@ fn apply(edit exercise: Exercise, command: Command) -> Answer {
     }
     :file(callsign, tokens) => :filed(exercise.file(callsign, tokens))
     :report(callsign, fix) => :reported(exercise.report(callsign, fix))
+    :hand_off(sector) => :handed_off(exercise.hand_off(sector))
   }
 }
 

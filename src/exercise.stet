@@ -10,7 +10,12 @@ import ./route
 const max_flights = 5_000
 const max_strips = 50_000
 
-pub type Exercise { chart: Chart = Chart.new(), flights: Map<Name, Flight> = Map() }
+pub type Exercise {
+  chart: Chart = Chart.new(),
+  flights: Map<Name, Flight> = Map(),
+  // For each sector, the flights whose strips are released but not yet sent, oldest first.
+  queues: Map<Name, Deque<Name>> = Map(),
+}
 
 pub Exercise is Bytes
 
@@ -24,6 +29,7 @@ pub fn Exercise.add_sector(edit self, name: Name, corners: [Point]) {
   // A flight that's already filed would enter the new sector with no strip.
   if not @flights.is_empty() { fail Refusal.flights_filed }
   @chart.add_sector(name, corners)
+  @queues[name] = Deque()
 }
 
 // Returns the expanded route.
@@ -45,10 +51,33 @@ fn Exercise.strip_count(self) -> Int {
 
 pub fn Exercise.report(edit self, callsign: Name, fix: Name) -> Outcome {
   edit filed = @flights.get(callsign) else fail Refusal.unknown_flight
-  filed.report(fix)
+  outcome = filed.report(fix)
+  if outcome is :accepted(released) {
+    for sector in released { @queues[sector].push_back(callsign) }
+  }
+
+  outcome
 }
 
-pub data ListedStrip { callsign: Name, sector: Name, boundary_fix: Name, status: Status }
+// What a console receives.
+pub data Handoff { callsign: Name, sector: Name, boundary_fix: Name, route: List<Name> }
+
+// Takes the sector's oldest released strip, if it has one.
+pub fn Exercise.hand_off(edit self, sector: Name) -> Handoff? {
+  edit queue = @queues.get(sector) else fail Refusal.unknown_sector
+  callsign = try queue.pop_front()
+  edit filed = @flights[callsign]
+  strip = filed.send(sector) else panic("a queued strip is released and not yet sent")
+  Handoff { callsign, sector, boundary_fix: filed.boundary_fix(strip), route: filed.route }
+}
+
+pub data ListedStrip {
+  callsign: Name,
+  sector: Name,
+  boundary_fix: Name,
+  status: Status,
+  is_sent: Bool,
+}
 
 // Lists the strips that have this status, or all of them, in the order their flights were filed.
 pub fn Exercise.list_strips(self, status: Status?) -> List<ListedStrip> {
@@ -57,7 +86,13 @@ pub fn Exercise.list_strips(self, status: Status?) -> List<ListedStrip> {
     for sector, strip in filed.strips {
       if status is some(wanted) and strip.status != wanted { continue }
       boundary_fix = filed.boundary_fix(strip)
-      listed.push(ListedStrip { callsign, sector, boundary_fix, status: strip.status })
+      listed.push(ListedStrip {
+        callsign,
+        sector,
+        boundary_fix,
+        status: strip.status,
+        is_sent: strip.is_sent,
+      })
     }
   }
 

@@ -8,7 +8,7 @@ pub type Status = pending | held | released
 
 // A strip's boundary fix is the last fix before the flight crosses into its sector. This keeps its
 // index in the route, since a route may pass a fix twice.
-pub data Strip { boundary_index: Size, status: Status = :pending }
+pub data Strip { boundary_index: Size, status: Status = :pending, is_sent: Bool = false }
 
 pub type Flight {
   pub readonly route: List<Name>,
@@ -21,6 +21,18 @@ pub type Flight {
   // A strip is released exactly when the flight has got to its boundary fix.
   claim every _, strip in @strips {
     (strip.status is :released) == (strip.boundary_index < @passed)
+  }
+
+  // Only a released strip is ever sent.
+  claim every _, strip in @strips {
+    if strip.is_sent { strip.status is :released }
+  }
+
+  // Nothing makes a sent strip unsent, so it can't be sent again.
+  claim every method {
+    every sector, was in old @strips {
+      @strips.get(sector) is some(now) and (now.is_sent or not was.is_sent)
+    }
   }
 
 pub Flight is Bytes
@@ -41,6 +53,19 @@ pub fn Flight.new(chart: Chart, take route: List<Name>) -> Flight {
 }
 
 pub fn Flight.boundary_fix(self, strip: Strip) -> Name { @route[strip.boundary_index] }
+
+// Marks a sector's strip as sent and returns it. Returns none if it may not be sent.
+pub fn Flight.send(edit self, sector: Name) -> Strip? {
+  claim (result is not none)
+    == ((old @strips).get(sector) is some(was) and was.status is :released and not was.is_sent)
+  claim if result is some(strip) { strip.is_sent and @strips.get(sector) == strip }
+  claim @passed == old @passed and @route == old @route
+
+  edit strip = @strips.get(sector) else return none
+  if strip.status is not :released or strip.is_sent { return none }
+  strip.is_sent = true
+  strip
+}
 
 // ## Position reports
 
@@ -179,6 +204,7 @@ fn Flight.hold_through(edit self, index: Int) -> List<Name> {
   claim every sector, strip in @strips {
     (old @strips).get(sector) is some(was)
       and strip.boundary_index == was.boundary_index
+      and strip.is_sent == was.is_sent
       and strip.status == if @passed <= was.boundary_index <= index { :held } else { was.status }
   }
 

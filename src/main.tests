@@ -163,6 +163,24 @@ test "a stale report isn't taken for a later visit to the same fix" {
   })
 }
 
+test "a sector gets its released strips once each, in the order of their release" {
+  with_flights(["EB1 B J1 E", "WB1 G J1 F"], () => {
+    expect report("EB1 D") == "ERR skips-boundary held MID"
+    expect send("mid", "NEXT MID") == "NONE"
+    expect report("WB1 G") == "OK released MID"
+    expect report("EB1 C") == "OK released MID"
+    expect send("east", "NEXT EAST") == "NONE"
+    expect send("mid", "NEXT MID") == "STRIP WB1 MID AFTER G ROUTE G F"
+    expect strips("released") == ["EB1 MID C released", "WB1 MID G released sent"]
+
+    power_loss()
+    start([])
+    expect send("mid-again", "NEXT MID") == "STRIP EB1 MID AFTER C ROUTE B C D E"
+    expect send("mid-again", "NEXT MID") == "NONE"
+    expect send("mid-again", "NEXT NORTH") == "ERR unknown-sector"
+  })
+}
+
 test "a line that isn't a command closes the connection, and the lines after it aren't run" {
   with_server(() => {
     reply = write_bytes("stranger", "HELLO\nFIX A 0,0\n", 1s)

@@ -12,3 +12,4 @@ pub type Refusal =
   | flights_filed             // It's too late to add a sector.
   | bad_route(BadRoute)
   | unknown_flight
+  | unknown_sector

@@ -1,6 +1,6 @@
 // The text of each reply, without its last newline.
 import ./engine { Answer }
-import ./exercise { ListedStrip }
+import ./exercise { Handoff, ListedStrip }
 import ./names { Name }
 import ./refusal { Refusal }
 
@@ -10,7 +10,13 @@ pub fn for_answer(answer: Answer) -> Text {
     :filed(route) => "OK {route.join(" ")}"
     :reported(:accepted(released)) => "OK{list_sectors("released", released)}"
     :reported(:rejected(fault, held)) => "ERR {fault.code}{list_sectors("held", held)}"
+    :handed_off(handoff) => for_handoff(handoff)
   }
+}
+
+pub fn for_handoff(handoff: Handoff?) -> Text {
+  strip = handoff else return "NONE"
+  "STRIP {strip.callsign} {strip.sector} AFTER {strip.boundary_fix} ROUTE {strip.route.join(" ")}"
 }
 
 fn list_sectors(label: Str, sectors: [Name]) -> Text {
@@ -21,6 +27,7 @@ pub fn for_listing(strips: [ListedStrip]) -> Text {
   var text = "OK {strips.size}"
   for strip in strips {
     text.add("\n{strip.callsign} {strip.sector} {strip.boundary_fix} {strip.status.name}")
+    if strip.is_sent { text.add(" sent") }
   }
 
   text
@@ -38,5 +45,6 @@ pub fn for_refusal(refusal: Refusal) -> Text {
     :flights_filed => "ERR flights-filed"
     :bad_route(fault) => "ERR route {fault.problem.code} {fault.position}"
     :unknown_flight => "ERR unknown-flight"
+    :unknown_sector => "ERR unknown-sector"
   }
 }

@@ -18,9 +18,11 @@ pub fn parse(line: [u8]) -> Request {
     ["FILE", callsign, ..] =>
       :command(:file(parse_name(callsign), words[2..].map(word => Text(word))))
     ["REPORT", callsign, fix] => :command(:report(parse_name(callsign), parse_name(fix)))
+    ["NEXT", sector] => :command(:hand_off(parse_name(sector)))
     ["STRIPS"] => :list_strips(none)
     ["STRIPS", status] => :list_strips(parse_status(status))
-    ["FIX" | "AIRWAY" | "SECTOR" | "FILE" | "REPORT" | "STRIPS", ..] => fail Refusal.bad_arguments
+    ["FIX" | "AIRWAY" | "SECTOR" | "FILE" | "REPORT" | "NEXT" | "STRIPS", ..] =>
+      fail Refusal.bad_arguments
     else => fail Refusal.unknown_command
   }
 }
