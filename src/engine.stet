@@ -2,7 +2,7 @@
 import bytes { Bytes }
 import error
 import server/state_machine
-import ./exercise { Exercise, Handoff, ListedStrip }
+import ./exercise { Backlog, Exercise, Handoff, ListedStrip }
 import ./flight { Outcome, Status }
 import ./geometry { Point }
 import ./names { Name }
@@ -21,8 +21,8 @@ pub Command is Bytes
 // A rejected report is an Answer and not a Refusal, because it may hold a strip.
 pub type Answer = loaded | filed(route: List<Name>) | reported(Outcome) | handed_off(Handoff?)
 
-pub type Query = strips(status: Status?)
-pub type QueryResult = strips(List<ListedStrip>)
+pub type Query = strips(status: Status?) | backlog
+pub type QueryResult = strips(List<ListedStrip>) | backlog(Backlog)
 
 pub shared port Engine =
   state_machine.Machine<Exercise, Command, Query, Answer, Refusal, QueryResult>
@@ -42,8 +42,21 @@ pub fn run(folder: Path, serve: concurrent fn() fails error.Error) {
 pub fn execute(command: Command) -> Answer { state_machine.execute(Engine, command) }
 
 pub fn list_strips(status: Status?) -> List<ListedStrip> {
-  :strips(listed) = state_machine.look_up(Engine, :strips(status))
+  :strips(listed) =
+    state_machine.look_up(Engine, :strips(status)) else panic("the wrong kind of result")
   listed
+}
+
+pub fn backlog() -> Backlog {
+  :backlog(found) = state_machine.look_up(Engine, :backlog) else panic("the wrong kind of result")
+  found
+}
+
+// The sector has to exist. The strip is saved as sent before this returns it.
+pub fn hand_off(sector: Name) -> Handoff? {
+  answer = execute(:hand_off(sector)) catch Refusal(_) { panic("a sector is never removed") }
+  :handed_off(handoff) = answer else panic("the wrong kind of answer")
+  handoff
 }
 
 fn apply(edit exercise: Exercise, command: Command) -> Answer {
@@ -69,5 +82,6 @@ fn apply(edit exercise: Exercise, command: Command) -> Answer {
 fn answer_query(exercise: Exercise, query: Query) -> QueryResult {
   match query {
     :strips(status) => :strips(exercise.list_strips(status))
+    :backlog => :backlog(exercise.backlog())
   }
 }

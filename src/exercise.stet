@@ -15,6 +15,7 @@ pub type Exercise {
   flights: Map<Name, Flight> = Map(),
   // For each sector, the flights whose strips are released but not yet sent, oldest first.
   queues: Map<Name, Deque<Name>> = Map(),
+  queue_changes: Int = 0,
 }
 
 pub Exercise is Bytes
@@ -54,6 +55,7 @@ pub fn Exercise.report(edit self, callsign: Name, fix: Name) -> Outcome {
   outcome = filed.report(fix)
   if outcome is :accepted(released) {
     for sector in released { @queues[sector].push_back(callsign) }
+    @queue_changes += released.size
   }
 
   outcome
@@ -66,9 +68,19 @@ pub data Handoff { callsign: Name, sector: Name, boundary_fix: Name, route: List
 pub fn Exercise.hand_off(edit self, sector: Name) -> Handoff? {
   edit queue = @queues.get(sector) else fail Refusal.unknown_sector
   callsign = try queue.pop_front()
+  @queue_changes += 1
   edit filed = @flights[callsign]
   strip = filed.send(sector) else panic("a queued strip is released and not yet sent")
   Handoff { callsign, sector, boundary_fix: filed.boundary_fix(strip), route: filed.route }
+}
+
+// How many strips each sector has yet to take. Of two backlogs, the newer has the higher version.
+pub data Backlog { version: Int = 0, sizes: Map<Name, Size> = Map() }
+
+pub fn Exercise.backlog(self) -> Backlog {
+  var sizes = Map<Name, Size>()
+  for sector, queue in @queues { sizes[sector] = queue.size }
+  Backlog { version: @queue_changes, sizes }
 }
 
 pub data ListedStrip {

@@ -7,6 +7,7 @@ import net
 import system
 import server/listener
 import server/state_machine
+import ./consoles { Consoles, WaitingRoom }
 import ./engine { Engine }
 import ./talk
 
@@ -18,7 +19,9 @@ data Options is cli.Cli {
 fn main() {
   system.private_file_modes()  // so that this machine's other users can't read what it saves
   options = cli.read<Options>("strips")
-  with Engine = state_machine.new() { engine.run(options.data.path(), () => serve(options.listen)) }
+  with Engine = state_machine.new(), Consoles = WaitingRoom.new() {
+    engine.run(options.data.path(), () => serve(options.listen))
+  }
 }
 
 fn serve(address: net.Address) {
@@ -29,6 +32,7 @@ fn serve(address: net.Address) {
     port => Console.line("listening on {address.line_with_port(port)}"),
     connection => talk.handle_connection(edit connection),
     talk.send_goodbye,
+    background: consoles.follow_engine,
   )
   if not has_listened { fail error.other("can't listen") }
 }

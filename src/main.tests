@@ -1,6 +1,7 @@
 // These tests run the real main on a simulated network, disk and clock.
+import tasks
 import server/scenarios {
-  checkpoint, power_loss, send_sigterm, set_disk_fault, start, wait, write_bytes,
+  checkpoint, close, power_loss, send_sigterm, set_disk_fault, start, wait, write_bytes,
 }
 import ./sample
 
@@ -31,6 +32,10 @@ fn strips(status: Str = "") -> List<Text> {
   lines = reply.lines()
   expect lines.first() == "OK {lines.size - 1}"
   lines[1..].map(line => Text(line))
+}
+
+fn receive(connection: Str) -> Text {
+  write_bytes(connection, "", 1s).bytes().utf8_lossy().trim_end()
 }
 
 fn report(words: Str) -> Text { send("simulator", "REPORT {words}") }
@@ -166,18 +171,73 @@ test "a stale report isn't taken for a later visit to the same fix" {
 test "a sector gets its released strips once each, in the order of their release" {
   with_flights(["EB1 B J1 E", "WB1 G J1 F"], () => {
     expect report("EB1 D") == "ERR skips-boundary held MID"
-    expect send("mid", "NEXT MID") == "NONE"
+    expect send("mid", "NEXT MID 0") == "NONE"
     expect report("WB1 G") == "OK released MID"
     expect report("EB1 C") == "OK released MID"
-    expect send("east", "NEXT EAST") == "NONE"
-    expect send("mid", "NEXT MID") == "STRIP WB1 MID AFTER G ROUTE G F"
+    expect send("east", "NEXT EAST 0") == "NONE"
+    expect send("mid", "NEXT MID 0") == "STRIP WB1 MID AFTER G ROUTE G F"
     expect strips("released") == ["EB1 MID C released", "WB1 MID G released sent"]
 
     power_loss()
     start([])
-    expect send("mid-again", "NEXT MID") == "STRIP EB1 MID AFTER C ROUTE B C D E"
-    expect send("mid-again", "NEXT MID") == "NONE"
+    expect send("mid-again", "NEXT MID 0") == "STRIP EB1 MID AFTER C ROUTE B C D E"
+    expect send("mid-again", "NEXT MID 0") == "NONE"
     expect send("mid-again", "NEXT NORTH") == "ERR unknown-sector"
+  })
+}
+
+test "a console waits for as long as it takes, and gets its strip at the release" {
+  with_flights(["EB1 B J1 E"], () => {
+    expect send("mid", "STRIPS held\nNEXT MID") == "OK 0"
+    expect send("east", "NEXT EAST") == ""
+    wait(2h)
+    expect report("EB1 B") == "OK"
+    expect report("EB1 D") == "ERR skips-boundary held MID"
+    expect receive("mid") == ""
+
+    expect report("EB1 C") == "OK released MID"
+    expect write_bytes("mid", "", 10ms).bytes() == "STRIP EB1 MID AFTER C ROUTE B C D E\n"
+    expect receive("east") == ""
+  })
+}
+
+test "a wait with a time limit ends with no strip" {
+  with_flights([], () => {
+    expect send("mid", "NEXT MID 8") == ""
+    wait(2500ms)
+    expect receive("mid") == "NONE"
+    expect send("mid", "NEXT MID 9223372036854775807") == ""
+  })
+}
+
+test "a sector's consoles are served in line, and one that has left takes nothing" {
+  with_flights(["EB1 C J1 D", "EB2 C J1 D", "EB3 C J1 D"], () => {
+    for console in ["gone", "first", "second"] { expect send(console, "NEXT MID") == "" }
+    close("gone")
+    simulate(only: [], () => {
+      _ = report("EB2 C\nREPORT EB1 C\nREPORT EB3 C")
+      expect receive("first") == "STRIP EB2 MID AFTER C ROUTE C D"
+      expect receive("second") == "STRIP EB1 MID AFTER C ROUTE C D"
+    })
+
+    expect strips() == ["EB1 MID C released sent", "EB2 MID C released sent", "EB3 MID C released"]
+  })
+}
+
+test "when consoles and reports race, each strip goes to exactly one console" {
+  with_flights(["EB1 C J1 D", "EB2 C J1 D"], () => {
+    requests = [
+      "NEXT MID 3", "REPORT EB1 C", "NEXT MID 3", "REPORT EB1 C", "REPORT EB2 C", "NEXT MID 3",
+    ]
+    replies = simulate(only: [], () => tasks.map_index(6, i => send("client-{i}", requests[i])))
+    expect replies.sorted() == [
+      "ERR repeated",
+      "NONE",
+      "OK released MID",
+      "OK released MID",
+      "STRIP EB1 MID AFTER C ROUTE C D",
+      "STRIP EB2 MID AFTER C ROUTE C D",
+    ]
   })
 }
 
@@ -209,5 +269,14 @@ test "a shutdown doesn't wait for an idle client" {
     expect since.exit_codes() == [0]
     elapsed_ms = checkpoint().at - since.at
     expect elapsed_ms < 1000
+  })
+}
+
+test "a shutdown ends a console's wait" {
+  with_flights([], () => {
+    expect send("mid", "NEXT MID") == ""
+    since = checkpoint()
+    send_sigterm()
+    expect since.exit_codes() == [0] and receive("mid") == "NONE"
   })
 }

@@ -5,7 +5,10 @@ import ./geometry { Coordinate, Point }
 import ./names { Name }
 import ./refusal { Refusal }
 
-pub type Request = command(Command) | list_strips(status: Status?)
+pub type Request =
+  | command(Command)
+  | next_strip(sector: Name, timeout: Duration)
+  | list_strips(status: Status?)
 
 pub fn parse(line: [u8]) -> Request {
   text = line.utf8() else fail Refusal.unknown_command
@@ -18,7 +21,8 @@ pub fn parse(line: [u8]) -> Request {
     ["FILE", callsign, ..] =>
       :command(:file(parse_name(callsign), words[2..].map(word => Text(word))))
     ["REPORT", callsign, fix] => :command(:report(parse_name(callsign), parse_name(fix)))
-    ["NEXT", sector] => :command(:hand_off(parse_name(sector)))
+    ["NEXT", sector] => :next_strip(parse_name(sector), forever)
+    ["NEXT", sector, seconds] => :next_strip(parse_name(sector), parse_seconds(seconds))
     ["STRIPS"] => :list_strips(none)
     ["STRIPS", status] => :list_strips(parse_status(status))
     ["FIX" | "AIRWAY" | "SECTOR" | "FILE" | "REPORT" | "NEXT" | "STRIPS", ..] =>
@@ -28,6 +32,10 @@ pub fn parse(line: [u8]) -> Request {
 }
 
 fn parse_status(word: Str) -> Status { Status.from_name(word) else fail Refusal.bad_arguments }
+
+fn parse_seconds(word: Str) -> Duration {
+  Duration.from_seconds(word.parse_digits(10) else fail Refusal.bad_arguments)
+}
 
 fn parse_name(word: Str) -> Name { Name.of(word) else fail Refusal.bad_arguments }
 
@@ -50,3 +58,4 @@ expect parse(
 ) fails :bad_arguments
 
 expect parse(each("", "fix A 0,0", "GET / HTTP/1.1")) fails :unknown_command
+expect parse(each("NEXT", "NEXT MID -1", "NEXT MID 1.5", "NEXT MID 1 2")) fails :bad_arguments

@@ -4,6 +4,7 @@ import logging
 import net
 import tasks
 import server/listener
+import ./consoles
 import ./engine { Answer, Command }
 import ./refusal { Refusal }
 import ./replies
@@ -47,6 +48,8 @@ pub fn handle_connection(edit connection: listener.Connection) {
 fn respond(edit connection: listener.Connection, line: [u8]) -> Text {
   match requests.parse(line) {
     :command(command) => replies.for_answer(execute_and_log(command))
+    :next_strip(sector, timeout) =>
+      replies.for_handoff(consoles.next_strip(edit connection, sector, timeout))
     :list_strips(status) => {
       connection.reserve_memory(listing_memory)
       replies.for_listing(engine.list_strips(status))

@@ -1,0 +1,88 @@
+// Consoles that wait in line for their sector's next strip.
+//
+// A waiter can't ask the engine whether its turn has come, since that would be a wait of its own.
+// So this keeps a copy of each queue's size. The copy only decides when a console tries to take a
+// strip. The engine decides whether it gets one.
+import error
+import server/listener
+import server/state_machine
+import server/waiters
+import ./engine
+import ./exercise { Backlog, Handoff }
+import ./names { Name }
+import ./refusal { Refusal }
+
+const retry_delay = 1s
+
+pub shared port Consoles = WaitingRoom { update, answer_waiter }
+
+pub type WaitingRoom {
+  backlog: Backlog = Backlog {},
+  waiting: waiters.Waiters = waiters.Waiters.new(),
+}
+
+pub fn WaitingRoom.new() -> WaitingRoom { WaitingRoom {} }
+
+fn WaitingRoom.update(edit self, take backlog: Backlog) {
+  // Several tasks fetch the backlog, and a slow one mustn't put back an older copy.
+  if backlog.version <= @backlog.version { return }
+  @backlog = backlog
+  for sector, _ in @backlog.sizes { @waiting.wake(sector, turns(@backlog, sector)) }
+}
+
+fn WaitingRoom.answer_waiter(edit self, sector: Name, query: waiters.Query) -> waiters.Reply {
+  available = turns(@backlog, sector)
+  @waiting.answer(query, _ => available)
+}
+
+// A sector's consoles take strips one at a time, so the one that has waited longest gets the
+// oldest.
+fn turns(backlog: Backlog, sector: Name) -> Size {
+  if backlog.sizes.get(sector) is some(size) and size > 0 { 1 } else { 0 }
+}
+
+// Keeps the copy up to date until it's canceled. It's a task of its own because a report may be
+// saved after the connection that sent it has gone.
+pub fn follow_engine() {
+  loop {
+    end = state_machine.on_change().watch(watch => {
+      Consoles.update(engine.backlog()) catch _ { return watch.wait(retry_delay) }
+      watch.wait()
+    })
+
+    if end is :canceled | :malformed { return }
+  }
+}
+
+type Attempt = taken(Handoff) | failed(error.Error)
+
+// Returns none if the time runs out or the server is stopping.
+pub fn next_strip(
+  edit connection: listener.Connection,
+  sector: Name,
+  timeout: Duration,
+) -> Handoff? {
+  // With a fresh copy, even a console that doesn't wait sees every release that has been confirmed.
+  backlog = engine.backlog()
+  if not backlog.sizes.has(sector) { fail Refusal.unknown_sector }
+  Consoles.update(backlog)
+
+  attempt = try waiters.wait_in_queue(
+    edit connection,
+    [sector],
+    timeout,
+    waiters.WaitOptions {},
+    query => Consoles.answer_waiter(sector, query),
+    _ => try_to_take(sector),
+  )
+
+  match attempt {
+    :taken(handoff) => handoff
+    :failed(failure) => fail failure
+  }
+}
+
+fn try_to_take(sector: Name) -> Attempt? {
+  handoff = engine.hand_off(sector) catch failure { return :failed(failure) }
+  :taken(try handoff)
+}
