@@ -1,0 +1,158 @@
+// Compares an Exercise with a plain model, which is written from the rules and shares no code with
+// it. In the model a fix is a number, the only airway lists them in order, and the sectors are
+// bands across it, so a leg enters a sector when it reaches that band from outside.
+
+type FixNumber = Int where 0 <= it < 7
+type Band = Int where 0 <= it < 3
+type FlightNumber = Int where 0 <= it < 2
+
+data Leg { is_direct: Bool, exit: FixNumber }
+data Plan { departure: FixNumber, legs: [Leg; 3] }
+
+type Step =
+  | report(FlightNumber, FixNumber)
+  | report_next(FlightNumber)  // Random fixes alone would seldom get a flight far.
+  | hand_off(Band)
+
+// Band n runs from fix 2n to fix 2n + 2, so every other fix is on a boundary.
+fn banded_exercise() -> Exercise {
+  var exercise = Exercise.new()
+  for fix in 0..7 { exercise.add_fix("F{fix}", Point { x: fix, y: 0 }) }
+  exercise.add_airway("J1", List.filled_by(7, fix => Name("F{fix}")))
+  for band in 0..3 {
+    corners = [(0, -1), (2, -1), (2, 1), (0, 1)].map(((x, y)) => Point { x: 2 * band + x, y })
+    exercise.add_sector("S{band}", corners)
+  }
+
+  exercise
+}
+
+data ModelStrip { band: Int, boundary: Int, state: Text = "pending" }
+data ModelFlight { route: List<Int>, strips: List<ModelStrip> = [], last_reported: Int = -1 }
+
+// Returns the route's tokens, and the flight that they should make.
+fn model_flight(plan: Plan) -> (List<Text>, ModelFlight) {
+  var tokens: List<Text> = ["F{plan.departure}"], route: List<Int> = [plan.departure]
+  var here: Int = plan.departure
+  for leg in plan.legs {
+    exit: Int = if leg.exit == here { (here + 1) % 7 } else { leg.exit }
+    tokens.append([if leg.is_direct { "DCT" } else { "J1" }, "F{exit}"])
+    while here != exit {
+      here = if leg.is_direct { exit } else { here + (exit - here).sign() }
+      route.push(here)
+    }
+  }
+
+  var strips = List<ModelStrip>()
+  for i in 0..route.size - 1 {
+    for band in 0..3 {
+      (from, to) = (route[i] - 2 * band, route[i + 1] - 2 * band)
+      enters = (from < 0 and to >= 0) or (from > 2 and to <= 2)
+      if enters and not strips.any(strip => strip.band == band) {
+        strips.push(ModelStrip { band, boundary: i })
+      }
+    }
+  }
+
+  (tokens, ModelFlight { route, strips })
+}
+
+// Returns "accepted", or the name of the fault.
+fn ModelFlight.report(edit self, fix: Int) -> Text {
+  visits = List.filled_by(@route.size, i => i).filter(i => @route[i] == fix)
+  first_visit = visits.first() else return "off_route"
+  if visits.has(@last_reported) { return "repeated" }
+  index: Int = if visits.has(@last_reported + 1) { @last_reported + 1 } else { first_visit }
+  due = @strips.map(strip => strip.boundary).filter(boundary => boundary > @last_reported)
+  if index < @last_reported {
+    @set_state(due.first_items(1), "held")
+    return "backwards"
+  }
+
+  skipped = due.filter(boundary => boundary < index)
+  @set_state(skipped, "held")
+  if not skipped.is_empty() { return "skips_boundary" }
+  @last_reported = index
+  @set_state([index], "released")
+  "accepted"
+}
+
+fn ModelFlight.set_state(edit self, boundaries: [Int], state: Str) {
+  for edit strip in @strips {
+    if boundaries.has(strip.boundary) { strip.state = state }
+  }
+}
+
+// `unsent` has the flight and the band of each released strip that no console has taken.
+data Model { flights: List<ModelFlight> = [], unsent: List<(Int, Int)> = [] }
+
+fn Model.listing(self) -> List<Text> {
+  var lines = List<Text>()
+  for number, modeled in @flights {
+    for strip in modeled.strips {
+      is_sent = strip.state == "released" and not @unsent.has((number, strip.band))
+      lines.push("P{number} S{strip.band} F{modeled.route[strip.boundary]} {strip.state} {is_sent}")
+    }
+  }
+
+  lines
+}
+
+fn report_to_both(edit exercise: Exercise, edit model: Model, number: Int, fix: Int) {
+  expected = model.flights[number].report(fix)
+  actual: Text = match exercise.report("P{number}", "F{fix}") {
+    :accepted(_) => "accepted"
+    :rejected(fault, _) => fault.name
+  }
+
+  expect actual == expected
+
+  if expected != "accepted" { return }
+  for strip in model.flights[number].strips {
+    if strip.boundary == model.flights[number].last_reported {
+      model.unsent.push((number, strip.band))
+    }
+  }
+}
+
+fn hand_off_in_both(edit exercise: Exercise, edit model: Model, band: Int) {
+  handoff = exercise.hand_off("S{band}")
+  if model.unsent.find_where(strip => strip.1 == band) is some(oldest) {
+    (number, _) = model.unsent.remove(oldest)
+    expect handoff is some(strip) and strip.callsign == "P{number}" and strip.sector == "S{band}"
+  } else {
+    expect handoff is none
+  }
+}
+
+test "an exercise agrees with the model" (plans: [Plan; 2], steps: List<Step>) {
+  var exercise = banded_exercise(), model = Model {}
+  for number, plan in plans {
+    (tokens, modeled) = model_flight(plan)
+    expect exercise.file("P{number}", tokens) == modeled.route.map(fix => Name("F{fix}"))
+    model.flights.push(modeled)
+  }
+
+  for step in steps {
+    before = exercise.backlog()
+    match step {
+      :report(number, fix) => report_to_both(edit exercise, edit model, number, fix)
+      :report_next(number) => {
+        next: Int =
+          model.flights[number].route.get(model.flights[number].last_reported + 1) else continue
+        report_to_both(edit exercise, edit model, number, next)
+      }
+      :hand_off(band) => hand_off_in_both(edit exercise, edit model, band)
+    }
+
+    expect model.listing() == exercise.list_strips(none).map(
+      strip => "{strip.callsign} {strip.sector} {strip.boundary_fix} {strip.status.name} {strip.is_sent}"
+    )
+
+    after = exercise.backlog()
+    expect after.version > before.version or after == before
+    for band in 0..3 {
+      expect after.sizes["S{band}"] == model.unsent.count(strip => strip.1 == band)
+    }
+  }
+}
