@@ -1,7 +1,8 @@
 // These tests run the real main on a simulated network, disk and clock.
 import tasks
 import server/scenarios {
-  checkpoint, close, power_loss, send_sigterm, set_disk_fault, start, wait, write_bytes,
+  checkpoint, close, power_loss, send_sigterm, set_disk_fault, start, start_build, wait,
+  write_bytes,
 }
 import ./sample
 
@@ -278,5 +279,79 @@ test "a shutdown ends a console's wait" {
     since = checkpoint()
     send_sigterm()
     expect since.exit_codes() == [0] and receive("mid") == "NONE"
+  })
+}
+
+// ## Failures
+// Each of these runs many times, with a crash, a power loss or a bad disk at each step in turn.
+
+test "whatever fails, a strip isn't sent twice or early, and one that's lost is listed as sent" {
+  with_flights(["EB1 C J1 G"], () => {
+    (reported, first_try) =
+      simulate(() => tasks.all(() => report("EB1 C"), () => send("mid", "NEXT MID 2")))
+    _ = send("probe", "FIX Z 0,0")  // A write after a failed sync mustn't build on unsaved bytes.
+    power_loss()
+    start([])
+
+    [mid, "EB1 EAST F pending"] = strips()[..] else panic("the strip for EAST has changed")
+    expect mid is "EB1 MID C pending" | "EB1 MID C released" | "EB1 MID C released sent"
+    if reported == "OK released MID" { expect mid != "EB1 MID C pending" }
+    if first_try.starts_with("STRIP") { expect mid == "EB1 MID C released sent" }
+
+    second_try = send("mid-again", "NEXT MID 0")
+    is_due = mid == "EB1 MID C released"
+    expect second_try == if is_due { "STRIP EB1 MID AFTER C ROUTE C D E F G" } else { "NONE" }
+  })
+}
+
+test "whatever fails, a confirmed flight and a confirmed hold are kept" {
+  with_flights([], () => {
+    (filed, reported) = simulate(() => (send("author", "FILE EB1 C J1 D"), report("EB1 D")))
+    power_loss()
+    start([])
+
+    listed = strips()
+    if filed == "OK C D" { expect listed.size == 1 }
+    if reported == "ERR skips-boundary held MID" { expect listed == ["EB1 MID C held"] }
+    expect listed.all(line => line is "EB1 MID C pending" | "EB1 MID C held")
+  })
+}
+
+test "a console that can't be served while the disk is full doesn't use up the strip" {
+  with_flights(["EB1 C J1 D"], () => {
+    expect report("EB1 C") == "OK released MID"
+    set_disk_fault(:full)
+    expect send("mid", "NEXT MID") == "ERR down"
+    set_disk_fault(:ok)
+    wait(10s)
+    expect send("mid-again", "NEXT MID") == "STRIP EB1 MID AFTER C ROUTE C D"
+  })
+}
+
+test "a report that's saved after its client has left still wakes the console" {
+  with_flights(["EB1 C J1 D"], () => {
+    expect send("mid", "NEXT MID") == ""
+    set_disk_fault(:slow(1s))
+    expect write_bytes("simulator", "REPORT EB1 C\n", 100ms).bytes() == ""
+    close("simulator")
+    wait(5s)
+    expect receive("mid") == "STRIP EB1 MID AFTER C ROUTE C D"
+  })
+}
+
+test "every kind of state comes back from the snapshot that a shutdown takes" {
+  with_flights(["EB1 A J1 H", "WB1 H J1 A"], () => {
+    _ = report("EB1 C\nREPORT WB1 G\nREPORT EB1 A")
+    expect send("mid", "NEXT MID").starts_with("STRIP EB1 ")
+    send_sigterm()
+    start_build(1, [])
+
+    for connection in ["author", "simulator", "mid"] { close(connection) }
+    expect strips()
+      == ["EB1 MID C released sent", "EB1 EAST F held", "WB1 MID G released", "WB1 WEST D pending"]
+    expect send("mid", "NEXT MID").starts_with("STRIP WB1 ")
+    expect report("EB1 C") == "ERR repeated"
+    expect send("author", "FILE EB2 B J1 D") == "OK B C D"
+    expect report("EB2 D") == "ERR skips-boundary held MID"
   })
 }

@@ -1,0 +1,81 @@
+// Plays a whole exercise against the server, with scripted consoles and position reports.
+import fake_net
+import system { FakeDisk, FakeEnv }
+import test_peers { Client, Event, Step, with_peers }
+import ./main
+import ./sample
+
+with fake_net, Fs, Disk, FileInfo, FileControl = FakeDisk.new()
+
+with Env = FakeEnv {
+  arguments: ["--listen", "127.0.0.1:{port}", "--data", "data"],
+  trusts_arguments: true,
+}
+
+const port = 8090
+
+// A client that sends each line at its time, in seconds from the start.
+fn scripted(name: Str, lines: [(Int, Str)]) -> Client {
+  var steps: List<Step> = [Step { after_ms: 1000, action: :dial(port) }], now = 1
+  for (at, line) in lines {
+    steps.push(test_peers.send((at - now) * 1000, "{line}\n"))
+    now = at
+  }
+
+  Client { name, steps }
+}
+
+fn strip_at(seconds: Int, text: Str) -> Event { Event { at_ms: seconds * 1000, text } }
+
+test "each console gets its strips as the flights reach their boundary fixes" {
+  clients = [
+    scripted("author", [
+      (1, sample.airspace.join("\n")),
+      (2, "FILE EB1 A J1 H"),
+      (2, "FILE WB1 H J1 A"),
+    ]),
+    scripted("WEST", [(3, "NEXT WEST")]),
+    scripted("MID", [(3, "NEXT MID")]),
+    scripted("EAST", [(3, "NEXT EAST")]),
+    scripted("eastbound", [
+      (10, "REPORT EB1 A"),
+      (20, "REPORT EB1 C"),
+      (30, "REPORT EB1 E"),
+      (40, "REPORT EB1 F"),
+    ]),
+    // This flight skips G and later goes backwards. Each time, its strip waits for the right fix.
+    scripted("westbound", [
+      (15, "REPORT WB1 F"),
+      (25, "REPORT WB1 G"),
+      (35, "REPORT WB1 H"),
+      (45, "REPORT WB1 D"),
+    ]),
+  ]
+
+  var received = List<Event>()
+  outcome = with_peers(
+    60s,
+    [],
+    clients,
+    (event, unread) => {
+      var steps = List<Step>()
+      while test_peers.read_line(edit unread) is some(line) {
+        if not line.starts_with("STRIP ") { continue }
+        received.push(Event { at_ms: event.at_ms, text: "{event.peer}: {line.utf8_lossy()}" })
+        steps.push(test_peers.send(0, "NEXT {event.peer}\n"))
+      }
+
+      steps
+    },
+    () => main.main(),
+  )
+
+  expected = [
+    strip_at(20, "MID: STRIP EB1 MID AFTER C ROUTE A B C D E F G H"),
+    strip_at(25, "MID: STRIP WB1 MID AFTER G ROUTE H G F E D C B A"),
+    strip_at(40, "EAST: STRIP EB1 EAST AFTER F ROUTE A B C D E F G H"),
+    strip_at(45, "WEST: STRIP WB1 WEST AFTER D ROUTE H G F E D C B A"),
+  ]
+  expect test_peers.describe_differences(expected, received, 100, outcome.traffic) == ""
+  expect outcome.unfinished_steps.is_empty()
+}
