@@ -1,0 +1,146 @@
+// Fills the built server to every quota over real sockets, with a console waiting at each sector,
+// and checks that all of it survives a kill and a shutdown.
+//
+// It's run in an empty folder, with the program's path in PROGRAM and a free port in PORT.
+import exec
+import net
+import settings
+import server/listener
+
+const fixes = 10_000
+const airways = 2_000
+const route_size = 500
+const sectors = 100
+const flights = 5_000
+const strips_per_flight = 10
+
+// Every name is as long as a name may be.
+fn name(kind: Str, number: Int) -> Text { "{kind}{number.zero_pad(15)}" }
+
+// The fixes are in rows of 500, one unit apart. Each of the first ten rows passes through ten
+// sectors, and the other rows are only there to fill the chart.
+fn fix_request(number: Int) -> Text {
+  "FIX {name("F", number)} {number % route_size},{number / route_size * 1000}"
+}
+
+fn row_of_fixes(row: Int) -> Text {
+  List.filled_by(route_size, i => name("F", row * route_size + i)).join(" ")
+}
+
+// Each sector is a rectangle. The first has 200 corners, most of them along its left side.
+fn sector_request(number: Int) -> Text {
+  x = 10 + number % 10 * 45
+  y = number / 10 * 1000
+  right_side = "{x + 40},{y - 200} {x + 40},{y + 100}"
+  extra_corners = List.filled_by(if number == 0 { 196 } else { 0 }, i => "{x},{y + 99 - i}")
+  left_side = "{x},{y + 100} {extra_corners.join(" ")} {x},{y - 200}"
+  "SECTOR {name("S", number)} {right_side} {left_side}"
+}
+
+fn file_request(number: Int) -> Text {
+  first = number % 10 * route_size
+  route = "{name("F", first)} {name("J", number % 10)} {name("F", first + route_size - 1)}"
+  "FILE {name("P", number)} {route}"
+}
+
+type Client { socket: net.Conn, connection: listener.Connection }
+
+fn Client.new(port: net.Port) -> Client {
+  socket = net.connect("127.0.0.1", port)
+  connection = listener.wrap_outgoing(socket.id(), 60s)
+  Client { socket, connection }
+}
+
+fn Client.send(edit self, request: Str) {
+  @connection.send("{request}\n")
+  @connection.flush()
+}
+
+fn Client.expect_line(edit self, start: Str) {
+  line = @connection.read_line(1 << 16).utf8_lossy()
+  if not line.starts_with(start) { panic("expected {start}, but got {line.first_bytes(200)}") }
+}
+
+fn Client.ask(edit self, request: Str, start: Str) {
+  @send(request)
+  @expect_line(start)
+}
+
+fn Client.expect_listing(edit self, status: Str, count: Int) {
+  @ask("STRIPS {status}", "OK {count}")
+  for _ in 0..count { @expect_line("P") }
+}
+
+fn load_chart(edit author: Client) {
+  for i in 0..fixes { author.ask(fix_request(i), "OK") }
+  author.ask(fix_request(fixes), "ERR over-quota")
+
+  author.ask("AIRWAY LONG {row_of_fixes(0)} {name("F", route_size)}", "ERR over-quota")
+  for i in 0..=airways {
+    reply = if i < airways { "OK" } else { "ERR over-quota" }
+    author.ask("AIRWAY {name("J", i)} {row_of_fixes(i % 20)}", reply)
+  }
+
+  author.ask("{sector_request(0)} 0,0", "ERR over-quota")
+  for i in 0..sectors { author.ask(sector_request(i), "OK") }
+  author.ask(sector_request(sectors), "ERR over-quota")
+}
+
+fn file_flights(edit author: Client) {
+  for i in 0..flights - 1 { author.ask(file_request(i), "OK {row_of_fixes(i % 10)}") }
+
+  // This route has the most tokens, and enters one sector too many for the last ten strips.
+  hops = List.filled_by(route_size - 1, i => name("F", i)).join(" DCT ")
+  author.ask("FILE EXTRA {hops} DCT {name("F", route_size + 450)}", "ERR over-quota")
+  author.ask(file_request(flights - 1), "OK")
+  author.ask("FILE EXTRA {name("F", 0)} DCT {name("F", 1)}", "ERR over-quota")
+}
+
+// One flight on each row reports its boundary fixes, which gives each sector a strip.
+fn serve_consoles(edit simulator: Client, port: net.Port) {
+  var consoles = List<Client>()
+  for i in 0..sectors {
+    consoles.push(Client(port))
+    consoles[i].send("NEXT {name("S", i)}")
+  }
+
+  for i, edit console in consoles {
+    (callsign, sector) = (name("P", i / 10), name("S", i))
+    fix = name("F", i / 10 * route_size + 9 + i % 10 * 45)
+    simulator.ask("REPORT {callsign} {fix}", "OK released {sector}")
+    console.expect_line("STRIP {callsign} {sector} AFTER {fix} ROUTE {row_of_fixes(i / 10)}")
+  }
+}
+
+fn check_saved(port: net.Port) {
+  var instructor = Client(port)
+  instructor.expect_listing("", flights * strips_per_flight)
+  instructor.expect_listing("released", sectors)
+  instructor.ask("NEXT {name("S", 0)} 0", "NONE")
+}
+
+fn start_server(port: net.Port) -> exec.Child {
+  program = Env.get("PROGRAM") else panic("PROGRAM isn't set")
+  command = exec.any_program(program, ["--listen", "127.0.0.1:{port}", "--data", "data"])
+  :started(server) = exec.start(command, exec.Start { output: :pipe, error: :inherit })
+    else panic("the server didn't start")
+  if Exec.stream(server, :output)?.next() is none { panic("the server didn't start") }
+  server
+}
+
+fn main() {
+  port = settings.port("PORT") else panic("PORT isn't set")
+  first = start_server(port)
+  var client = Client(port)
+  load_chart(edit client)
+  file_flights(edit client)
+  serve_consoles(edit client, port)
+  _ = exec.stop(first, :kill, 10s)
+
+  // The first of these starts follows a kill, and the second a shutdown.
+  for _ in 0..2 {
+    server = start_server(port)
+    check_saved(port)
+    if exec.stop(server, :term, 30s) is not :exited(0) { panic("the server didn't stop cleanly") }
+  }
+}
