@@ -6,9 +6,31 @@ pub type Coordinate = Int where -1_000_000 <= it <= 1_000_000
 pub data Point { x: Coordinate, y: Coordinate }
 pub Point is Bytes
 
+// The smallest upright rectangle that holds some points.
+data Extent { low: Point, high: Point }
+
+fn Extent.around(points: [Point]) -> Extent {
+  require not points.is_empty()
+
+  var low = points[0], high = points[0]
+  for point in points {
+    low = Point { x: min(low.x, point.x), y: min(low.y, point.y) }
+    high = Point { x: max(high.x, point.x), y: max(high.y, point.y) }
+  }
+
+  Extent { low, high }
+}
+
+fn Extent.overlaps(self, other: Extent) -> Bool {
+  @low.x <= other.high.x
+    and other.low.x <= @high.x
+    and @low.y <= other.high.y
+    and other.low.y <= @high.y
+}
+
 // A sector's outline, which never touches or crosses itself. The outline is part of the sector.
 // Its corners are kept counterclockwise, so the sector lies to the left of each edge.
-pub type Boundary { corners: List<Point> }
+pub type Boundary { corners: List<Point>, extent: Extent }
 
 pub Boundary is Bytes
 
@@ -17,12 +39,18 @@ pub fn Boundary.through(corners: [Point]) -> Boundary? {
   if corners.size < 3 or touches_itself(corners) { return none }
   area = twice_signed_area(corners)
   if area == 0 { return none }
-  Boundary { corners: if area > 0 { copy corners } else { corners.reversed() } }
+  Boundary {
+    corners: if area > 0 { copy corners } else { corners.reversed() },
+    extent: Extent.around(corners),
+  }
 }
 
 // Whether the straight leg from `start` to `end` ever arrives in the sector from outside it. It
 // needn't end there, and just touching the outline counts.
 pub fn Boundary.is_entered(self, start: Point, end: Point) -> Bool {
+  // Most legs are nowhere near most sectors.
+  if not @extent.overlaps(Extent.around([start, end])) { return false }
+
   var previous = @corners[@corners.size - 1]
   for i, corner in @corners {
     next = corner_after(@corners, i)
