@@ -328,6 +328,14 @@ test "a console that can't be served while the disk is full doesn't use up the s
   })
 }
 
+test "a strip isn't kept back by the requests that follow it" {
+  with_flights(["EB1 C J1 D", "EB2 C J1 D"], () => {
+    expect report("EB1 C") == "OK released MID"
+    set_disk_fault(:slow(1s))
+    expect send("mid", "NEXT MID\nREPORT EB2 C") == "STRIP EB1 MID AFTER C ROUTE C D"
+  })
+}
+
 test "a report that's saved after its client has left still wakes the console" {
   with_flights(["EB1 C J1 D"], () => {
     expect send("mid", "NEXT MID") == ""

@@ -41,7 +41,9 @@ pub fn handle_connection(edit connection: listener.Connection) {
       }
     }
 
+    // A strip is never sent again, so it mustn't sit in a buffer while later requests are served.
     connection.send("{reply}\n")
+    connection.flush()
   }
 }
 
