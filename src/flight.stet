@@ -39,6 +39,9 @@ pub Flight is Bytes
 
 // Makes a strip for each sector that the route enters, at the first leg that does.
 pub fn Flight.new(chart: Chart, take route: List<Name>) -> Flight {
+  claim result.route == old route and result.passed == 0
+  claim every _, strip in result.strips { strip.status is :pending }
+
   points = route.map(fix => chart.fixes.get(fix) else panic("a route has only the chart's fixes"))
   var strips = Map<Name, Strip>()
   for i in 1..points.size {
