@@ -24,3 +24,21 @@
 5. An airway leg has exactly the airway's fixes from its entry to its exit, in order. A route that
    names a fix that isn't on its airway is rejected with the position of that token.
 6. Whatever the server has confirmed is still there after a crash or a restart.
+
+## Other rules
+- A flight flies straight from fix to fix, and enters any sector that such a leg reaches from
+  outside, even if it has no fix there or only touches the boundary.
+- A boundary is part of its sector, so a flight that departs from one starts in the sectors on both
+  sides. Sectors may overlap or leave gaps, but a boundary may not touch or cross itself.
+- If a flight enters a sector twice, only the first crossing has a strip and a boundary fix.
+- Nothing that's loaded or filed can be changed or removed, and a callsign is used once in an
+  exercise. No sector can be added after the first flight is filed, since that flight would have no
+  strip for it. Fixes and airways can be added at any time.
+- An airway can't list a fix twice, or be named `DCT`.
+- A route may come back to a fix. A report of a fix that the flight has passed counts as the later
+  visit only if that's the very next fix, so that a stale report can't jump ahead.
+- A rejected report never takes back a strip that's already released.
+- A released strip waits until a console takes it, and a sector's strips go out in the order of
+  their release. If a sector has several consoles, only the one that has waited longest gets it.
+- A console that closes its sending side while it waits loses its place.
+- A connection is closed after an hour of silence, unless it's a console that's waiting.
