@@ -37,15 +37,58 @@ pub type Flight {
 
 pub Flight is Bytes
 
+// Whether the leg from the route's fix at `index` to the next one enters the sector.
+spec fn enters_after(chart: Chart, route: [Name], sector: Name, index: Int) -> Bool {
+  if not (0 <= index < route.size - 1) { return false }
+  boundary = chart.sectors.get(sector) else return false
+  start = chart.fixes.get(route[index]) else return false
+  end = chart.fixes.get(route[index + 1]) else return false
+  boundary.is_entered(start, end)
+}
+
+// Whether each strip is at a crossing into its sector, and each crossing on the first `legs` legs
+// has a strip there or earlier.
+spec fn are_at_first_crossings(
+  strips: Map<Name, Strip>,
+  chart: Chart,
+  route: [Name],
+  legs: Int,
+) -> Bool {
+  (every sector, strip in strips { enters_after(chart, route, sector, strip.boundary_index) })
+    and every sector, _ in chart.sectors {
+      every index in 0..legs {
+        if enters_after(chart, route, sector, index) {
+          strips.get(sector) is some(strip) and strip.boundary_index <= index
+        }
+      }
+    }
+}
+
+// Whether each sector that the flight enters has a strip, at the fix before its first crossing, and
+// no other sector has one.
+pub spec fn Flight.has_right_strips(self, chart: Chart) -> Bool {
+  are_at_first_crossings(@strips, chart, @route, @route.size - 1)
+}
+
 // Makes a strip for each sector that the route enters, at the first leg that does.
 pub fn Flight.new(chart: Chart, take route: List<Name>) -> Flight {
   claim result.route == old route and result.passed == 0
+  claim result.has_right_strips(chart)
   claim every _, strip in result.strips { strip.status is :pending }
 
   points = route.map(fix => chart.fixes.get(fix) else panic("a route has only the chart's fixes"))
   var strips = Map<Name, Strip>()
   for i in 1..points.size {
+    invariant are_at_first_crossings(strips, chart, route, i - 1)
+    invariant every _, strip in strips { strip.boundary_index < i - 1 }
+
     for sector, boundary in chart.sectors {
+      invariant are_at_first_crossings(strips, chart, route, i - 1)
+      invariant every _, strip in strips { strip.boundary_index < i }
+      invariant every done, _ in chart.sectors {
+        if not _rest.has(done) and enters_after(chart, route, done, i - 1) { strips.has(done) }
+      }
+
       if not strips.has(sector) and boundary.is_entered(points[i - 1], points[i]) {
         strips[sector] = Strip { boundary_index: i - 1 }
       }
