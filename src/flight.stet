@@ -105,7 +105,13 @@ pub fn Flight.send(edit self, sector: Name) -> Strip? {
   claim (result is not none)
     == ((old @strips).get(sector) is some(was) and was.status is :released and not was.is_sent)
   claim if result is some(strip) { strip.is_sent and @strips.get(sector) == strip }
-  claim @passed == old @passed and @route == old @route
+
+  // Nothing else changes.
+  claim @passed == old @passed and @route == old @route and @strips.size == old @strips.size
+  claim every other, was in old @strips {
+    @strips.get(other)
+      == Strip { ..was, is_sent: was.is_sent or (other == sector and result is not none) }
+  }
 
   edit strip = @strips.get(sector) else return none
   if strip.status is not :released or strip.is_sent { return none }
@@ -131,6 +137,18 @@ pub fn Flight.report(edit self, fix: Name) -> Outcome {
 
   claim @route == old @route and @strips.size == old @strips.size
 
+  // A strip's status changes only if the answer names it, and nothing else about it changes.
+  claim every sector, was in old @strips {
+    @strips.get(sector) == Strip { ..was, status: status_after(result, sector, was.status) }
+  }
+
+  // The answer names only this flight's sectors, once each, and none that was already released.
+  claim every sector in named_sectors(result) {
+    named_sectors(result).count_of(sector) == 1
+      and (old @strips).get(sector) is some(was)
+      and was.status is not :released
+  }
+
   // A strip is released only by a report of its own boundary fix, and the answer names it.
   claim every sector, was in old @strips {
     @strips.get(sector) is some(now)
@@ -150,28 +168,29 @@ pub fn Flight.report(edit self, fix: Name) -> Outcome {
   // The next fix is always accepted.
   claim if is_next { result is :accepted(_) and @passed == old @passed + 1 }
 
-  // A fix that's further on is accepted unless it skips a boundary fix, and then each strip that it
-  // skips is held.
+  // A fix that's further on is accepted unless it skips a boundary fix, and then exactly the strips
+  // that it skips are held.
   claim if not behind.has(fix) and @route.find(fix) is some(index) {
-    (result is :accepted(_))
-      == (every _, strip in old @strips { not (old @passed <= strip.boundary_index < index) })
-  }
-
-  claim if not behind.has(fix) and @route.find(fix) is some(index) {
-    every _, strip in @strips {
-      if old @passed <= strip.boundary_index < index { strip.status is :held }
+    if every _, strip in old @strips { not (old @passed <= strip.boundary_index < index) } {
+      result is :accepted(_) and @passed == index + 1
+    } else {
+      result is :rejected(:skips_boundary, held) and every sector, strip in old @strips {
+        held.has(sector) == (old @passed <= strip.boundary_index < index)
+      }
     }
   }
 
-  // A report that goes backwards is rejected, and holds the strips that were next to be released.
-  spec is_backwards = behind.has(fix) and behind.last() != fix and not is_next
-
-  claim if is_backwards { result is :rejected(:backwards, _) }
-  claim if is_backwards {
-    every _, strip in @strips {
-      if strip.status is not :released and (old self).is_due_first(strip) { strip.status is :held }
+  // A report that goes backwards is rejected, and holds exactly the strips that were next to be
+  // released.
+  claim if behind.has(fix) and behind.last() != fix and not is_next {
+    result is :rejected(:backwards, held) and every sector, strip in old @strips {
+      held.has(sector) == (strip.status is not :released and (old self).is_due_first(strip))
     }
   }
+
+  // A repeated report, or one that's off the route, holds nothing.
+  claim if behind.last() == fix and not is_next { result == :rejected(:repeated, []) }
+  claim if not @route.has(fix) { result == :rejected(:off_route, []) }
 
   match @locate(fix) {
     :ahead(index) => {
@@ -189,6 +208,18 @@ pub fn Flight.report(edit self, fix: Name) -> Outcome {
     :here => :rejected(:repeated, [])
     :nowhere => :rejected(:off_route, [])
   }
+}
+
+pub spec fn named_sectors(outcome: Outcome) -> [Name] {
+  match outcome {
+    :accepted(released) => released
+    :rejected(_, held) => held
+  }
+}
+
+spec fn status_after(outcome: Outcome, sector: Name, before: Status) -> Status {
+  if not named_sectors(outcome).has(sector) { return before }
+  if outcome is :accepted(_) { :released } else { :held }
 }
 
 // Whether the flight has no other boundary fix to report before this strip's.
@@ -228,13 +259,32 @@ fn Flight.next_boundary(self) -> Size? {
   next
 }
 
+// Counts the sector's strips whose boundary fix is from index `first` to `last`, so it's 0 or 1.
+spec fn count_between(strips: Map<Name, Strip>, sector: Name, first: Int, last: Int) -> Int {
+  if strips.get(sector) is some(strip) and first <= strip.boundary_index <= last { 1 } else { 0 }
+}
+
 fn Flight.advance_to(edit self, index: Size) -> List<Name> {
   proved require @passed <= index < @route.size
   proved require every _, strip in @strips { not (@passed <= strip.boundary_index < index) }
+  claim @route == old @route and @passed == index + 1 and @strips.size == old @strips.size
+  claim every sector, was in old @strips {
+    @strips.get(sector)
+      == Strip { ..was, status: if was.boundary_index == index { :released } else { was.status } }
+  }
+
+  claim every name: Name {
+    result.count_of(name) == count_between(old @strips, name, index, index)
+  }
 
   @passed = index + 1
   var released = List<Name>()
   for sector, edit strip in @strips {
+    invariant every name: Name {
+      released.count_of(name)
+        == if _rest.has(name) { 0 } else { count_between(old @strips, name, index, index) }
+    }
+
     if strip.boundary_index == index {
       strip.status = :released
       released.push(sector)
@@ -254,8 +304,17 @@ fn Flight.hold_through(edit self, index: Int) -> List<Name> {
       and strip.status == if @passed <= was.boundary_index <= index { :held } else { was.status }
   }
 
+  claim every name: Name {
+    result.count_of(name) == count_between(old @strips, name, @passed, index)
+  }
+
   var held = List<Name>()
   for sector, edit strip in @strips {
+    invariant every name: Name {
+      held.count_of(name)
+        == if _rest.has(name) { 0 } else { count_between(old @strips, name, @passed, index) }
+    }
+
     if strip.status is not :released and strip.boundary_index <= index {
       strip.status = :held
       held.push(sector)
