@@ -25,7 +25,34 @@ spec fn is_on_way(chart: Chart, tokens: [Text], fix_position: Int, way_position:
   way == direct or (chart.airways.get(way) is some(airway) and airway.any(name => name == fix))
 }
 
+// The fixes after a leg's entry, up to and including its exit: a step at a time along its airway.
+spec fn leg_fixes(chart: Chart, entry: Text, way: Text, exit: Text) -> [Text] {
+  if way == direct { return [exit] }
+  airway = chart.airways.get(way) else return []
+  from = airway.find_where(fix => fix == entry) else return []
+  to = airway.find_where(fix => fix == exit) else return []
+  range_list(0, (to - from).abs())
+    .map(i => airway[if from < to { from + 1 + i } else { from - 1 - i }])
+}
+
+// Every fix that the flight passes, from its departure to the fix at `position`.
+pub spec fn fixes_up_to(chart: Chart, tokens: [Text], position: Int) -> [Text] {
+  if not (1 <= position <= tokens.size) { return [] }
+  if position < 3 { return [tokens[0]] }
+  fixes_up_to(chart, tokens, position - 2)
+    + leg_fixes(chart, tokens[position - 3], tokens[position - 2], tokens[position - 1])
+}
+
 pub fn expand(chart: Chart, tokens: [Text]) -> List<Name> fails BadRoute {
+  claim if succeeds { result == fixes_up_to(chart, tokens, tokens.size) }
+
+  // The flight goes somewhere, and it starts and ends where its author said.
+  claim if succeeds {
+    2 <= result.size <= max_fixes
+      and result[0] == tokens[0]
+      and result[result.size - 1] == tokens[tokens.size - 1]
+  }
+
   // No route is accepted if it joins or leaves an airway at a fix that isn't on it.
   claim if succeeds {
     every way in 2..=tokens.size {
@@ -45,6 +72,7 @@ pub fn expand(chart: Chart, tokens: [Text]) -> List<Name> fails BadRoute {
   var fixes: List<Name> = [fix_at(chart, tokens, 1)], entry_position = 1
   loop {
     invariant entry_position % 2 == 1 and 1 <= entry_position <= tokens.size
+    invariant fixes == fixes_up_to(chart, tokens, entry_position)
     invariant every way in 2..entry_position {
       if way % 2 == 0 {
         is_on_way(chart, tokens, way - 1, way) and is_on_way(chart, tokens, way + 1, way)
@@ -64,6 +92,16 @@ pub fn expand(chart: Chart, tokens: [Text]) -> List<Name> fails BadRoute {
 
 // Returns the fixes after a leg's entry, up to and including its exit.
 fn expand_leg(chart: Chart, tokens: [Text], entry_position: Int) -> List<Name> fails BadRoute {
+  claim if succeeds {
+    1 <= entry_position <= tokens.size - 2
+      and result == leg_fixes(
+        chart,
+        tokens[entry_position - 1],
+        tokens[entry_position],
+        tokens[entry_position + 1],
+      )
+  }
+
   way_position = entry_position + 1
   exit_position = entry_position + 2
   entry = fix_at(chart, tokens, entry_position)
