@@ -17,33 +17,15 @@ pub table Problem | code: Str {
 // `position` counts tokens from 1.
 pub data BadRoute { problem: Problem, position: Int }
 
-// Whether the token at `fix_position` names a fix on the airway at `way_position`. Any fix can be
-// reached directly.
-spec fn is_on_way(chart: Chart, tokens: [Text], fix_position: Int, way_position: Int) -> Bool {
-  fix = tokens.get(fix_position - 1) else return false
-  way = tokens.get(way_position - 1) else return false
-  way == direct or (chart.airways.get(way) is some(airway) and airway.any(name => name == fix))
-}
-
-// The fixes after a leg's entry, up to and including its exit: a step at a time along its airway.
-spec fn leg_fixes(chart: Chart, entry: Text, way: Text, exit: Text) -> [Text] {
-  if way == direct { return [exit] }
-  airway = chart.airways.get(way) else return []
-  from = airway.find_where(fix => fix == entry) else return []
-  to = airway.find_where(fix => fix == exit) else return []
-  range_list(0, (to - from).abs())
-    .map(i => airway[if from < to { from + 1 + i } else { from - 1 - i }])
-}
-
-// Every fix that the flight passes, from its departure to the fix at `position`.
-pub spec fn fixes_up_to(chart: Chart, tokens: [Text], position: Int) -> [Text] {
-  if not (1 <= position <= tokens.size) { return [] }
-  if position < 3 { return [tokens[0]] }
-  fixes_up_to(chart, tokens, position - 2)
-    + leg_fixes(chart, tokens[position - 3], tokens[position - 2], tokens[position - 1])
-}
-
 pub fn expand(chart: Chart, tokens: [Text]) -> List<Name> fails BadRoute {
+  // Every valid route is accepted, and no other.
+  claim succeeds == is_valid(chart, tokens)
+
+  // A rejection names the first token that has a problem, and a problem that it has.
+  claim if fails BadRoute { problem, position } {
+    has_problem(chart, tokens, position, problem) and is_sound_before(chart, tokens, position)
+  }
+
   claim if succeeds { result == fixes_up_to(chart, tokens, tokens.size) }
 
   // The flight goes somewhere, and it starts and ends where its author said.
@@ -73,6 +55,10 @@ pub fn expand(chart: Chart, tokens: [Text]) -> List<Name> fails BadRoute {
   loop {
     invariant entry_position % 2 == 1 and 1 <= entry_position <= tokens.size
     invariant fixes == fixes_up_to(chart, tokens, entry_position)
+    invariant is_sound_before(chart, tokens, entry_position)
+    invariant fixes.size <= max_fixes and chart.fixes.has(tokens[entry_position - 1])
+    invariant entry_position == 1
+      or (entry_position < tokens.size and tokens[entry_position - 1] != tokens[entry_position - 3])
     invariant every way in 2..entry_position {
       if way % 2 == 0 {
         is_on_way(chart, tokens, way - 1, way) and is_on_way(chart, tokens, way + 1, way)
@@ -140,4 +126,75 @@ fn fix_at(chart: Chart, tokens: [Text], position: Int) -> Name fails BadRoute {
 
 fn token_at(tokens: [Text], position: Int) -> Str fails BadRoute {
   tokens.get(position - 1) else fail BadRoute { problem: :missing_token, position }
+}
+
+// ## What a route means
+// The claims above are in these terms, which share no code with the expansion.
+
+// Whether the token at `fix_position` names a fix on the airway at `way_position`. Any fix can be
+// reached directly.
+spec fn is_on_way(chart: Chart, tokens: [Text], fix_position: Int, way_position: Int) -> Bool {
+  fix = tokens.get(fix_position - 1) else return false
+  way = tokens.get(way_position - 1) else return false
+  way == direct or (chart.airways.get(way) is some(airway) and airway.any(name => name == fix))
+}
+
+// The fixes after a leg's entry, up to and including its exit: a step at a time along its airway.
+spec fn leg_fixes(chart: Chart, entry: Text, way: Text, exit: Text) -> [Text] {
+  if way == direct { return [exit] }
+  airway = chart.airways.get(way) else return []
+  from = airway.find_where(fix => fix == entry) else return []
+  to = airway.find_where(fix => fix == exit) else return []
+  range_list(0, (to - from).abs())
+    .map(i => airway[if from < to { from + 1 + i } else { from - 1 - i }])
+}
+
+// Every fix that the flight passes, from its departure to the fix at `position`.
+pub spec fn fixes_up_to(chart: Chart, tokens: [Text], position: Int) -> [Text] {
+  if not (1 <= position <= tokens.size) { return [] }
+  if position < 3 { return [tokens[0]] }
+  fixes_up_to(chart, tokens, position - 2)
+    + leg_fixes(chart, tokens[position - 3], tokens[position - 2], tokens[position - 1])
+}
+
+// Whether the token at `position` has this problem, whatever is wrong with the others.
+spec fn has_problem(chart: Chart, tokens: [Text], position: Int, problem: Problem) -> Bool {
+  if not (1 <= position <= tokens.size) {
+    return problem is :missing_token
+      and position == tokens.size + 1
+      and (tokens.size < 3 or tokens.size % 2 == 0)
+  }
+
+  token = tokens[position - 1]
+  if position % 2 == 0 {
+    return problem is :unknown_airway and token != direct and not chart.airways.has(token)
+  }
+
+  match problem {
+    :unknown_fix => not chart.fixes.has(token)
+    :not_on_airway => is_off_airway(chart, token, tokens.get(position - 2))
+      or is_off_airway(chart, token, tokens.get(position))
+    :same_fix => position >= 3 and token == tokens[position - 3]
+    :too_many_fixes => fixes_up_to(chart, tokens, position).size > max_fixes
+    :unknown_airway | :missing_token => false
+  }
+}
+
+spec fn is_off_airway(chart: Chart, fix: Text, way: Text?) -> Bool {
+  way is some(name)
+    and name != direct
+    and chart.airways.get(name) is some(airway)
+    and not airway.any(on => on == fix)
+}
+
+// Whether no token before `end` has a problem.
+spec fn is_sound_before(chart: Chart, tokens: [Text], end: Int) -> Bool {
+  every position in 1..end {
+    every problem: Problem { not has_problem(chart, tokens, position, problem) }
+  }
+}
+
+// The position after the last token counts too, since that's where one may be missing.
+pub spec fn is_valid(chart: Chart, tokens: [Text]) -> Bool {
+  is_sound_before(chart, tokens, tokens.size + 2)
 }
