@@ -11,13 +11,13 @@ fn sample_chart() -> Chart {
   chart
 }
 
-fn expanded(route: Str) -> Text {
-  chart = sample_chart()
-  fixes = expand(chart, route.words().map(word => Text(word))) catch e {
-    return "{e.problem.code} {e.position}"
-  }
-
+fn expanded_on(chart: Chart, tokens: [Text]) -> Text {
+  fixes = expand(chart, tokens) catch e { return "{e.problem.code} {e.position}" }
   fixes.join(" ")
+}
+
+fn expanded(route: Str) -> Text {
+  expanded_on(sample_chart(), route.words().map(word => Text(word)))
 }
 
 test "a leg has the airway's fixes from its entry to its exit, in either direction" {
@@ -55,4 +55,89 @@ test "a route may have 500 fixes and no more" {
   longest = "A" + " J1 E J1 A".repeat(62) + " J1 D"
   expect expanded(longest).words().count() == 500
   expect expanded("{longest} J1 E") == "too-many-fixes 253"
+}
+
+// ## A plain model
+// It's written from README.md, and shares no code with `expand` or with its claims.
+
+// Walks the airway, and keeps what follows the entry. Returns none if it meets the exit first.
+fn model_walk(airway: [Name], entry: Str, exit: Str) -> List<Text>? {
+  var flown = List<Text>(), has_joined = false
+  for fix in airway {
+    if has_joined { flown.push(fix) }
+    if fix == exit { break }
+    if fix == entry { has_joined = true }
+  }
+
+  if has_joined { flown } else { none }
+}
+
+fn model_expanded(chart: Chart, tokens: [Text]) -> Text {
+  var flown = List<Text>(), airway: List<Name>? = none
+  for i, token in tokens {
+    here = flown.last() else ""
+    if i % 2 == 1 {
+      airway = chart.airways.get(token)
+      if airway is none and token != "DCT" { return "unknown-airway {i + 1}" }
+      if airway is some(fixes) and not fixes.any(fix => fix == here) { return "not-on-airway {i}" }
+      continue
+    }
+
+    if not chart.fixes.has(token) { return "unknown-fix {i + 1}" }
+    if token == here { return "same-fix {i + 1}" }
+    if airway is some(fixes) {
+      if not fixes.any(fix => fix == token) { return "not-on-airway {i + 1}" }
+      flown.append(
+        model_walk(fixes, here, token)
+          else model_walk(fixes.reversed(), here, token)
+          else panic("one way reaches the entry first")
+      )
+    } else {
+      flown.push(token)
+    }
+  }
+
+  if tokens.size < 3 or tokens.size % 2 == 0 { return "missing-token {tokens.size + 1}" }
+  flown.join(" ")
+}
+
+// Compares this route, and every longer one of up to five tokens.
+fn expect_model_agrees_from(chart: Chart, tokens: List<Text>) {
+  expect expanded_on(chart, tokens) == model_expanded(chart, tokens)
+
+  if tokens.size == 5 { return }
+  choices = if tokens.size % 2 == 0 { "A C E N S Z Y J1" } else { "J1 J2 DCT J9 C" }
+  for token in choices.words() { expect_model_agrees_from(chart, tokens + [Text(token)]) }
+}
+
+test "every short route, good or bad, agrees with the model" {
+  expect_model_agrees_from(sample_chart(), [])
+}
+
+// There are five fixes and three airways, so the last number of each is unknown.
+type FixNumber = Int where 0 <= it <= 5
+type WayNumber = Int where 0 <= it <= 3
+data Leg { airway: WayNumber?, exit: FixNumber }
+
+test "a long route over any airways agrees with the model" (
+  orders: [[u8; 5]; 3],
+  departure: FixNumber,
+  legs: List<Leg>,
+) {
+  var chart = Chart.new()
+  for fix in 0..5 { chart.add_fix("F{fix}", Point { x: 0, y: 0 }) }
+  for number, order in orders {
+    fixes = [0, 1, 2, 3, 4].sorted_by(fix => order[fix]).map(fix => Name("F{fix}"))
+    chart.add_airway("J{number}", fixes[..5 - number])
+  }
+
+  // A bad leg is compared and then left out, so that the route goes on growing.
+  var tokens: List<Text> = ["F{departure}"]
+  for leg in legs.first_items(100) {
+    way: Text = if leg.airway is some(number) { "J{number}" } else { "DCT" }
+    longer = tokens + [way, "F{leg.exit}"]
+    expected = model_expanded(chart, longer)
+    expect expanded_on(chart, longer) == expected
+    if expected.starts_with("F") { tokens = longer }
+  }
 }
