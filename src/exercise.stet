@@ -17,6 +17,24 @@ pub type Exercise {
   queues: Map<Name, Deque<Name>> = Map(),
   queue_changes: Int = 0,
 }
+  // Each sector has a queue, and nothing else has one.
+  claim every sector, _ in @chart.sectors { @queues.has(sector) }
+  claim every sector, _ in @queues { @chart.sectors.has(sector) }
+
+  // A queue has only strips that are due to its sector.
+  claim every sector, queue in @queues {
+    every callsign in queue {
+      @flights.get(callsign) is some(filed) and filed.is_due(sector)
+    }
+  }
+
+  // Each strip has a queue to go to, and is in it exactly once while it's due.
+  claim every callsign, filed in @flights {
+    every sector, _ in filed.strips {
+      @queues.get(sector) is some(queue)
+        and (if filed.is_due(sector) { queue.count(queued => queued == callsign) == 1 })
+    }
+  }
 
 pub Exercise is Bytes
 
@@ -54,11 +72,57 @@ pub fn Exercise.report(edit self, callsign: Name, fix: Name) -> Outcome {
   edit filed = @flights.get(callsign) else fail Refusal.unknown_flight
   outcome = filed.report(fix)
   if outcome is :accepted(released) {
-    for sector in released { @queues[sector].push_back(callsign) }
+    enqueue(edit @queues, released, callsign)
     @queue_changes += released.size
+    prove every sector: Name {
+      @flights[callsign].is_due(sector)
+        == ((old @flights)[callsign].is_due(sector) or released.has(sector))
+    }
+
+    prove every sector, queue in @queues {
+      every other in queue {
+        (old @queues)[sector].items().has(other) or (other == callsign and released.has(sector))
+      }
+    }
+
+    prove every sector, queue in @queues {
+      every other, _ in @flights {
+        queue.count(queued => queued == other)
+          == (old @queues)[sector].count(queued => queued == other)
+            + if other == callsign and released.has(sector) { 1 } else { 0 }
+      }
+    }
+
+    prove every sector in released {
+      (old @queues)[sector].count(queued => queued == callsign) == 0
+    }
   }
 
   outcome
+}
+
+// Puts the flight at the back of each of these sectors' queues.
+fn enqueue(edit queues: Map<Name, Deque<Name>>, sectors: [Name], callsign: Name) {
+  proved require every sector in sectors { queues.has(sector) and sectors.count_of(sector) == 1 }
+  claim is_enqueued(old queues, queues, sectors, callsign)
+
+  for i, sector in sectors {
+    invariant is_enqueued(old queues, queues, sectors[..i], callsign)
+
+    queues[sector].push_back(callsign)
+  }
+}
+
+spec fn is_enqueued(
+  before: Map<Name, Deque<Name>>,
+  after: Map<Name, Deque<Name>>,
+  sectors: [Name],
+  callsign: Name,
+) -> Bool {
+  (every sector, _ in after { before.has(sector) }) and every sector, was in before {
+    after.get(sector) is some(now)
+      and now.items() == was.items() + if sectors.has(sector) { [callsign] } else { [] }
+  }
 }
 
 // What a console receives.

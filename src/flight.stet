@@ -100,6 +100,11 @@ pub fn Flight.new(chart: Chart, take route: List<Name>) -> Flight {
 
 pub fn Flight.boundary_fix(self, strip: Strip) -> Name { @route[strip.boundary_index] }
 
+// Whether the flight has a strip for the sector that's released and not yet sent.
+pub spec fn Flight.is_due(self, sector: Name) -> Bool {
+  @strips.get(sector) is some(strip) and strip.status is :released and not strip.is_sent
+}
+
 // Marks a sector's strip as sent and returns it. Returns none if it may not be sent.
 pub fn Flight.send(edit self, sector: Name) -> Strip? {
   claim (result is not none)
