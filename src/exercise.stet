@@ -69,6 +69,26 @@ fn Exercise.strip_count(self) -> Int {
 }
 
 pub fn Exercise.report(edit self, callsign: Name, fix: Name) -> Outcome {
+  claim fails == not (old @flights).has(callsign)
+  claim if fails { identical(self, old self) }
+
+  // The report is for this flight alone.
+  claim if succeeds {
+    (@flights[callsign], result) == after_report((old @flights)[callsign], fix)
+  }
+
+  claim has_only_changed(old @flights, @flights, callsign)
+
+  // A strip joins the back of its sector's queue as it's released.
+  claim if succeeds {
+    is_enqueued(
+      old @queues,
+      @queues,
+      if result is :accepted(released) { released } else { [] },
+      callsign,
+    )
+  }
+
   edit filed = @flights.get(callsign) else fail Refusal.unknown_flight
   outcome = filed.report(fix)
   if outcome is :accepted(released) {
@@ -101,6 +121,22 @@ pub fn Exercise.report(edit self, callsign: Name, fix: Name) -> Outcome {
   outcome
 }
 
+// A claim can't call a method that edits, so this reports to a copy.
+fn after_report(take filed: Flight, fix: Name) -> (Flight, Outcome) {
+  outcome = filed.report(fix)
+  (filed, outcome)
+}
+
+spec fn has_only_changed(
+  before: Map<Name, Flight>,
+  after: Map<Name, Flight>,
+  callsign: Name,
+) -> Bool {
+  every other: Name {
+    other == callsign or identical(after.get(other), before.get(other))
+  }
+}
+
 // Puts the flight at the back of each of these sectors' queues.
 fn enqueue(edit queues: Map<Name, Deque<Name>>, sectors: [Name], callsign: Name) {
   proved require every sector in sectors { queues.has(sector) and sectors.count_of(sector) == 1 }
@@ -130,6 +166,42 @@ pub data Handoff { callsign: Name, sector: Name, boundary_fix: Name, route: List
 
 // Takes the sector's oldest released strip, if it has one.
 pub fn Exercise.hand_off(edit self, sector: Name) -> Handoff? {
+  claim fails == not @chart.sectors.has(sector)
+  claim if fails or result is none { identical(self, old self) }
+
+  // A console is never turned away while a strip is due to its sector.
+  claim if succeeds {
+    (result is none) == every _, filed in old @flights { not filed.is_due(sector) }
+  }
+
+  // It gets a strip for its own sector, which wasn't sent before and is now marked as sent, from a
+  // flight that has reported the boundary fix.
+  claim if succeeds and result is some(handoff) {
+    handoff.sector == sector
+      and (old @flights).get(handoff.callsign) is some(was)
+      and was.strips.get(sector) is some(strip)
+      and strip.boundary_index < was.passed
+      and not strip.is_sent
+      and @flights[handoff.callsign].strips[sector].is_sent
+      and handoff.boundary_fix == was.route[strip.boundary_index]
+      and handoff.route == was.route
+  }
+
+  // That strip was the first in its queue, and no other strip changes.
+  claim if succeeds and result is some(handoff) {
+    every other, was in old @queues {
+      was.items()
+        == (if other == sector { [handoff.callsign] } else { [] }) + @queues[other].items()
+    }
+  }
+
+  claim if succeeds and result is some(handoff) {
+    has_only_changed(old @flights, @flights, handoff.callsign)
+      and every other, was in (old @flights)[handoff.callsign].strips {
+        other == sector or @flights[handoff.callsign].strips.get(other) == was
+      }
+  }
+
   edit queue = @queues.get(sector) else fail Refusal.unknown_sector
   callsign = try queue.pop_front()
   @queue_changes += 1
