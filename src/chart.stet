@@ -19,18 +19,30 @@ pub type Chart {
   pub readonly airways: Map<Name, List<Name>> = Map(),
   pub readonly sectors: Map<Name, Boundary> = Map(),
 }
+  claim every method { @extends(old self) }
+
+// Whether this has all that the earlier chart had, unchanged.
+pub spec fn Chart.extends(self, earlier: Chart) -> Bool {
+  (every name, position in earlier.fixes { @fixes.get(name) == position })
+    and (every name, fixes in earlier.airways { @airways.get(name) == fixes })
+    and every name, boundary in earlier.sectors { @sectors.get(name) == boundary }
+}
 
 pub Chart is Bytes
 
 pub fn Chart.new() -> Chart { Chart {} }
 
 pub fn Chart.add_fix(edit self, name: Name, position: Point) {
+  claim if succeeds { @fixes.get(name) == position }
+
   if @fixes.has(name) { fail Refusal.exists }
   if @fixes.size >= max_fixes { fail Refusal.over_quota }
   @fixes[name] = position
 }
 
 pub fn Chart.add_airway(edit self, name: Name, fixes: [Name]) {
+  claim if succeeds { @airways.get(name) is some(airway) and airway == fixes }
+
   if name == direct or fixes.size < 2 { fail Refusal.bad_arguments }
   if @airways.has(name) { fail Refusal.exists }
   if @airways.size >= max_airways or fixes.size > max_fixes_per_airway { fail Refusal.over_quota }

@@ -36,9 +36,36 @@ pub type Exercise {
     }
   }
 
+  // No command changes what's loaded, or removes or replaces a flight. So a sent strip stays sent.
+  claim every method { @chart.extends(old @chart) }
+  claim every method {
+    every callsign, was in old @flights {
+      @flights.get(callsign) is some(now) and now.continues(was)
+    }
+  }
+
+  // Only a report moves a flight, and only a handoff marks a strip as sent.
+  claim every method except [report, hand_off] {
+    every callsign, was in old @flights { identical(@flights.get(callsign), was) }
+  }
+
+  // Every flight has the right strips for the chart as it is now. This isn't a claim on each value,
+  // because loading a snapshot would then test every leg against every sector.
+  claim every method {
+    if (old self).has_right_strips() { @has_right_strips() }
+  }
+
 pub Exercise is Bytes
 
-pub fn Exercise.new() -> Exercise { Exercise {} }
+pub spec fn Exercise.has_right_strips(self) -> Bool {
+  every _, filed in @flights { filed.has_right_strips(@chart) }
+}
+
+pub fn Exercise.new() -> Exercise {
+  claim result.has_right_strips()
+
+  Exercise {}
+}
 
 pub fn Exercise.add_fix(edit self, name: Name, position: Point) { @chart.add_fix(name, position) }
 
@@ -53,6 +80,28 @@ pub fn Exercise.add_sector(edit self, name: Name, corners: [Point]) {
 
 // Returns the expanded route.
 pub fn Exercise.file(edit self, callsign: Name, tokens: [Text]) -> List<Name> {
+  claim if fails { identical(self, old self) }
+  claim if succeeds {
+    result == route.fixes_up_to(@chart, tokens, tokens.size)
+      and @flights.get(callsign) is some(filed)
+      and filed.route == result
+      and filed.passed == 0
+      and filed.has_right_strips(@chart)
+  }
+
+  // With a new callsign, a valid route is filed if there's room, and a bad one gets its own fault.
+  spec may_add = not (old @flights).has(callsign) and old @flights.size < max_flights
+  spec spare_strips = max_strips - (old @flights).values().sum(filed => filed.strips.size)
+
+  claim if succeeds { route.is_valid(@chart, tokens) }
+  claim if may_add and route.expand(@chart, tokens) returns fixes {
+    succeeds == (Flight.new(@chart, fixes).strips.size <= spare_strips)
+  }
+
+  claim if may_add and route.expand(@chart, tokens) fails fault {
+    fails :bad_route(given) and given == fault
+  }
+
   if @flights.has(callsign) { fail Refusal.exists }
   if @flights.size >= max_flights { fail Refusal.over_quota }
   fixes = route.expand(@chart, tokens) catch fault { fail Refusal.bad_route(fault) }
@@ -63,6 +112,8 @@ pub fn Exercise.file(edit self, callsign: Name, tokens: [Text]) -> List<Name> {
 }
 
 fn Exercise.strip_count(self) -> Int {
+  claim result == @flights.values().sum(filed => filed.strips.size)
+
   var count = 0
   for _, filed in @flights { count += filed.strips.size }
   count
@@ -91,6 +142,10 @@ pub fn Exercise.report(edit self, callsign: Name, fix: Name) -> Outcome {
 
   edit filed = @flights.get(callsign) else fail Refusal.unknown_flight
   outcome = filed.report(fix)
+
+  // This step makes the proof that every flight keeps the right strips much quicker.
+  prove if (old @flights)[callsign].has_right_strips(@chart) { filed.has_right_strips(@chart) }
+
   if outcome is :accepted(released) {
     enqueue(edit @queues, released, callsign)
     @queue_changes += released.size
@@ -197,6 +252,7 @@ pub fn Exercise.hand_off(edit self, sector: Name) -> Handoff? {
 
   claim if succeeds and result is some(handoff) {
     has_only_changed(old @flights, @flights, handoff.callsign)
+      and @flights[handoff.callsign].passed == (old @flights)[handoff.callsign].passed
       and every other, was in (old @flights)[handoff.callsign].strips {
         other == sector or @flights[handoff.callsign].strips.get(other) == was
       }

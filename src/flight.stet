@@ -29,11 +29,7 @@ pub type Flight {
   }
 
   // Nothing makes a sent strip unsent, so it can't be sent again.
-  claim every method {
-    every sector, was in old @strips {
-      @strips.get(sector) is some(now) and (now.is_sent or not was.is_sent)
-    }
-  }
+  claim every method { @continues(old self) }
 
 pub Flight is Bytes
 
@@ -67,7 +63,20 @@ spec fn are_at_first_crossings(
 // Whether each sector that the flight enters has a strip, at the fix before its first crossing, and
 // no other sector has one.
 pub spec fn Flight.has_right_strips(self, chart: Chart) -> Bool {
-  are_at_first_crossings(@strips, chart, @route, @route.size - 1)
+  (every fix in @route { chart.fixes.has(fix) })
+    and are_at_first_crossings(@strips, chart, @route, @route.size - 1)
+}
+
+// Whether this is the earlier flight, with the same route and strips, and nothing undone.
+pub spec fn Flight.continues(self, earlier: Flight) -> Bool {
+  @route == earlier.route
+    and @passed >= earlier.passed
+    and (every sector, _ in @strips { earlier.strips.has(sector) })
+    and every sector, was in earlier.strips {
+      @strips.get(sector) is some(now)
+        and now.boundary_index == was.boundary_index
+        and (now.is_sent or not was.is_sent)
+    }
 }
 
 // Makes a strip for each sector that the route enters, at the first leg that does.
