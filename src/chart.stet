@@ -19,6 +19,9 @@ pub type Chart {
   pub readonly airways: Map<Name, List<Name>> = Map(),
   pub readonly sectors: Map<Name, Boundary> = Map(),
 }
+  claim every _, airway in @airways {
+    every fix in airway { @fixes.has(fix) }
+  }
   claim every method { @extends(old self) }
 
 // Whether this has all that the earlier chart had, unchanged.

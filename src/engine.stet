@@ -60,6 +60,9 @@ pub fn hand_off(sector: Name) -> Handoff? {
 }
 
 fn apply(edit exercise: Exercise, command: Command) -> Answer {
+  // A panic here would end the server for every console.
+  claim never panics except [exercise.count_changes]
+
   match command {
     :add_fix(name, position) => {
       exercise.add_fix(name, position)
@@ -80,6 +83,8 @@ fn apply(edit exercise: Exercise, command: Command) -> Answer {
 }
 
 fn answer_query(exercise: Exercise, query: Query) -> QueryResult {
+  claim never panics
+
   match query {
     :strips(status) => :strips(exercise.list_strips(status))
     :backlog => :backlog(exercise.backlog())

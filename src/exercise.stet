@@ -112,6 +112,7 @@ pub fn Exercise.file(edit self, callsign: Name, tokens: [Text]) -> List<Name> {
 }
 
 fn Exercise.strip_count(self) -> Int {
+  proved require @flights.size <= max_flights
   claim result == @flights.values().sum(filed => filed.strips.size)
 
   var count = 0
@@ -148,7 +149,7 @@ pub fn Exercise.report(edit self, callsign: Name, fix: Name) -> Outcome {
 
   if outcome is :accepted(released) {
     enqueue(edit @queues, released, callsign)
-    @queue_changes += released.size
+    count_changes(edit @queue_changes, released.size)
     prove every sector: Name {
       @flights[callsign].is_due(sector)
         == ((old @flights)[callsign].is_due(sector) or released.has(sector))
@@ -260,11 +261,18 @@ pub fn Exercise.hand_off(edit self, sector: Name) -> Handoff? {
 
   edit queue = @queues.get(sector) else fail Refusal.unknown_sector
   callsign = try queue.pop_front()
-  @queue_changes += 1
+  count_changes(edit @queue_changes, 1)
   edit filed = @flights[callsign]
   strip = filed.send(sector) else panic("a queued strip is released and not yet sent")
+
+  // This step makes the proof that every flight keeps the right strips much quicker.
+  prove if (old @flights)[callsign].has_right_strips(@chart) { filed.has_right_strips(@chart) }
+
   Handoff { callsign, sector, boundary_fix: filed.boundary_fix(strip), route: filed.route }
 }
+
+// A strip joins a queue once and leaves it once, so the quotas keep this far from overflowing.
+fn count_changes(edit count: Int, more: Size) { count += more }
 
 // How many strips each sector has yet to take. Of two backlogs, the newer has the higher version.
 pub data Backlog { version: Int = 0, sizes: Map<Name, Size> = Map() }

@@ -81,6 +81,8 @@ pub spec fn Flight.continues(self, earlier: Flight) -> Bool {
 
 // Makes a strip for each sector that the route enters, at the first leg that does.
 pub fn Flight.new(chart: Chart, take route: List<Name>) -> Flight {
+  proved require every fix in route { chart.fixes.has(fix) }
+  claim never panics
   claim result.route == old route and result.passed == 0
   claim result.has_right_strips(chart)
   claim every _, strip in result.strips { strip.status is :pending }

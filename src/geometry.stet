@@ -28,14 +28,20 @@ fn Extent.overlaps(self, other: Extent) -> Bool {
     and other.low.y <= @high.y
 }
 
+// With many more, an outline's area could overflow as it's added up.
+const max_corners = 1_000_000
+
 // A sector's outline, which never touches or crosses itself. The outline is part of the sector.
 // Its corners are kept counterclockwise, so the sector lies to the left of each edge.
 pub type Boundary { corners: List<Point>, extent: Extent }
+  claim @corners.size >= 3
 
 pub Boundary is Bytes
 
 // The corners may go round either way. Returns none if they don't make such an outline.
 pub fn Boundary.through(corners: [Point]) -> Boundary? {
+  proved require corners.size <= max_corners
+
   if corners.size < 3 or touches_itself(corners) { return none }
   area = twice_signed_area(corners)
   if area == 0 { return none }
@@ -48,6 +54,9 @@ pub fn Boundary.through(corners: [Point]) -> Boundary? {
 // Whether the straight leg from `start` to `end` ever arrives in the sector from outside it. It
 // needn't end there, and just touching the outline counts.
 pub fn Boundary.is_entered(self, start: Point, end: Point) -> Bool {
+  claim never panics
+  claim terminates
+
   // Most legs are nowhere near most sectors.
   if not @extent.overlaps(Extent.around([start, end])) { return false }
 
@@ -94,8 +103,15 @@ fn touches_itself(corners: [Point]) -> Bool {
 
 // This is positive if the corners go counterclockwise.
 fn twice_signed_area(corners: [Point]) -> Int {
+  proved require corners.size <= max_corners
+
   var total = 0
-  for i, corner in corners { total += side(corners[0], corner, corner_after(corners, i)) }
+  for i, corner in corners {
+    invariant total.abs() <= i * 8_000_000_000_000
+
+    total += side(corners[0], corner, corner_after(corners, i))
+  }
+
   total
 }
 

@@ -28,6 +28,10 @@ pub fn expand(chart: Chart, tokens: [Text]) -> List<Name> fails BadRoute {
 
   claim if succeeds { result == fixes_up_to(chart, tokens, tokens.size) }
 
+  claim if succeeds {
+    every fix in result { chart.fixes.has(fix) }
+  }
+
   // The flight goes somewhere, and it starts and ends where its author said.
   claim if succeeds {
     2 <= result.size <= max_fixes
@@ -55,6 +59,7 @@ pub fn expand(chart: Chart, tokens: [Text]) -> List<Name> fails BadRoute {
   loop {
     invariant entry_position % 2 == 1 and 1 <= entry_position <= tokens.size
     invariant fixes == fixes_up_to(chart, tokens, entry_position)
+    invariant every fix in fixes { chart.fixes.has(fix) }
     invariant is_sound_before(chart, tokens, entry_position)
     invariant fixes.size <= max_fixes and chart.fixes.has(tokens[entry_position - 1])
     invariant entry_position == 1
@@ -78,8 +83,13 @@ pub fn expand(chart: Chart, tokens: [Text]) -> List<Name> fails BadRoute {
 
 // Returns the fixes after a leg's entry, up to and including its exit.
 fn expand_leg(chart: Chart, tokens: [Text], entry_position: Int) -> List<Name> fails BadRoute {
+  proved require 1 <= entry_position <= tokens.size
   claim if succeeds {
-    1 <= entry_position <= tokens.size - 2
+    every fix in result { chart.fixes.has(fix) }
+  }
+
+  claim if succeeds {
+    entry_position <= tokens.size - 2
       and result == leg_fixes(
         chart,
         tokens[entry_position - 1],
@@ -114,17 +124,23 @@ fn stretch(airway: [Name], from: Size, to: Size) -> List<Name> {
 }
 
 fn exit_at(chart: Chart, tokens: [Text], position: Int, entry: Name) -> Name fails BadRoute {
+  proved require position >= 1
+
   exit = fix_at(chart, tokens, position)
   if exit == entry { fail BadRoute { problem: :same_fix, position } }
   exit
 }
 
 fn fix_at(chart: Chart, tokens: [Text], position: Int) -> Name fails BadRoute {
+  proved require position >= 1
+
   if Name.of(token_at(tokens, position)) is some(name) and chart.fixes.has(name) { return name }
   fail BadRoute { problem: :unknown_fix, position }
 }
 
 fn token_at(tokens: [Text], position: Int) -> Str fails BadRoute {
+  proved require position >= 1
+
   tokens.get(position - 1) else fail BadRoute { problem: :missing_token, position }
 }
 
