@@ -25,6 +25,9 @@ pub fn WaitingRoom.new() -> WaitingRoom { WaitingRoom {} }
 
 fn WaitingRoom.update(edit self, take backlog: Backlog) {
   // Several tasks fetch the backlog, and a slow one mustn't put back an older copy.
+  claim @backlog
+    == if (old backlog).version > old @backlog.version { old backlog } else { old @backlog }
+
   if backlog.version <= @backlog.version { return }
   @backlog = backlog
   for sector, _ in @backlog.sizes { @waiting.wake(sector, turns(@backlog, sector)) }
@@ -38,6 +41,9 @@ fn WaitingRoom.answer_waiter(edit self, sector: Name, query: waiters.Query) -> w
 // A sector's consoles take strips one at a time, so the one that has waited longest gets the
 // oldest.
 fn turns(backlog: Backlog, sector: Name) -> Size {
+  claim result <= 1
+  claim (result == 0) == ((backlog.sizes.get(sector) else 0) == 0)
+
   if backlog.sizes.get(sector) is some(size) and size > 0 { 1 } else { 0 }
 }
 

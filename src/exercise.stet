@@ -55,6 +55,14 @@ pub type Exercise {
     if (old self).has_right_strips() { @has_right_strips() }
   }
 
+  // Consoles ignore a backlog that's no newer than theirs, so they'd miss an uncounted change.
+  claim every method {
+    @queue_changes > old @queue_changes
+      or (@queue_changes == old @queue_changes and every sector, queue in @queues {
+        queue.size == ((old @queues).get(sector)?.size else 0)
+      })
+  }
+
 pub Exercise is Bytes
 
 pub spec fn Exercise.has_right_strips(self) -> Bool {
@@ -278,6 +286,9 @@ fn count_changes(edit count: Int, more: Size) { count += more }
 pub data Backlog { version: Int = 0, sizes: Map<Name, Size> = Map() }
 
 pub fn Exercise.backlog(self) -> Backlog {
+  claim result.version == @queue_changes
+  claim every sector: Name { result.sizes.get(sector) == @queues.get(sector)?.size }
+
   var sizes = Map<Name, Size>()
   for sector, queue in @queues { sizes[sector] = queue.size }
   Backlog { version: @queue_changes, sizes }
