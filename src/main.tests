@@ -130,6 +130,7 @@ test "skipping a boundary fix holds its strip until that fix is reported" {
     expect strips() == ["EB1 MID C held", "EB1 EAST F pending"]
 
     expect report("EB1 G") == "ERR skips-boundary held MID EAST"
+    expect since.was_logged(`strip held flight="EB1" sector="EAST" report="G"`)
     expect report("EB1 B") == "OK"
     expect strips("held") == ["EB1 MID C held", "EB1 EAST F held"]
     expect report("EB1 C") == "OK released MID"
@@ -202,6 +203,13 @@ test "a console waits for as long as it takes, and gets its strip at the release
   })
 }
 
+test "a console that doesn't wait still gets a strip whose release was just confirmed" {
+  with_flights(["EB1 C J1 D"], () => {
+    reply = simulate(only: [], () => send("mid", "REPORT EB1 C\nNEXT MID 0"))
+    expect reply == "OK released MID\nSTRIP EB1 MID AFTER C ROUTE C D"
+  })
+}
+
 test "a wait with a time limit ends with no strip" {
   with_flights([], () => {
     expect send("mid", "NEXT MID 8") == ""
@@ -252,10 +260,28 @@ test "a line that isn't a command closes the connection, and the lines after it 
   })
 }
 
-test "a command that can't be saved has no effect" {
+test "a line that isn't text closes the connection" {
+  with_server(() => {
+    reply = write_bytes("stranger", concat(["FIX ", [u8(0xff)], " 0,0\n"]), 1s)
+    expect reply.bytes() == "ERR unknown-command\n" and reply.is_closed()
+  })
+}
+
+test "a silent connection is kept for an hour, and then closed" {
+  with_server(() => {
+    expect send("author", "FIX A 0,0") == "OK"
+    wait(58m)
+    expect not write_bytes("author", "", 1s).is_closed()
+    wait(4m)
+    expect write_bytes("author", "", 1s).is_closed()
+  })
+}
+
+test "a command that can't be saved has no effect, and the lines after it aren't run" {
   with_server(() => {
     set_disk_fault(:full)
-    expect send("first", "FIX A 0,0") == "ERR down"
+    reply = write_bytes("first", "FIX A 0,0\nFIX B 0,0\n", 5s)
+    expect reply.bytes() == "ERR down\n" and reply.is_closed()
     set_disk_fault(:ok)
     wait(10s)
     expect send("second", "FIX A 0,0") == "OK"
@@ -325,6 +351,19 @@ test "a console that can't be served while the disk is full doesn't use up the s
     set_disk_fault(:ok)
     wait(10s)
     expect send("mid-again", "NEXT MID") == "STRIP EB1 MID AFTER C ROUTE C D"
+  })
+}
+
+test "a console that waits through a disk failure gets its strip afterwards" {
+  with_flights(["EB1 C J1 D"], () => {
+    expect send("mid", "NEXT MID") == ""
+    set_disk_fault(:full)
+    expect report("EB1 C") == "ERR down"
+    expect receive("mid") == ""
+    set_disk_fault(:ok)
+    wait(10s)
+    expect send("simulator-again", "REPORT EB1 C") == "OK released MID"
+    expect receive("mid") == "STRIP EB1 MID AFTER C ROUTE C D"
   })
 }
 
