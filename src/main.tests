@@ -1,9 +1,12 @@
 // These tests run the real main on a simulated network, disk and clock.
 import tasks
 import server/scenarios {
-  checkpoint, close, power_loss, send_sigterm, set_disk_fault, start, start_build, wait,
+  checkpoint, close, kill, power_loss, send_sigterm, set_disk_fault, start, start_build, wait,
   write_bytes,
 }
+import ./exercise { Exercise }
+import ./names { Name }
+import ./requests
 import ./sample
 
 with scenarios
@@ -400,5 +403,103 @@ test "every kind of state comes back from the snapshot that a shutdown takes" {
     expect report("EB1 C") == "ERR repeated"
     expect send("author", "FILE EB2 B J1 D") == "OK B C D"
     expect report("EB2 D") == "ERR skips-boundary held MID"
+  })
+}
+
+// ## Any history
+// An Exercise's rules are proved, so the server has to answer as one that stays in memory does.
+
+type FlightNumber = Int where 0 <= it < 3
+type FixNumber = Int where 0 <= it < 4
+type SectorNumber = Int where 0 <= it < 3
+type Restart = after_kill | after_power_loss | after_shutdown
+type Action = report(FlightNumber, FixNumber) | next(SectorNumber) | restart(Restart)
+
+const sector_names: List<Name> = ["WEST", "MID", "EAST"]
+const reported_fixes: List<Name> = ["C", "D", "F", "G"]  // Each is beside a boundary.
+const routes: List<Text> = ["A J1 H", "H J1 A", "C DCT G J1 C"]
+
+fn sample_exercise() -> Exercise {
+  var exercise = Exercise.new()
+  for line in sample.airspace {
+    match requests.parse(line) {
+      :command(:add_fix(name, position)) => exercise.add_fix(name, position)
+      :command(:add_airway(name, fixes)) => exercise.add_airway(name, fixes)
+      :command(:add_sector(name, corners)) => exercise.add_sector(name, corners)
+      else => panic("the sample only loads an airspace")
+    }
+  }
+
+  for number, route in routes {
+    _ = exercise.file("P{number}", route.words().map(word => Text(word)))
+  }
+
+  exercise
+}
+
+fn expect_same_report(edit exercise: Exercise, callsign: Name, fix: Name) {
+  (answer, label, sectors): (Text, Str, List<Name>) = match exercise.report(callsign, fix) {
+    :accepted(released) => ("OK", "released", released)
+    :rejected(fault, held) => ("ERR {fault.code}", "held", held)
+  }
+
+  expect report("{callsign} {fix}")
+    == if sectors.is_empty() { answer } else { "{answer} {label} {sectors.join(" ")}" }
+}
+
+// Returns whether the sector had a strip.
+fn expect_same_handoff(edit exercise: Exercise, sector: Name) -> Bool {
+  reply = send("console", "NEXT {sector} 0")
+  strip = exercise.hand_off(sector) else {
+    expect reply == "NONE"
+    return false
+  }
+
+  expect reply
+    == "STRIP {strip.callsign} {sector} AFTER {strip.boundary_fix} ROUTE {strip.route.join(" ")}"
+  true
+}
+
+fn restart(how: Restart) {
+  match how {
+    :after_kill => kill()
+    :after_power_loss => power_loss()
+    :after_shutdown => send_sigterm()
+  }
+
+  start([])
+  for connection in ["simulator", "console", "instructor"] {
+    expect receive(connection) == ""  // This also opens one that's unused, so it can be closed.
+    close(connection)
+  }
+}
+
+test "through any restarts, the server answers as an exercise in memory does" (
+  actions: [Action; 16],
+) {
+  set_time_limit(120s)
+  with_flights([], () => {
+    var exercise = sample_exercise()
+    for number, route in routes {
+      expect send("author", "FILE P{number} {route}").starts_with("OK ")
+    }
+
+    for action in actions {
+      match action {
+        :report(number, fix) => expect_same_report(edit exercise, "P{number}", reported_fixes[fix])
+        :next(sector) => _ = expect_same_handoff(edit exercise, sector_names[sector])
+        :restart(how) => restart(how)
+      }
+
+      expect strips() == exercise.list_strips(none).map(strip => {
+        sent = if strip.is_sent { " sent" } else { "" }
+        "{strip.callsign} {strip.sector} {strip.boundary_fix} {strip.status.name}{sent}"
+      })
+    }
+
+    // The order of the strips that are left shows only as they're taken.
+    for sector in sector_names {
+      while expect_same_handoff(edit exercise, sector) {}
+    }
   })
 }
