@@ -333,6 +333,17 @@ test "whatever fails, a strip isn't sent twice or early, and one that's lost is 
   })
 }
 
+test "whatever fails, a console isn't left waiting for a strip that's released" {
+  with_flights(["EB1 C J1 D"], () => {
+    expect send("mid", "NEXT MID") == ""
+    _ = simulate(() => report("EB1 C"))
+    reply = write_bytes("mid", "", 60s)
+    if reply.bytes().is_empty() and not reply.is_closed() {
+      expect strips() == ["EB1 MID C pending"]
+    }
+  })
+}
+
 test "whatever fails, a confirmed flight and a confirmed hold are kept" {
   with_flights([], () => {
     (filed, reported) = simulate(() => (send("author", "FILE EB1 C J1 D"), report("EB1 D")))
