@@ -158,6 +158,8 @@ pub fn Exercise.report(edit self, callsign: Name, fix: Name) -> Outcome {
   if outcome is :accepted(released) {
     enqueue(edit @queues, released, callsign)
     count_changes(edit @queue_changes, released.size)
+
+    // The strips that have become due are the ones that were queued, and none was queued before.
     prove every sector: Name {
       @flights[callsign].is_due(sector)
         == ((old @flights)[callsign].is_due(sector) or released.has(sector))
@@ -269,6 +271,12 @@ pub fn Exercise.hand_off(edit self, sector: Name) -> Handoff? {
 
   edit queue = @queues.get(sector) else fail Refusal.unknown_sector
   callsign = try queue.pop_front()
+
+  // The flight was in the queue only once, so the strips that are left stay due.
+  prove every other in queue {
+    other != callsign and (old @queues)[sector].items().has(other)
+  }
+
   count_changes(edit @queue_changes, 1)
   edit filed = @flights[callsign]
   strip = filed.send(sector) else panic("a queued strip is released and not yet sent")
