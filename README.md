@@ -76,22 +76,51 @@ The **quotas** are 10,000 fixes, 2,000 airways, 100 sectors of up to 200 corners
 takes about 300 MB of memory.
 
 ## What's proved
-These are about one flight's strips, given their boundary fixes:
-- A strip is released exactly when its boundary fix is reported in order, and only a released strip
-  can be marked as sent. It can be marked only once.
-- A report of the next fix is always accepted. One that goes backwards or skips a boundary fix is
-  rejected and holds the strip. No rejected report moves the flight or releases anything.
+The proofs are about the exercise in memory, from a parsed command to its answer. They stop short of
+the connection and the disk.
 
-And these are about routes:
-- No route is accepted that joins or leaves an airway at a fix that isn't on it, and a
-  `not-on-airway` rejection gives the position of such a fix.
-- The stretch between two places on an airway has exactly the fixes from one to the other, in order.
+**Routes**
+- Every valid route is accepted, and no other. It expands to its departure fix and then, leg by leg,
+  the airway's fixes up to the exit in order, or just the exit for `DCT`.
+- A rejection gives the position of the first token that has a problem, and a problem that it has.
+- A valid route with a new callsign is filed, with exactly those fixes, if the quotas have room.
+
+**Which strips a flight has**
+- It has one for each sector that one of its legs enters, at the fix before the first such leg, and
+  no others. That stays true whatever is loaded later. Whether a leg enters a sector is only tested.
+- No command changes or removes what's loaded or filed, or moves a strip's boundary fix.
+
+**Reports**
+- A strip is released exactly when its boundary fix is reported in order, and it stays released.
+- A report of the next fix is accepted, and so is one further on that skips no boundary fix.
+- Any other is rejected for the reason in the table above, and holds exactly the strips that the
+  table gives. No rejected report moves the flight or releases anything.
+- The answer names each strip that the report released or held, once. No other strip changes, in
+  that flight or any other.
+
+**Handoffs**
+- A sector's queue has each of its strips that's released and not yet sent, once, and nothing else.
+  Strips join it at the back as they're released.
+- A handoff takes the first strip in that sector's queue, with its own flight's boundary fix and
+  route. It finds none only if no strip is due there.
+- That strip's boundary fix has been reported, and it hasn't been sent before. It's marked as sent,
+  no other strip changes, and no command removes the mark.
+
+No command or listing can make these rules panic, which would end the server. That leaves out
+running out of memory, and an overflow of the 64-bit count of changes to the queues.
+
+## What's checked at run time
+A snapshot is refused as it's loaded if its queues don't match its strips, or its strips don't match
+how far their flights have reported. That adds about a second to a start if all 50,000 strips are
+waiting in ten queues.
 
 ## What's only tested
-- Joining those stretches into a whole route, and finding the sectors that it enters and their
-  boundary fixes. Both are compared with plain models.
-- That each released strip reaches a console of the right sector, in order. Each handoff also checks
-  at run time that its strip is released and not yet sent.
+- Whether a leg enters a sector, and whether a sector's corners make a boundary. Both are compared
+  with plain models on a small grid.
+- That the server passes each request to those rules and writes their answer. It's compared with an
+  exercise in memory, through generated reports, handoffs and restarts.
+- That a waiting console is woken for its strip, and that a sector's consoles are served in line.
 - That nothing confirmed is lost, and no strip is sent twice, through crashes, power failures and a
   failing disk.
-- The protocol, the listings, the log and the quotas.
+- Which fixes, airways and sectors are refused, the listings, the log, the timeouts and the sizes of
+  the quotas.
