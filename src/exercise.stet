@@ -155,6 +155,11 @@ pub fn Exercise.report(edit self, callsign: Name, fix: Name) -> Outcome {
   // This step makes the proof that every flight keeps the right strips much quicker.
   prove if (old @flights)[callsign].has_right_strips(@chart) { filed.has_right_strips(@chart) }
 
+  // What's queued already stays due.
+  prove every sector, queue in old @queues {
+    every other in queue { @flights.get(other) is some(now) and now.is_due(sector) }
+  }
+
   if outcome is :accepted(released) {
     enqueue(edit @queues, released, callsign)
     count_changes(edit @queue_changes, released.size)
