@@ -400,6 +400,18 @@ test "a report that's saved after its client has left still wakes the console" {
   })
 }
 
+test "a console that hangs up while its strip's release is being saved doesn't use it up" {
+  with_flights(["EB1 C J1 D"], () => {
+    set_disk_fault(:slow(1s))
+    expect write_bytes("simulator", "REPORT EB1 C\n", 100ms).bytes() == ""
+    expect write_bytes("gone", "NEXT MID\n", 100ms).bytes() == ""
+    close("gone")
+    wait(5s)
+    expect strips() == ["EB1 MID C released"]
+    expect send("mid", "NEXT MID") == "STRIP EB1 MID AFTER C ROUTE C D"
+  })
+}
+
 test "every kind of state comes back from the snapshot that a shutdown takes" {
   with_flights(["EB1 A J1 H", "WB1 H J1 A"], () => {
     _ = report("EB1 C\nREPORT WB1 G\nREPORT EB1 A")
