@@ -429,6 +429,61 @@ test "every kind of state comes back from the snapshot that a shutdown takes" {
   })
 }
 
+// ## Consoles that come and go
+
+table Ask     | request: Str         | wanted: Int {
+  unlimited   | "NEXT MID"           | 1
+  limited     | "NEXT MID 600"       | 1
+  two_at_once | "NEXT MID\nNEXT MID" | 2
+}
+
+// An early console asks before the server gets busy. One that leaves does so while it's busy.
+data Visit { ask: Ask, is_early: Bool, leaves: Bool }
+type DueEarly = Int where 0 <= it <= 3
+
+// Sends this on the console's connection, and returns the lines that arrive.
+fn exchange(console: Int, text: Str) -> List<Text> {
+  reply = write_bytes("console-{console}", text, 100ms).bytes().utf8_lossy()
+  reply.lines().map(line => Text(line))
+}
+
+test "whichever consoles hang up on a busy server, its strips go to those that are there" (
+  visits: [Visit; 4],
+  due_early: DueEarly,
+) {
+  flights = 4
+  with_flights(["P0 C J1 D", "P1 C J1 D", "P2 C J1 D", "P3 C J1 D"], () => {
+    var received = List.filled(visits.size, List<Text>())
+    for i in 0..due_early { expect report("P{i} C") == "OK released MID" }
+    for i, visit in visits {
+      if visit.is_early { received[i].append(exchange(i, "{visit.ask.request}\n")) }
+    }
+
+    // The server is busy until it has saved the first of these reports.
+    set_disk_fault(:slow(5s))
+    for i in due_early..flights { _ = write_bytes("simulator", "REPORT P{i} C\n", 100ms) }
+    for i, visit in visits {
+      if not visit.is_early { received[i].append(exchange(i, "{visit.ask.request}\n")) }
+      if visit.leaves { close("console-{i}") }
+    }
+
+    set_disk_fault(:ok)
+    wait(10s)
+    var wanted = 0
+    for i, visit in visits {
+      if not visit.leaves { received[i].append(exchange(i, "")) }
+      wanted += if visit.leaves { received[i].size } else { visit.ask.wanted }
+    }
+
+    // The oldest strips have each reached one console, and the rest are still there to be taken.
+    taken = min(wanted, flights)
+    expect received.flat_map(lines => lines).sorted()
+      == List.filled_by(taken, i => "STRIP P{i} MID AFTER C ROUTE C D")
+    expect strips()
+      == List.filled_by(flights, i => "P{i} MID C released{if i < taken { " sent" } else { "" }}")
+  })
+}
+
 // ## Any history
 // An Exercise's rules are proved, so the server has to answer as one that stays in memory does.
 
