@@ -40,5 +40,4 @@
 - A rejected report never takes back a strip that's already released.
 - A released strip waits until a console takes it, and a sector's strips go out in the order of
   their release. If a sector has several consoles, only the one that has waited longest gets it.
-- A console that closes its sending side while it waits loses its place.
 - A connection is closed after an hour of silence, unless it's a console that's waiting.

@@ -64,6 +64,10 @@ it releases the strip. Other fixes may go unreported. A rejected **report** gets
 | `ERR repeated` | It's the last fix reported | Nothing |
 | `ERR off-route` | It isn't on the route | Nothing |
 
+A **console** has to keep its connection open until `NEXT` is answered. If it hangs up, or just
+closes its sending side, it loses its place, gets no reply and takes no strip. Only `NEXT sector 0`
+is served regardless, so use that in a piped script.
+
 Rejected routes and held strips are logged to standard error.
 
 These **errors** change nothing: `ERR bad-arguments`, `exists`, `unknown-fix name`, `repeated-fix

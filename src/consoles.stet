@@ -4,6 +4,7 @@
 // So this keeps a copy of each queue's size. The copy only decides when a console tries to take a
 // strip. The engine decides whether it gets one.
 import error
+import tasks
 import server/listener
 import server/state_machine
 import server/waiters
@@ -73,6 +74,10 @@ pub fn next_strip(
   if not backlog.sizes.has(sector) { fail Refusal.unknown_sector }
   Consoles.update(backlog)
 
+  // On a busy server the console may have left by now, and the line wouldn't notice if a strip is
+  // ready. A client that has only closed its sending side looks the same, so it can ask with 0s.
+  if timeout > 0s and has_hung_up(edit connection) { fail listener.EndReason.closed }
+
   attempt = try waiters.wait_in_queue(
     edit connection,
     [sector],
@@ -86,6 +91,10 @@ pub fn next_strip(
     :taken(handoff) => handoff
     :failed(failure) => fail failure
   }
+}
+
+fn has_hung_up(edit connection: listener.Connection) -> Bool {
+  connection.wait_for(tasks.Notify.new(), 0s, () => false) is :peer_closed
 }
 
 fn try_to_take(sector: Name) -> Attempt? {

@@ -79,3 +79,35 @@ test "each console gets its strips as the flights reach their boundary fixes" {
   expect test_peers.describe_differences(expected, received, 100, outcome.traffic) == ""
   expect outcome.unfinished_steps.is_empty()
 }
+
+// Sends the lines and closes its sending side at once, as a piped script does.
+fn piped(name: Str, at: Int, lines: Str) -> Client {
+  var client = scripted(name, [(at, lines)])
+  client.steps.push(Step { action: :shutdown })
+  client
+}
+
+test "a client that has closed its sending side takes a strip only if it asks not to wait" {
+  clients = [
+    scripted("author", [(1, sample.airspace.join("\n")), (2, "FILE EB1 C J1 D\nREPORT EB1 C")]),
+    piped("waits", 3, "NEXT MID"),
+    piped("polls", 4, "NEXT MID 0"),
+  ]
+
+  var received = List<Text>()
+  _ = with_peers(
+    10s,
+    [],
+    clients,
+    (event, unread) => {
+      while test_peers.read_line(edit unread) is some(line) {
+        if event.peer != "author" { received.push("{event.peer}: {line.utf8_lossy()}") }
+      }
+
+      []
+    },
+    () => main.main(),
+  )
+
+  expect received == ["polls: STRIP EB1 MID AFTER C ROUTE C D"]
+}
