@@ -381,6 +381,18 @@ test "a console that waits through a disk failure gets its strip afterwards" {
   })
 }
 
+test "a report that's only saved once the disk recovers still wakes the console" {
+  with_flights(["EB1 C J1 D"], () => {
+    expect send("mid", "NEXT MID") == ""
+    set_disk_fault(:error)
+    expect report("EB1 C") == "ERR down"
+    wait(each(0s, 1m))
+    expect receive("mid") == ""
+    set_disk_fault(:ok)
+    expect write_bytes("mid", "", 3s).bytes() == "STRIP EB1 MID AFTER C ROUTE C D\n"
+  })
+}
+
 test "a strip isn't kept back by the requests that follow it" {
   with_flights(["EB1 C J1 D", "EB2 C J1 D"], () => {
     expect report("EB1 C") == "OK released MID"
