@@ -10,15 +10,26 @@
 - **Does the departure sector get a strip?** Here it doesn't, since the flight crosses no boundary
   to get there. It gets one if the flight leaves and comes back.
 - **Is a lost strip better than a repeated one?** The spec says "at most once", so a strip is saved
-  as sent before it's written to the console. If the connection or the server fails just then, the
-  console never sees it, and the instructor's list shows it as sent.
+  as sent before it's written to the console. The console never sees it, and the instructor's list
+  shows it as sent, if the connection, the server or the disk fails just then. The same goes for a
+  console that has lost its network unnoticed, or hung up after `NEXT sector 0`. The alternative is
+  for consoles to confirm each strip, and to be sent it again until they do.
+- **Which visit does a report mean, if a route comes back to a fix?** Here it's the later visit only
+  if that's the very next fix. So on `A J1 H J1 A`, one missed report on the way back makes every
+  later one `backwards`, and holds the next strip until the missed fix is reported. And on the fixes
+  `A B A E`, a report of A that's sent again after B is taken for the second visit, and may release
+  a strip early. The alternative is for a report to give the fix's position in the route.
+- **Is a flight on a boundary in both sectors?** Here it is. So one that departs from a fix on the
+  line between two sectors gives neither a strip. One that touches a boundary and turns back gives
+  that sector a strip, and no second one when it later flies in. The alternative is to count only a
+  leg that reaches a sector's inside.
 - **Who may do what?** The spec names roles but no sign-in, so every client may use every command.
 
 ## Rules that must always hold
 1. No sector gets a flight's strip before the flight has reported the fix before the crossing.
 2. No sector gets the same flight's strip twice, even after a crash.
 3. Every sector that a flight enters has a strip for it, which is released as soon as that fix is
-   reported. No other sector has one.
+   reported in order. No other sector has one.
 4. A report that goes backwards or skips a boundary fix is rejected and holds the strip. It never
    moves the flight or releases anything.
 5. An airway leg has exactly the airway's fixes from its entry to its exit, in order. A route that
@@ -28,16 +39,14 @@
 ## Other rules
 - A flight flies straight from fix to fix, and enters any sector that such a leg reaches from
   outside, even if it has no fix there or only touches the boundary.
-- A boundary is part of its sector, so a flight that departs from one starts in the sectors on both
-  sides. Sectors may overlap or leave gaps, but a boundary may not touch or cross itself.
+- Sectors may overlap or leave gaps, but a boundary may not touch or cross itself.
 - If a flight enters a sector twice, only the first crossing has a strip and a boundary fix.
 - Nothing that's loaded or filed can be changed or removed, and a callsign is used once in an
   exercise. No sector can be added after the first flight is filed, since that flight would have no
   strip for it. Fixes and airways can be added at any time.
 - An airway can't list a fix twice, or be named `DCT`.
-- A route may come back to a fix. A report of a fix that the flight has passed counts as the later
-  visit only if that's the very next fix, so that a stale report can't jump ahead.
 - A rejected report never takes back a strip that's already released.
 - A released strip waits until a console takes it, and a sector's strips go out in the order of
   their release. If a sector has several consoles, only the one that has waited longest gets it.
+- A blank line is an unknown command, so it closes the connection.
 - A connection is closed after an hour of silence, unless it's a console that's waiting.

@@ -55,7 +55,10 @@ position counts the route's tokens from 1. The problem is `not-on-airway`, `unkn
 `unknown-airway`, `same-fix` (a leg ends where it began), `missing-token` or `too-many-fixes`.
 
 A strip's **boundary fix** is the last fix before the flight crosses into its sector, and reporting
-it releases the strip. Other fixes may go unreported. A rejected **report** gets one of these:
+it releases the strip. Other fixes may go unreported, except where a route comes back to a fix. That
+later visit is only accepted straight after the fix before it, so report every fix on a way back.
+
+A rejected **report** gets one of these:
 
 | Reply | Why | What it holds |
 |-|-|-|
@@ -77,11 +80,12 @@ name`, `bad-boundary`, `flights-filed`, `unknown-flight`, `unknown-sector` and `
 
 The **quotas** are 10,000 fixes, 2,000 airways, 100 sectors of up to 200 corners, 5,000 flights and
 50,000 strips. An airway or a route may have 500 fixes, and a line 32 KiB. A server that's full
-takes about 300 MB of memory.
+takes about 300 MB of memory, but give it 1 GB. With 512 MB it still serves, but can't save a
+snapshot, so its log keeps growing and another build won't start on its data.
 
 ## What's proved
-The proofs are about the exercise in memory, from a parsed command to its answer. They stop short of
-the connection and the disk.
+The proofs are about the rules of the exercise in memory. They don't cover passing a request to
+those rules, the connection or the disk.
 
 **Routes**
 - Every valid route is accepted, and no other. It expands to its departure fix and then, leg by leg,
@@ -96,7 +100,8 @@ the connection and the disk.
 
 **Reports**
 - A strip is released exactly when its boundary fix is reported in order, and it stays released.
-- A report of the next fix is accepted, and so is one further on that skips no boundary fix.
+- A report of the next fix is accepted. So is one further on that skips no boundary fix, if the
+  flight hasn't passed that fix before.
 - Any other is rejected for the reason in the table above, and holds exactly the strips that the
   table gives. No rejected report moves the flight or releases anything.
 - The answer names each strip that the report released or held, once. No other strip changes, in
@@ -123,7 +128,8 @@ waiting in ten queues.
   with plain models on a small grid.
 - That the server passes each request to those rules and writes their answer. It's compared with an
   exercise in memory, through generated reports, handoffs and restarts.
-- That a waiting console is woken for its strip, and that a sector's consoles are served in line.
+- That a waiting console is woken for its strip, that a sector's consoles are served in line, and
+  that one that hung up before its turn takes nothing.
 - That nothing confirmed is lost, and no strip is sent twice, through crashes, power failures and a
   failing disk.
 - Which fixes, airways and sectors are refused, the listings, the log, the timeouts and the sizes of
