@@ -311,6 +311,54 @@ test "a shutdown ends a console's wait" {
   })
 }
 
+// ## Flights on a boundary line
+
+fn with_fixes_on_a_line(scenario: fn()) {
+  with_server(() => {
+    for line in sample.with_fixes_on_a_line { expect send("author", line) == "OK" }
+    scenario()
+  })
+}
+
+fn file(words: Str) -> Text { send("author", "FILE {words}") }
+
+test "a flight that departs on the line gives a strip to the sector that it flies into" {
+  with_fixes_on_a_line(() => {
+    expect file("T1 L J1 D") == "OK L C D"
+    expect send("east", "NEXT EAST 0") == "NONE"
+    expect report("T1 L") == "OK released EAST"
+    expect send("east", "NEXT EAST 0") == "STRIP T1 EAST AFTER L ROUTE L C D"
+  })
+}
+
+test "a flight that touches the line and turns back has neither left nor entered" {
+  with_fixes_on_a_line(() => {
+    expect file("T2 B DCT L DCT W DCT C") == "OK B L W C"
+    expect strips("pending") == ["T2 EAST W pending"]
+    expect report("T2 B") == "OK"
+    expect report("T2 W") == "OK released EAST"
+  })
+}
+
+test "a flight crosses where it leaves the line for the inside" {
+  with_fixes_on_a_line(() => {
+    expect file("T3 A J1 D") == "OK A B L C D"
+    expect file("T4 A J1 L") == "OK A B L"
+    expect file("T5 B DCT L DCT M DCT C") == "OK B L M C"
+    expect file("T6 P DCT C") == "OK P C"
+    expect strips("pending") == ["T3 EAST B pending", "T5 EAST L pending", "T6 EAST P pending"]
+  })
+}
+
+test "a crossing where two fixes share a point has its strip before both" {
+  with_fixes_on_a_line(() => {
+    expect send("author", "FIX L2 100,50") == "OK"
+    expect file("THROUGH B DCT L DCT L2 DCT C") == "OK B L L2 C"
+    expect file("DEPARTS L DCT L2 DCT C") == "OK L L2 C"
+    expect strips() == ["THROUGH EAST B pending", "DEPARTS EAST L pending"]
+  })
+}
+
 // ## Failures
 // Each of these runs many times, with a crash, a power loss or a bad disk at each step in turn.
 

@@ -16,3 +16,18 @@ pub const airspace: List<Text> = [
   "SECTOR MID 100,0 200,0 200,100 100,100",
   "SECTOR EAST 200,0 300,0 300,100 200,100",
 ]
+
+// Here L and M are on the line between the sectors, and a leg from P to C meets WEST's corner.
+pub const with_fixes_on_a_line: List<Text> = [
+  "SECTOR WEST 0,0 100,0 100,100 0,100",
+  "SECTOR EAST 100,0 200,0 200,100 100,100",
+  "FIX A 20,50",
+  "FIX B 60,50",
+  "FIX L 100,50",
+  "FIX M 100,80",
+  "FIX C 140,50",
+  "FIX D 180,50",
+  "FIX W 60,20",
+  "FIX P 60,150",
+  "AIRWAY J1 A B L C D",
+]
