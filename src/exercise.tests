@@ -1,6 +1,6 @@
 // Compares an Exercise with a plain model, which is written from the rules and shares no code with
 // it. In the model a fix is a number, the only airway lists them in order, and the sectors are
-// bands across it, so a leg enters a sector when it reaches that band from outside.
+// bands across it, so a flight enters a sector when it gets between that band's two lines.
 
 type FixNumber = Int where 0 <= it < 7
 type Band = Int where 0 <= it < 3
@@ -44,17 +44,27 @@ fn model_flight(plan: Plan) -> (List<Text>, ModelFlight) {
   }
 
   var strips = List<ModelStrip>()
-  for i in 0..route.size - 1 {
-    for band in 0..3 {
-      (from, to) = (route[i] - 2 * band, route[i + 1] - 2 * band)
-      enters = (from < 0 and to >= 0) or (from > 2 and to <= 2)
-      if enters and not strips.any(strip => strip.band == band) {
-        strips.push(ModelStrip { band, boundary: i })
-      }
+  for band in 0..3 {
+    if model_boundary(route, band) is some(boundary) { strips.push(ModelStrip { band, boundary }) }
+  }
+
+  (tokens, ModelFlight { route, strips: strips.sorted_by(strip => strip.boundary) })
+}
+
+// Moves one unit at a time. The only whole number inside a band is its middle.
+fn model_boundary(route: [Int], band: Int) -> Int? {
+  middle = 2 * band + 1
+  var here = route[0], has_been_out = here != middle, last_fix_behind = 0
+  for i in 1..route.size {
+    while here != route[i] {
+      here += (route[i] - here).sign()
+      if here == middle and has_been_out { return last_fix_behind }
+      if (here - middle).abs() > 1 { has_been_out = true }
+      last_fix_behind = i - 1
     }
   }
 
-  (tokens, ModelFlight { route, strips })
+  none
 }
 
 // Returns "accepted", or the name of the fault.

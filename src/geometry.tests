@@ -1,3 +1,5 @@
+import ./grid { Spot, steps }
+
 fn at(x: Int, y: Int) -> Point { Point { x, y } }
 
 fn square() -> List<Point> { [at(0, 0), at(4, 0), at(4, 4), at(0, 4)] }
@@ -44,26 +46,8 @@ test "the map's far corners are within range" {
   expect not enters(half, at(-far, 1 - far), at(far - 1, far))
 }
 
-// On this small grid, legs often pass through corners and run along edges.
-type GridLine = Int where 0 <= it <= 4
-type Spot { x: GridLine, y: GridLine }
-
-// A leg on the grid meets an edge at a fraction of its length whose denominator is at most 32, so
-// two such meetings are over 1/1024 apart. It meets a corner at a multiple of 1/12.
-const steps = 1200
-
-// Casts a ray to the east, and counts the edges that it crosses. x and y are multiplied by `steps`.
 fn model_contains(corners: [Point], x: Int, y: Int) -> Bool {
-  var is_inside = false
-  for i, a in corners {
-    b = corners[(i + 1) % corners.size]
-    (ax, ay, bx, by) = (a.x * steps - x, a.y * steps - y, b.x * steps - x, b.y * steps - y)
-    cross = ax * by - ay * bx
-    if cross == 0 and ax * bx + ay * by <= 0 { return true }
-    if (ay > 0) != (by > 0) and (cross > 0) == (by > ay) { is_inside = not is_inside }
-  }
-
-  is_inside
+  grid.place_of(corners, x, y) is not :outside
 }
 
 fn model_enters(corners: [Point], start: Point, end: Point) -> Bool {
@@ -92,14 +76,7 @@ test "every leg on the grid enters a notched sector when a slow walk along it do
 }
 
 test "a leg enters any sector when a slow walk along it does" (spots: [Spot; 8], start: Spot) {
-  // Few lists of points make an outline, so keep each point that this one can take.
-  var corners = List<Point>()
-  for spot in spots {
-    longer = corners + [at(spot.x, spot.y)]
-    if corners.has(at(spot.x, spot.y)) { continue }
-    if longer.size < 3 or Boundary.through(longer) is not none { corners = longer }
-  }
-
+  corners = grid.outline_from(spots)
   if corners.size >= 3 { expect_model_agrees(corners, at(start.x, start.y)) }
 }
 
