@@ -1,8 +1,9 @@
 # Notes
 
 ## Open questions about the spec
-- **Which fix is "the boundary fix"?** Here it's the last fix before the crossing, since that's the
-  one whose report releases the strip. The first fix beyond the crossing may go unreported.
+- **Which is the boundary fix, if a crossing is at a point that two fixes in a row share?** The
+  ticket gives "the fix before that one". Here it's the fix before both, so that the strip comes in
+  time. The alternative is the first of the two.
 - **May an airway be flown backwards?** Here it may. If the exit is listed before the entry, the
   leg has the fixes between them in the opposite order.
 - **What ends a hold?** The spec gives instructors no way to end one. Here a held strip stays held
@@ -19,17 +20,14 @@
   later one `backwards`, and holds the next strip until the missed fix is reported. And on the fixes
   `A B A E`, a report of A that's sent again after B is taken for the second visit, and may release
   a strip early. The alternative is for a report to give the fix's position in the route.
-- **Is a flight on a boundary in both sectors?** Here it is. So one that departs from a fix on the
-  line between two sectors gives neither a strip. One that touches a boundary and turns back gives
-  that sector a strip, and no second one when it later flies in. The alternative is to count only a
-  leg that reaches a sector's inside.
 - **Who may do what?** The spec names roles but no sign-in, so every client may use every command.
 
 ## Rules that must always hold
 1. No sector gets a flight's strip before the flight has reported the fix before the crossing.
 2. No sector gets the same flight's strip twice, even after a crash.
-3. Every sector that a flight enters has a strip for it, which is released as soon as that fix is
-   reported in order. No other sector has one.
+3. Each sector that a flight gets inside by a crossing has one strip, at the fix before the first
+   crossing, and no other sector has one. It's released as soon as that fix is reported in order.
+   A flight that an earlier build filed keeps the strips that it was given.
 4. A report that goes backwards or skips a boundary fix is rejected and holds the strip. It never
    moves the flight or releases anything.
 5. An airway leg has exactly the airway's fixes from its entry to its exit, in order. A route that
@@ -37,10 +35,8 @@
 6. Whatever the server has confirmed is still there after a crash or a restart.
 
 ## Other rules
-- A flight flies straight from fix to fix, and enters any sector that such a leg reaches from
-  outside, even if it has no fix there or only touches the boundary.
+- A flight flies straight from fix to fix, so it may enter a sector where it has no fix.
 - Sectors may overlap or leave gaps, but a boundary may not touch or cross itself.
-- If a flight enters a sector twice, only the first crossing has a strip and a boundary fix.
 - Nothing that's loaded or filed can be changed or removed, and a callsign is used once in an
   exercise. No sector can be added after the first flight is filed, since that flight would have no
   strip for it. Fixes and airways can be added at any time.

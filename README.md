@@ -54,9 +54,18 @@ straight line: `ALPHA J1 DELTA DCT BRAVO`. A bad one gets `ERR route problem pos
 position counts the route's tokens from 1. The problem is `not-on-airway`, `unknown-fix`,
 `unknown-airway`, `same-fix` (a leg ends where it began), `missing-token` or `too-many-fixes`.
 
-A strip's **boundary fix** is the last fix before the flight crosses into its sector, and reporting
-it releases the strip. Other fixes may go unreported, except where a route comes back to a fix. That
-later visit is only accepted straight after the fix before it, so report every fix on a way back.
+A flight **enters** a sector when it gets inside, off the line, having been outside or having
+departed on the line. Touching the line or a corner, flying along it or ending on it enters nothing,
+and a flight that reaches the line from inside and comes back in hasn't left. The **crossing** is
+where it leaves the line for the inside. Only a sector's first crossing has a strip.
+
+A strip's **boundary fix** is the last fix before the crossing, and reporting it releases the strip.
+If the crossing is exactly at a fix, that's the fix before that one, and if it's at the start of the
+route, it's the departure fix. A flight's strips are in the order of their boundary fixes, and then
+in the order that their sectors were loaded.
+
+Other fixes may go unreported, except where a route comes back to a fix. That later visit is only
+accepted straight after the fix before it, so report every fix on a way back.
 
 A rejected **report** gets one of these:
 
@@ -94,8 +103,9 @@ those rules, the connection or the disk.
 - A valid route with a new callsign is filed, with exactly those fixes, if the quotas have room.
 
 **Which strips a flight has**
-- It has one for each sector that one of its legs enters, at the fix before the first such leg, and
-  no others. That stays true whatever is loaded later. Whether a leg enters a sector is only tested.
+- It has one for each sector that it crosses into, at the last fix before the first crossing or else
+  the departure fix, and no others. That stays true whatever is loaded later. Whether it departs
+  inside a sector, and how each leg comes off a sector's line, are only tested.
 - No command changes or removes what's loaded or filed, or moves a strip's boundary fix.
 
 **Reports**
@@ -124,8 +134,8 @@ how far their flights have reported. That adds about a second to a start if all 
 waiting in ten queues.
 
 ## What's only tested
-- Whether a leg enters a sector, and whether a sector's corners make a boundary. Both are compared
-  with plain models on a small grid.
+- Whether a point is inside a sector, how a leg comes off its line, the order of a flight's strips,
+  and whether a sector's corners make a boundary. All are compared with plain models on a small grid.
 - That the server passes each request to those rules and writes their answer. It's compared with an
   exercise in memory, through generated reports, handoffs and restarts.
 - That a waiting console is woken for its strip, that a sector's consoles are served in line, and

@@ -12,11 +12,13 @@ pub type Command =
   | add_fix(name: Name, position: Point)
   | add_airway(name: Name, fixes: List<Name>)
   | add_sector(name: Name, corners: List<Point>)
-  | file(callsign: Name, tokens: List<Text>)
+  | file_by_crossing(callsign: Name, tokens: List<Text>)
   | report(callsign: Name, fix: Name)
   | hand_off(sector: Name)
+  // Only earlier builds logged this. Its flight has to get the strips that it had then.
+  | file_by_touch(callsign: Name, tokens: List<Text>)
 
-pub Command is Bytes
+pub Command is Bytes { file_by_touch as "file" }
 
 // A rejected report is an Answer and not a Refusal, because it may hold a strip.
 pub type Answer = loaded | filed(route: List<Name>) | reported(Outcome) | handed_off(Handoff?)
@@ -76,7 +78,8 @@ fn apply(edit exercise: Exercise, command: Command) -> Answer {
       exercise.add_sector(name, corners)
       :loaded
     }
-    :file(callsign, tokens) => :filed(exercise.file(callsign, tokens))
+    :file_by_crossing(callsign, tokens) => :filed(exercise.file(callsign, tokens))
+    :file_by_touch(callsign, tokens) => :filed(exercise.file(callsign, tokens, :touching))
     :report(callsign, fix) => :reported(exercise.report(callsign, fix))
     :hand_off(sector) => :handed_off(exercise.hand_off(sector))
   }

@@ -1,7 +1,7 @@
 // All that the server saves, and the ways to change it.
 import bytes { Bytes }
 import ./chart { Chart }
-import ./flight { Flight, Outcome, Status }
+import ./flight { EntryRule, Flight, Outcome, Status }
 import ./geometry { Point }
 import ./names { Name }
 import ./refusal { Refusal }
@@ -50,8 +50,9 @@ pub type Exercise {
   }
 
   // Every flight has the right strips for the chart as it is now. This isn't a claim on each value,
-  // because loading a snapshot would then test every leg against every sector.
-  claim every method {
+  // because loading a snapshot would then test every leg against every sector, and an earlier
+  // build's flights keep the strips that it gave them. `file` makes this claim for itself.
+  claim every method except [file] {
     if (old self).has_right_strips() { @has_right_strips() }
   }
 
@@ -87,15 +88,22 @@ pub fn Exercise.add_sector(edit self, name: Name, corners: [Point]) {
 }
 
 // Returns the expanded route.
-pub fn Exercise.file(edit self, callsign: Name, tokens: [Text]) -> List<Name> {
+pub fn Exercise.file(
+  edit self,
+  callsign: Name,
+  tokens: [Text],
+  rule: EntryRule = :crossing,
+) -> List<Name> {
   claim if fails { identical(self, old self) }
   claim if succeeds {
     result == route.fixes_up_to(@chart, tokens, tokens.size)
       and @flights.get(callsign) is some(filed)
       and filed.route == result
       and filed.passed == 0
-      and filed.has_right_strips(@chart)
+      and (if rule is :crossing { filed.has_right_strips(@chart) })
   }
+
+  claim if rule is :crossing and (old self).has_right_strips() { @has_right_strips() }
 
   // With a new callsign, a valid route is filed if there's room, and a bad one gets its own fault.
   spec may_add = not (old @flights).has(callsign) and old @flights.size < max_flights
@@ -103,7 +111,7 @@ pub fn Exercise.file(edit self, callsign: Name, tokens: [Text]) -> List<Name> {
 
   claim if succeeds { route.is_valid(@chart, tokens) }
   claim if may_add and route.expand(@chart, tokens) returns fixes {
-    succeeds == (Flight.new(@chart, fixes).strips.size <= spare_strips)
+    succeeds == (Flight.new(@chart, fixes, rule).strips.size <= spare_strips)
   }
 
   claim if may_add and route.expand(@chart, tokens) fails fault {
@@ -113,7 +121,7 @@ pub fn Exercise.file(edit self, callsign: Name, tokens: [Text]) -> List<Name> {
   if @flights.has(callsign) { fail Refusal.exists }
   if @flights.size >= max_flights { fail Refusal.over_quota }
   fixes = route.expand(@chart, tokens) catch fault { fail Refusal.bad_route(fault) }
-  filed = Flight.new(@chart, fixes)
+  filed = Flight.new(@chart, fixes, rule)
   if @strip_count() + filed.strips.size > max_strips { fail Refusal.over_quota }
   @flights[callsign] = filed
   fixes

@@ -2,6 +2,7 @@
 // enters.
 import bytes { Bytes }
 import ./chart { Chart }
+import ./geometry { Point }
 import ./names { Name }
 
 pub type Status = pending | held | released
@@ -33,38 +34,23 @@ pub type Flight {
 
 pub Flight is Bytes
 
-// Whether the leg from the route's fix at `index` to the next one enters the sector.
-spec fn enters_after(chart: Chart, route: [Name], sector: Name, index: Int) -> Bool {
-  if not (0 <= index < route.size - 1) { return false }
-  boundary = chart.sectors.get(sector) else return false
-  start = chart.fixes.get(route[index]) else return false
-  end = chart.fixes.get(route[index + 1]) else return false
-  boundary.is_entered(start, end)
-}
+// What gives a sector a strip. Only a filing that an earlier build logged goes by `touching`.
+pub type EntryRule = crossing | touching
 
-// Whether each strip is at a crossing into its sector, and each crossing on the first `legs` legs
-// has a strip there or earlier.
-spec fn are_at_first_crossings(
-  strips: Map<Name, Strip>,
-  chart: Chart,
-  route: [Name],
-  legs: Int,
-) -> Bool {
-  (every sector, strip in strips { enters_after(chart, route, sector, strip.boundary_index) })
-    and every sector, _ in chart.sectors {
-      every index in 0..legs {
-        if enters_after(chart, route, sector, index) {
-          strips.get(sector) is some(strip) and strip.boundary_index <= index
-        }
-      }
-    }
+fn positions(chart: Chart, route: [Name]) -> List<Point> {
+  proved require every fix in route { chart.fixes.has(fix) }
+
+  route.map(fix => chart.fixes.get(fix) else panic("a route has only the chart's fixes"))
 }
 
 // Whether each sector that the flight enters has a strip, at the fix before its first crossing, and
 // no other sector has one.
 pub spec fn Flight.has_right_strips(self, chart: Chart) -> Bool {
   (every fix in @route { chart.fixes.has(fix) })
-    and are_at_first_crossings(@strips, chart, @route, @route.size - 1)
+    and (every sector, _ in @strips { chart.sectors.has(sector) })
+    and every sector, boundary in chart.sectors {
+      @strips.get(sector)?.boundary_index == boundary.fix_before_crossing(positions(chart, @route))
+    }
 }
 
 // Whether this is the earlier flight, with the same route and strips, and nothing undone.
@@ -79,34 +65,45 @@ pub spec fn Flight.continues(self, earlier: Flight) -> Bool {
     }
 }
 
-// Makes a strip for each sector that the route enters, at the first leg that does.
-pub fn Flight.new(chart: Chart, take route: List<Name>) -> Flight {
+// Makes a strip for each sector that the route enters.
+pub fn Flight.new(chart: Chart, take route: List<Name>, rule: EntryRule = :crossing) -> Flight {
   proved require every fix in route { chart.fixes.has(fix) }
   claim never panics
   claim result.route == old route and result.passed == 0
-  claim result.has_right_strips(chart)
-  claim every _, strip in result.strips { strip.status is :pending }
-
-  points = route.map(fix => chart.fixes.get(fix) else panic("a route has only the chart's fixes"))
-  var strips = Map<Name, Strip>()
-  for i in 1..points.size {
-    invariant are_at_first_crossings(strips, chart, route, i - 1)
-    invariant every _, strip in strips { strip.boundary_index < i - 1 }
-
-    for sector, boundary in chart.sectors {
-      invariant are_at_first_crossings(strips, chart, route, i - 1)
-      invariant every _, strip in strips { strip.boundary_index < i }
-      invariant every done, _ in chart.sectors {
-        if not _rest.has(done) and enters_after(chart, route, done, i - 1) { strips.has(done) }
-      }
-
-      if not strips.has(sector) and boundary.is_entered(points[i - 1], points[i]) {
-        strips[sector] = Strip { boundary_index: i - 1 }
-      }
-    }
+  claim if rule is :crossing { result.has_right_strips(chart) }
+  claim every sector, strip in result.strips {
+    chart.sectors.has(sector) and strip.status is :pending
   }
 
-  Flight { route, strips }
+  points = positions(chart, route)
+  var strips = Map<Name, Strip>()
+  for sector, boundary in chart.sectors {
+    invariant every _, strip in strips { strip.boundary_index < route.size }
+    invariant every done, outline in chart.sectors {
+      if rule is :crossing {
+        strips.get(done)?.boundary_index
+          == if _rest.has(done) { none } else { outline.fix_before_crossing(points) }
+      }
+    }
+
+    index = match rule {
+      :crossing => boundary.fix_before_crossing(points)
+      :touching => boundary.fix_before_touch(points)
+    }
+
+    if index is some(boundary_index) { strips[sector] = Strip { boundary_index } }
+  }
+
+  Flight { route, strips: in_route_order(strips) }
+}
+
+// Strips that share a boundary fix keep their order.
+fn in_route_order(strips: Map<Name, Strip>) -> Map<Name, Strip> {
+  claim never panics
+  claim every sector: Name { result.get(sector) == strips.get(sector) }
+
+  sectors = strips.keys().sorted_by(sector => strips[sector].boundary_index)
+  Map.of(sectors, sector => (sector, strips[sector]))
 }
 
 pub fn Flight.boundary_fix(self, strip: Strip) -> Name { @route[strip.boundary_index] }

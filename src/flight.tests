@@ -61,3 +61,17 @@ test "every leg on the grid has the right strip for a stepped sector, before and
     }
   }
 }
+
+test "a leg that leaves a sector and comes back is judged exactly at the map's far corners" {
+  far = 1_000_000
+  notched = [(-far, -far), (far, -far), (far, far), (0, 0), (-far, far)]
+  var chart = Chart.new()
+  chart.add_sector("S", notched.map(((x, y)) => Point { x, y }))
+  chart.add_fix("WEST", Point { x: 1 - far, y: 1 })
+  chart.add_fix("OVER", Point { x: far - 1, y: 0 })
+  chart.add_fix("THROUGH", Point { x: far - 1, y: -1 })
+
+  // The first passes half a unit above the notch's tip, and the second just meets it.
+  expect Flight.new(chart, ["WEST", "OVER"]).strips.keys() == ["S"]
+  expect Flight.new(chart, ["WEST", "THROUGH"]).strips.is_empty()
+}

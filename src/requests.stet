@@ -19,7 +19,7 @@ pub fn parse(line: [u8]) -> Request {
     ["SECTOR", name, ..] => :command(:add_sector(parse_name(name), words[2..].map(parse_point)))
     // The route's tokens are checked as it's expanded, so that a bad one is given its position.
     ["FILE", callsign, ..] =>
-      :command(:file(parse_name(callsign), words[2..].map(word => Text(word))))
+      :command(:file_by_crossing(parse_name(callsign), words[2..].map(word => Text(word))))
     ["REPORT", callsign, fix] => :command(:report(parse_name(callsign), parse_name(fix)))
     ["NEXT", sector] => :next_strip(parse_name(sector), forever)
     ["NEXT", sector, seconds] => :next_strip(parse_name(sector), parse_seconds(seconds))
