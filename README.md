@@ -7,8 +7,9 @@ flight enters that sector.
     stet build
     tmp/main --listen 127.0.0.1:9000 --data data
 
-The data folder holds one exercise, which carries on after a restart. Use a new folder for the next
-one. There's no sign-in, so listen only where every client is trusted.
+The data folder holds one exercise, which carries on after a restart or an upgrade, even if the
+server crashed. Its flights keep the strips that they have. Use a new folder for the next exercise.
+There's no sign-in, so listen only where every client is trusted.
 
 ## An example
 Connect with any line client, such as `nc 127.0.0.1 9000`, and type what follows each `>`.
@@ -90,7 +91,7 @@ name`, `bad-boundary`, `flights-filed`, `unknown-flight`, `unknown-sector` and `
 The **quotas** are 10,000 fixes, 2,000 airways, 100 sectors of up to 200 corners, 5,000 flights and
 50,000 strips. An airway or a route may have 500 fixes, and a line 32 KiB. A server that's full
 takes about 300 MB of memory, but give it 1 GB. With 512 MB it still serves, but can't save a
-snapshot, so its log keeps growing and another build won't start on its data.
+snapshot, so its log keeps growing.
 
 ## What's proved
 The proofs are about the rules of the exercise in memory. They don't cover passing a request to
@@ -105,7 +106,8 @@ those rules, the connection or the disk.
 **Which strips a flight has**
 - It has one for each sector that it crosses into, at the last fix before the first crossing or else
   the departure fix, and no others. That stays true whatever is loaded later. Whether it departs
-  inside a sector, and how each leg comes off a sector's line, are only tested.
+  inside a sector, and how each leg comes off a sector's line, are only tested. This leaves out
+  flights filed by an earlier build, which counted the line as part of the sector.
 - No command changes or removes what's loaded or filed, or moves a strip's boundary fix.
 
 **Reports**
@@ -142,5 +144,6 @@ waiting in ten queues.
   that one that hung up before its turn takes nothing.
 - That nothing confirmed is lost, and no strip is sent twice, through crashes, power failures and a
   failing disk.
+- That an earlier build's flights keep their strips, from its snapshot or its log.
 - Which fixes, airways and sectors are refused, the listings, the log, the timeouts and the sizes of
   the quotas.

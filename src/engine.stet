@@ -1,6 +1,7 @@
 // Runs commands on the Exercise one at a time, and saves each before its caller gets the answer.
 import bytes { Bytes }
 import error
+import tasks
 import server/state_machine
 import ./exercise { Backlog, Exercise, Handoff, ListedStrip }
 import ./flight { Outcome, Status }
@@ -29,15 +30,26 @@ pub type QueryResult = strips(List<ListedStrip>) | backlog(Backlog)
 pub shared port Engine =
   state_machine.Machine<Exercise, Command, Query, Answer, Refusal, QueryResult>
 
+const last_snapshot_timeout = 20s
+
 // Loads the exercise that's saved in `folder`, and takes commands for as long as `serve` runs.
 pub fn run(folder: Path, serve: concurrent fn() fails error.Error) {
+  // With 0s, this build may run the commands that another one logged before a crash. That's safe
+  // because a command never changes its meaning. It also leaves the last snapshot to us.
+  config = state_machine.Config<Command> { last_snapshot_timeout: 0s }
   state_machine.run(
     Engine,
     folder,
     Exercise.new,
+    config,
     execute: apply,
     look_up: answer_query,
-    serve: serve,
+    serve: () => {
+      serve()
+
+      // If this fails, the log still has everything.
+      _ = tasks.limit_waits(last_snapshot_timeout, () => state_machine.snapshot_now(Engine))
+    },
   )
 }
 

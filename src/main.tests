@@ -1,8 +1,8 @@
 // These tests run the real main on a simulated network, disk and clock.
 import tasks
 import server/scenarios {
-  checkpoint, close, kill, power_loss, send_sigterm, set_disk_fault, start, start_build, wait,
-  write_bytes,
+  checkpoint, close, count_files_containing, kill, power_loss, send_sigterm, set_disk_fault, start,
+  start_build, wait, write_bytes, write_file,
 }
 import ./exercise { Exercise }
 import ./names { Name }
@@ -359,6 +359,43 @@ test "a crossing where two fixes share a point has its strip before both" {
   })
 }
 
+// ## An earlier build's exercise
+// The last build for which the line was part of a sector wrote these folders. One has just its log,
+// without the zeros that pad it, and the other has a snapshot. It had loaded
+// sample.with_fixes_on_a_line, and then been sent these lines:
+//
+//     FILE T1 L J1 D                 REPORT T2 B
+//     FILE T2 B DCT L DCT W DCT C    REPORT T3 B
+//     FILE T3 A J1 D J1 A            NEXT EAST 0
+//     FILE T4 A J1 L                 REPORT T4 L
+const killed = embed "earlier_build/killed/"
+const stopped = embed "earlier_build/stopped/"
+
+test "an earlier build's exercise carries on, and its flights keep their strips" {
+  with_server(() => {
+    kill()
+    for (name, contents) in each(killed, stopped) { write_file("data/{name}", contents) }
+    start([])
+
+    kept: List<Text> = [
+      "T2 EAST B released sent",
+      "T3 EAST B released",
+      "T3 WEST C pending",
+      "T4 EAST B held",
+    ]
+    expect strips() == kept
+    expect file("NEW L J1 D") == "OK L C D"
+    restart(each(:after_kill, :after_shutdown))
+    expect strips() == kept + ["NEW EAST L pending"]
+
+    expect report("T1 L") == "OK"
+    expect report("T4 B") == "OK released EAST"
+    expect send("console", "NEXT EAST 0") == "STRIP T3 EAST AFTER B ROUTE A B L C D C L B A"
+    expect send("console", "NEXT EAST 0") == "STRIP T4 EAST AFTER B ROUTE A B L"
+    expect send("console", "NEXT EAST 0") == "NONE"
+  })
+}
+
 // ## Failures
 // Each of these runs many times, with a crash, a power loss or a bad disk at each step in turn.
 
@@ -476,7 +513,12 @@ test "every kind of state comes back from the snapshot that a shutdown takes" {
   with_flights(["EB1 A J1 H", "WB1 H J1 A"], () => {
     _ = report("EB1 C\nREPORT WB1 G\nREPORT EB1 A")
     expect send("mid", "NEXT MID").starts_with("STRIP EB1 ")
+
+    // A refused filing is in the log, but leaves nothing for a snapshot to hold.
+    expect send("author", "FILE EB3 NOWHERE") == "ERR route unknown-fix 1"
+    expect count_files_containing("NOWHERE") == 1
     send_sigterm()
+    expect count_files_containing("NOWHERE") == 0
     start_build(1, [])
 
     for connection in ["author", "simulator", "mid"] { close(connection) }
