@@ -359,6 +359,40 @@ test "a crossing where two fixes share a point has its strip before both" {
   })
 }
 
+// ## Return visits
+
+test "a report that names its visit is judged at that place on the way home" {
+  with_fixes_on_a_line(() => {
+    expect file("T3 A J1 D") == "OK A B L C D"
+    expect file("T7 A J1 D J1 A") == "OK A B L C D C L B A"
+    expect report("T7 B") == "OK released EAST"
+    expect report("T7 D 1") == "OK"
+    since = checkpoint()
+    expect report("T7 L 2") == "ERR skips-boundary held WEST"
+    expect since.was_logged(`strip held flight="T7" sector="WEST" report="L"`)
+    expect report("T7 C 2") == "OK released WEST"
+    expect report("T7 C 2") == "ERR repeated"
+    expect report("T7 B") == "ERR backwards"
+    expect report("T7 B 3") == "ERR off-route"
+    expect report("T7 B 0") == "ERR bad-arguments"
+    expect report("T7 B 2") == "OK"
+
+    restart(each(:after_kill, :after_power_loss, :after_shutdown))
+    expect report("T7 B 2") == "ERR repeated"
+    expect strips("pending") == ["T3 EAST B pending"]
+  })
+}
+
+test "an old report that names its visit releases nothing when it's sent again" {
+  with_fixes_on_a_line(() => {
+    expect file("T8 B DCT A DCT B DCT C") == "OK B A B C"
+    expect report("T8 B 1") == "OK"
+    expect report("T8 A") == "OK"
+    expect report("T8 B 1") == "ERR backwards held EAST"
+    expect report("T8 B 2") == "OK released EAST"
+  })
+}
+
 // ## An earlier build's exercise
 // The last build for which the line was part of a sector wrote these folders. One has just its log,
 // without the zeros that pad it, and the other has a snapshot. It had loaded
