@@ -393,6 +393,39 @@ test "an old report that names its visit releases nothing when it's sent again" 
   })
 }
 
+table Stop | fix: Str | position: Str {
+  west     | "B"      | "60,50"
+  on_line  | "L"      | "100,50"
+  east     | "C"      | "140,50"
+}
+
+type VisitNumber = Int where 1 <= it <= 3
+
+// The twin flies the same track, but has a fix of its own for each visit, such as B-2 for the
+// second visit to B. So its reports can't be taken for another visit.
+test "a report that names its visit is judged as if no other visit had that fix" (
+  stops: [Stop; 6],
+  reports: [(Stop, VisitNumber); 10],
+) {
+  var route: List<Stop> = [:west] + stops
+  route.dedup()
+  if route.size < 2 { route.push(:east) }
+
+  with_fixes_on_a_line(() => {
+    var twin_route = List<Text>()
+    for i, stop in route {
+      twin_route.push("{stop.fix}-{route[..i + 1].count(passed => passed == stop)}")
+      expect send("author", "FIX {twin_route[i]} {stop.position}") == "OK"
+    }
+
+    expect file("REAL {route.map(stop => stop.fix).join(" DCT ")}").starts_with("OK ")
+    expect file("TWIN {twin_route.join(" DCT ")}").starts_with("OK ")
+    for (stop, visit) in reports {
+      expect report("REAL {stop.fix} {visit}") == report("TWIN {stop.fix}-{visit}")
+    }
+  })
+}
+
 // ## An earlier build's exercise
 // The last build for which the line was part of a sector wrote these folders. One has just its log,
 // without the zeros that pad it, and the other has a snapshot. It had loaded
