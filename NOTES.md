@@ -15,11 +15,6 @@
   shows it as sent, if the connection, the server or the disk fails just then. The same goes for a
   console that has lost its network unnoticed, or hung up after `NEXT sector 0`. The alternative is
   for consoles to confirm each strip, and to be sent it again until they do.
-- **Which visit does a report mean, if a route comes back to a fix?** Here it's the later visit only
-  if that's the very next fix. So on `A J1 H J1 A`, one missed report on the way back makes every
-  later one `backwards`, and holds the next strip until the missed fix is reported. And on the fixes
-  `A B A E`, a report of A that's sent again after B is taken for the second visit, and may release
-  a strip early. The alternative is for a report to give the fix's position in the route.
 - **Who may do what?** The spec names roles but no sign-in, so every client may use every command.
 
 ## Rules that must always hold
@@ -33,6 +28,7 @@
 5. An airway leg has exactly the airway's fixes from its entry to its exit, in order. A route that
    names a fix that isn't on its airway is rejected with the position of that token.
 6. Whatever the server has confirmed is still there after a crash or a restart.
+7. A report that names its visit is never taken for another visit.
 
 ## Other rules
 - A flight flies straight from fix to fix, so it may enter a sector where it has no fix.

@@ -46,7 +46,7 @@ A request is one line of words. A name has 1 to 16 capital letters, digits or hy
 | `AIRWAY name fix fix…` | Loads an airway, with its fixes in order | `OK` |
 | `SECTOR name point point point…` | Loads a sector's boundary, giving each corner once | `OK` |
 | `FILE callsign route` | Files a flight | `OK` and every fix of the route |
-| `REPORT callsign fix` | Reports a position | `OK`, or `OK released sector…` |
+| `REPORT callsign fix [visit]` | Reports a position | `OK`, or `OK released sector…` |
 | `NEXT sector [seconds]` | Waits in line for the sector's next strip | `STRIP callsign sector AFTER fix ROUTE fix…`, or `NONE` if the time runs out or the server stops |
 | `STRIPS [pending\|released\|held]` | Lists strips | `OK n`, then n lines of `callsign sector fix status`, ending in `sent` once a console has taken the strip |
 
@@ -65,8 +65,14 @@ If the crossing is exactly at a fix, that's the fix before that one, and if it's
 route, it's the departure fix. A flight's strips are in the order of their boundary fixes, and then
 in the order that their sectors were loaded.
 
-Other fixes may go unreported, except where a route comes back to a fix. That later visit is only
-accepted straight after the fix before it, so report every fix on a way back.
+Other fixes may go unreported. A report's **visit** counts, from 1, the times that the expanded route
+has that fix, and the report then means exactly that place. On `A B C B A`, the way home is `B 2`
+and `A 2`. A visit that isn't a whole number from 1 to 500 gets `ERR bad-arguments`.
+
+**Give visits on any route that comes back to a fix.** Without one, a report means a later visit
+only if that's the very next fix. So after one missed report on the way back, good ones get
+`ERR backwards`. And on `B A B C`, a first report of B that's sent again after A is taken for the
+second, and may release a strip early.
 
 A rejected **report** gets one of these:
 
@@ -75,7 +81,7 @@ A rejected **report** gets one of these:
 | `ERR skips-boundary held sector…` | It's beyond a boundary fix that wasn't reported | Each strip whose fix it skips |
 | `ERR backwards [held sector…]` | It's before the last fix reported | The strips that were to be released next |
 | `ERR repeated` | It's the last fix reported | Nothing |
-| `ERR off-route` | It isn't on the route | Nothing |
+| `ERR off-route` | The route doesn't have that fix, or that visit | Nothing |
 
 A **console** has to keep its connection open until `NEXT` is answered. If it hangs up, or just
 closes its sending side, it loses its place, gets no reply and takes no strip. Only `NEXT sector 0`
@@ -112,8 +118,10 @@ those rules, the connection or the disk.
 
 **Reports**
 - A strip is released exactly when its boundary fix is reported in order, and it stays released.
-- A report of the next fix is accepted. So is one further on that skips no boundary fix, if the
-  flight hasn't passed that fix before.
+- A report that names its visit is judged at exactly that place, and never moves the flight to
+  another. It's accepted if that place is ahead and skips no boundary fix.
+- With no visit, a report of the next fix is accepted. So is one further on that skips no boundary
+  fix, if the flight hasn't passed that fix before.
 - Any other is rejected for the reason in the table above, and holds exactly the strips that the
   table gives. No rejected report moves the flight or releases anything.
 - The answer names each strip that the report released or held, once. No other strip changes, in

@@ -4,7 +4,7 @@ import error
 import tasks
 import server/state_machine
 import ./exercise { Backlog, Exercise, Handoff, ListedStrip }
-import ./flight { Outcome, Status }
+import ./flight { Outcome, Status, Visit }
 import ./geometry { Point }
 import ./names { Name }
 import ./refusal { Refusal }
@@ -15,6 +15,7 @@ pub type Command =
   | add_sector(name: Name, corners: List<Point>)
   | file_by_crossing(callsign: Name, tokens: List<Text>)
   | report(callsign: Name, fix: Name)
+  | report_visit(callsign: Name, fix: Name, visit: Visit)
   | hand_off(sector: Name)
   // Only earlier builds logged this. Its flight has to get the strips that it had then.
   | file_by_touch(callsign: Name, tokens: List<Text>)
@@ -93,6 +94,7 @@ fn apply(edit exercise: Exercise, command: Command) -> Answer {
     :file_by_crossing(callsign, tokens) => :filed(exercise.file(callsign, tokens))
     :file_by_touch(callsign, tokens) => :filed(exercise.file(callsign, tokens, :touching))
     :report(callsign, fix) => :reported(exercise.report(callsign, fix))
+    :report_visit(callsign, fix, visit) => :reported(exercise.report(callsign, fix, visit))
     :hand_off(sector) => :handed_off(exercise.hand_off(sector))
   }
 }

@@ -1,7 +1,7 @@
 // All that the server saves, and the ways to change it.
 import bytes { Bytes }
 import ./chart { Chart }
-import ./flight { EntryRule, Flight, Outcome, Status }
+import ./flight { EntryRule, Flight, Outcome, Status, Visit }
 import ./geometry { Point }
 import ./names { Name }
 import ./refusal { Refusal }
@@ -136,13 +136,13 @@ fn Exercise.strip_count(self) -> Int {
   count
 }
 
-pub fn Exercise.report(edit self, callsign: Name, fix: Name) -> Outcome {
+pub fn Exercise.report(edit self, callsign: Name, fix: Name, visit: Visit? = none) -> Outcome {
   claim fails == not (old @flights).has(callsign)
   claim if fails { identical(self, old self) }
 
   // The report is for this flight alone.
   claim if succeeds {
-    (@flights[callsign], result) == after_report((old @flights)[callsign], fix)
+    (@flights[callsign], result) == after_report((old @flights)[callsign], fix, visit)
   }
 
   claim has_only_changed(old @flights, @flights, callsign)
@@ -158,7 +158,7 @@ pub fn Exercise.report(edit self, callsign: Name, fix: Name) -> Outcome {
   }
 
   edit filed = @flights.get(callsign) else fail Refusal.unknown_flight
-  outcome = filed.report(fix)
+  outcome = filed.report(fix, visit)
 
   // This step makes the proof that every flight keeps the right strips much quicker.
   prove if (old @flights)[callsign].has_right_strips(@chart) { filed.has_right_strips(@chart) }
@@ -201,8 +201,8 @@ pub fn Exercise.report(edit self, callsign: Name, fix: Name) -> Outcome {
 }
 
 // A claim can't call a method that edits, so this reports to a copy.
-fn after_report(take filed: Flight, fix: Name) -> (Flight, Outcome) {
-  outcome = filed.report(fix)
+fn after_report(take filed: Flight, fix: Name, visit: Visit?) -> (Flight, Outcome) {
+  outcome = filed.report(fix, visit)
   (filed, outcome)
 }
 

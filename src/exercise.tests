@@ -4,13 +4,14 @@
 
 type FixNumber = Int where 0 <= it < 7
 type Band = Int where 0 <= it < 3
+type VisitNumber = Int where 1 <= it <= 3
 type FlightNumber = Int where 0 <= it < 2
 
 data Leg { is_direct: Bool, exit: FixNumber }
 data Plan { departure: FixNumber, legs: [Leg; 3] }
 
 type Step =
-  | report(FlightNumber, FixNumber)
+  | report(FlightNumber, FixNumber, VisitNumber?)
   | report_next(FlightNumber)  // Random fixes alone would seldom get a flight far.
   | hand_off(Band)
 
@@ -68,8 +69,9 @@ fn model_boundary(route: [Int], band: Int) -> Int? {
 }
 
 // Returns "accepted", or the name of the fault.
-fn ModelFlight.report(edit self, fix: Int) -> Text {
-  visits = List.filled_by(@route.size, i => i).filter(i => @route[i] == fix)
+fn ModelFlight.report(edit self, fix: Int, visit: Int?) -> Text {
+  var visits = List.filled_by(@route.size, i => i).filter(i => @route[i] == fix)
+  if visit is some(number) { visits = [visits.get(number - 1) else return "off_route"] }
   first_visit = visits.first() else return "off_route"
   if visits.has(@last_reported) { return "repeated" }
   index: Int = if visits.has(@last_reported + 1) { @last_reported + 1 } else { first_visit }
@@ -108,9 +110,15 @@ fn Model.listing(self) -> List<Text> {
   lines
 }
 
-fn report_to_both(edit exercise: Exercise, edit model: Model, number: Int, fix: Int) {
-  expected = model.flights[number].report(fix)
-  actual: Text = match exercise.report("P{number}", "F{fix}") {
+fn report_to_both(
+  edit exercise: Exercise,
+  edit model: Model,
+  number: Int,
+  fix: Int,
+  visit: Visit?,
+) {
+  expected = model.flights[number].report(fix, visit)
+  actual: Text = match exercise.report("P{number}", "F{fix}", visit) {
     :accepted(_) => "accepted"
     :rejected(fault, _) => fault.name
   }
@@ -146,11 +154,11 @@ test "an exercise agrees with the model" (plans: [Plan; 2], steps: List<Step>) {
   for step in steps {
     before = exercise.backlog()
     match step {
-      :report(number, fix) => report_to_both(edit exercise, edit model, number, fix)
+      :report(number, fix, visit) => report_to_both(edit exercise, edit model, number, fix, visit)
       :report_next(number) => {
         next: Int =
           model.flights[number].route.get(model.flights[number].last_reported + 1) else continue
-        report_to_both(edit exercise, edit model, number, next)
+        report_to_both(edit exercise, edit model, number, next, none)
       }
       :hand_off(band) => hand_off_in_both(edit exercise, edit model, band)
     }

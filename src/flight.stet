@@ -144,7 +144,10 @@ pub table Fault  | code: Str {
 // Each list has the sectors whose strips the report released or held.
 pub type Outcome = accepted(released: List<Name>) | rejected(fault: Fault, held: List<Name>)
 
-pub fn Flight.report(edit self, fix: Name) -> Outcome {
+// Which of the times that the route has a fix, counting from 1.
+pub type Visit = Int where 1 <= it <= 500
+
+pub fn Flight.report(edit self, fix: Name, visit: Visit? = none) -> Outcome {
   spec behind = old @route[..@passed]
   spec is_next = old @route.get(@passed) == fix
 
@@ -178,34 +181,45 @@ pub fn Flight.report(edit self, fix: Name) -> Outcome {
     @passed == old @passed
   }
 
-  // The next fix is always accepted.
-  claim if is_next { result is :accepted(_) and @passed == old @passed + 1 }
+  // A report that names its visit never moves the flight to another one.
+  claim if visit is some(number) and result is :accepted(_) {
+    @route[..@passed].count_of(fix) == number
+  }
 
-  // A fix that's further on is accepted unless it skips a boundary fix, and then exactly the strips
-  // that it skips are held.
-  claim if not behind.has(fix) and @route.find(fix) is some(index) {
-    if every _, strip in old @strips { not (old @passed <= strip.boundary_index < index) } {
-      result is :accepted(_) and @passed == index + 1
-    } else {
-      result is :rejected(:skips_boundary, held) and every sector, strip in old @strips {
-        held.has(sector) == (old @passed <= strip.boundary_index < index)
+  // It's judged at exactly that place in the route, if there is one.
+  claim if visit is some(number) {
+    every index in 0..@route.size {
+      if is_visit(@route, index, fix, number) {
+        if index >= old @passed {
+          (old self).is_answer_ahead(index, result, @passed)
+        } else if index == old @passed - 1 {
+          result == :rejected(:repeated, [])
+        } else {
+          (old self).is_answer_behind(result)
+        }
       }
     }
   }
 
-  // A report that goes backwards is rejected, and holds exactly the strips that were next to be
-  // released.
-  claim if behind.has(fix) and behind.last() != fix and not is_next {
-    result is :rejected(:backwards, held) and every sector, strip in old @strips {
-      held.has(sector) == (strip.status is not :released and (old self).is_due_first(strip))
+  claim if @route.count_of(fix) < (visit else 1) { result == :rejected(:off_route, []) }
+
+  // With no visit, the next fix is always accepted. Failing that, a fix that the flight has passed
+  // is taken for that earlier visit, and any other for its first.
+  claim if visit is none and is_next { result is :accepted(_) and @passed == old @passed + 1 }
+  claim if visit is none and not behind.has(fix) and @route.find(fix) is some(index) {
+    (old self).is_answer_ahead(index, result, @passed)
+  }
+
+  claim if visit is none and behind.has(fix) and not is_next {
+    if behind.last() == fix {
+      result == :rejected(:repeated, [])
+    } else {
+      (old self).is_answer_behind(result)
     }
   }
 
-  // A repeated report, or one that's off the route, holds nothing.
-  claim if behind.last() == fix and not is_next { result == :rejected(:repeated, []) }
-  claim if not @route.has(fix) { result == :rejected(:off_route, []) }
-
-  match @locate(fix) {
+  place = if visit is some(number) { @locate_visit(fix, number) } else { @locate(fix) }
+  match place {
     :ahead(index) => {
       if @next_boundary() is some(boundary) and boundary < index {
         return :rejected(:skips_boundary, @hold_through(index - 1))
@@ -220,6 +234,30 @@ pub fn Flight.report(edit self, fix: Name) -> Outcome {
     // A client that lost its reply sends the same report again, so this holds nothing.
     :here => :rejected(:repeated, [])
     :nowhere => :rejected(:off_route, [])
+  }
+}
+
+spec fn is_visit(route: [Name], index: Int, fix: Name, visit: Int) -> Bool {
+  route[index] == fix and route[..index].count_of(fix) == visit - 1
+}
+
+// A fix that's further on is accepted unless it skips a boundary fix, and then exactly the strips
+// that it skips are held.
+spec fn Flight.is_answer_ahead(self, index: Int, outcome: Outcome, now_passed: Int) -> Bool {
+  if every _, strip in @strips { not (@passed <= strip.boundary_index < index) } {
+    outcome is :accepted(_) and now_passed == index + 1
+  } else {
+    outcome is :rejected(:skips_boundary, held) and every sector, strip in @strips {
+      held.has(sector) == (@passed <= strip.boundary_index < index)
+    }
+  }
+}
+
+// A report that goes backwards is rejected, and holds exactly the strips that were next to be
+// released.
+spec fn Flight.is_answer_behind(self, outcome: Outcome) -> Bool {
+  outcome is :rejected(:backwards, held) and every sector, strip in @strips {
+    held.has(sector) == (strip.status is not :released and @is_due_first(strip))
   }
 }
 
@@ -242,8 +280,34 @@ spec fn Flight.is_due_first(self, strip: Strip) -> Bool {
 
 type Place = ahead(index: Size) | here | behind | nowhere
 
-// If the route comes back to a fix that the flight has passed, a report counts as the later visit
-// only when that's the very next fix. Otherwise a stale report could release a strip early.
+fn Flight.locate_visit(self, fix: Name, visit: Visit) -> Place {
+  index = find_visit(@route, fix, visit) else return :nowhere
+  if index >= @passed { return :ahead(index) }
+  if index == @passed - 1 { :here } else { :behind }
+}
+
+fn find_visit(route: [Name], fix: Name, visit: Visit) -> Size? {
+  claim (result is none) == (route.count_of(fix) < visit)
+  claim if result is some(index) {
+    index < route.size and route[..index + 1].count_of(fix) == visit
+  }
+
+  claim every index in 0..route.size { is_visit(route, index, fix, visit) == (result == index) }
+
+  var seen = 0
+  for index, name in route {
+    invariant seen == route[..index].count_of(fix) and seen < visit
+
+    if name == fix { seen += 1 }
+    if seen == visit { return index }
+  }
+
+  none
+}
+
+// Guesses the visit for a report that names none. If the route comes back to a fix that the flight
+// has passed, it's the later visit only when that's the very next fix. Otherwise a stale report
+// could release a strip early.
 fn Flight.locate(self, fix: Name) -> Place {
   if @route.get(@passed) == fix { return :ahead(@passed) }
   if @route.get(@passed - 1) == fix { return :here }

@@ -1,6 +1,6 @@
 // Parses a line into a request. README.md describes the commands.
 import ./engine { Command }
-import ./flight { Status }
+import ./flight { Status, Visit }
 import ./geometry { Coordinate, Point }
 import ./names { Name }
 import ./refusal { Refusal }
@@ -21,6 +21,8 @@ pub fn parse(line: [u8]) -> Request {
     ["FILE", callsign, ..] =>
       :command(:file_by_crossing(parse_name(callsign), words[2..].map(word => Text(word))))
     ["REPORT", callsign, fix] => :command(:report(parse_name(callsign), parse_name(fix)))
+    ["REPORT", callsign, fix, visit] =>
+      :command(:report_visit(parse_name(callsign), parse_name(fix), parse_visit(visit)))
     ["NEXT", sector] => :next_strip(parse_name(sector), forever)
     ["NEXT", sector, seconds] => :next_strip(parse_name(sector), parse_seconds(seconds))
     ["STRIPS"] => :list_strips(none)
@@ -35,6 +37,11 @@ fn parse_status(word: Str) -> Status { Status.from_name(word) else fail Refusal.
 
 fn parse_seconds(word: Str) -> Duration {
   Duration.from_seconds(word.parse_digits(10) else fail Refusal.bad_arguments)
+}
+
+fn parse_visit(word: Str) -> Visit {
+  number = word.parse_digits(10) else fail Refusal.bad_arguments
+  Visit.of(number) else fail Refusal.bad_arguments
 }
 
 fn parse_name(word: Str) -> Name { Name.of(word) else fail Refusal.bad_arguments }
@@ -59,3 +66,9 @@ expect parse(
 
 expect parse(each("", "fix A 0,0", "GET / HTTP/1.1")) fails :unknown_command
 expect parse(each("NEXT", "NEXT MID -1", "NEXT MID 1.5", "NEXT MID 1 2")) fails :bad_arguments
+
+expect parse("REPORT P A 500") == :command(:report_visit("P", "A", 500))
+
+expect parse(
+  "REPORT P A {each("0", "501", "-1", "1.5", "B", "1 2", "9".repeat(20))}"
+) fails :bad_arguments

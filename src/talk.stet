@@ -73,7 +73,8 @@ fn execute_and_log(command: Command) -> Answer {
     fail refusal
   }
 
-  if command is :report(callsign, fix) and answer is :reported(:rejected(fault, held)) {
+  if command is :report(callsign, fix) | :report_visit(callsign, fix, _)
+      and answer is :reported(:rejected(fault, held)) {
     for sector in held {
       logging.warn("strip held", [
         ("flight", "{callsign}"),
