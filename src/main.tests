@@ -263,6 +263,23 @@ test "a line that isn't a command closes the connection, and the lines after it 
   })
 }
 
+test "blank lines and comments get no reply, and don't stop an exercise file" {
+  with_server(() => {
+    reply = write_bytes("author", "\n   \n# second part\n  #FIX Z 5,5\nFIX Z 1,1\n", 1s)
+    expect reply.bytes() == "OK\n" and not reply.is_closed()
+    last = write_bytes("author", "HELLO\n", 1s)
+    expect last.bytes() == "ERR unknown-command\n" and last.is_closed()
+  })
+}
+
+test "a comment or a blank line may be as long as any line, and no longer" {
+  with_server(() => {
+    longest = each("#", " ").repeat(32 << 10)
+    expect send("author", "{longest}\nFIX A 0,0") == "OK"
+    expect send("author", "{longest} ") == "ERR line-too-long"
+  })
+}
+
 test "a line that isn't text closes the connection" {
   with_server(() => {
     reply = write_bytes("stranger", concat(["FIX ", [u8(0xff)], " 0,0\n"]), 1s)
