@@ -280,6 +280,36 @@ test "a comment or a blank line may be as long as any line, and no longer" {
   })
 }
 
+table Indent | text: Str {
+  flush      | ""
+  spaces     | "   "
+  tab        | " \t"
+}
+
+// A comment may hold any bytes, since a file needn't be in UTF-8.
+data Filler { indent: Indent, comment: [u8; 6]?, has_crlf: Bool }
+
+fn Filler.line(self) -> List<u8> {
+  var line = copy @indent.text.bytes
+  if @comment is some(bytes) { line.append(concat(["#", bytes.replace("\n", "")])) }
+  concat([line, if @has_crlf { "\r\n" } else { "\n" }])
+}
+
+test "whatever blank lines and comments a file has, just its requests are answered" (
+  fillers: [[Filler; 2]; 4],
+) {
+  requests: List<Text> = ["FIX A 0,0\n", "FIX A 0,0 # again\n", "FIX B 1,1\n", "FILE P A DCT B\n"]
+  var contents = List<u8>()
+  for i, request in requests {
+    contents.append(concat([fillers[i][0].line(), request, fillers[i][1].line()]))
+  }
+
+  with_server(() => {
+    reply = write_bytes("author", contents, 1s)
+    expect reply.bytes() == "OK\nERR bad-arguments\nOK\nOK A B\n" and not reply.is_closed()
+  })
+}
+
 test "a line that isn't text closes the connection" {
   with_server(() => {
     reply = write_bytes("stranger", concat(["FIX ", [u8(0xff)], " 0,0\n"]), 1s)
