@@ -40,5 +40,6 @@
 - A rejected report never takes back a strip that's already released.
 - A released strip waits until a console takes it, and a sector's strips go out in the order of
   their release. If a sector has several consoles, only the one that has waited longest gets it.
-- A blank line is an unknown command, so it closes the connection.
+- A connection that begins like an HTTP request is closed with no reply, since a web page may have
+  sent it. That includes a first line such as `# see HTTP/1.1`.
 - A connection is closed after an hour of silence, unless it's a console that's waiting.

@@ -40,6 +40,9 @@ Connect with any line client, such as `nc 127.0.0.1 9000`, and type what follows
 A request is one line of words. A name has 1 to 16 capital letters, digits or hyphens. A point is
 `x,y` on a flat map, in whole numbers from -1000000 to 1000000.
 
+A line that's blank, or whose first word begins with `#`, is skipped with no reply, so an exercise
+file can be piped in as it is. The limit on a line's length applies to those too.
+
 | Request | What it does | Reply |
 |-|-|-|
 | `FIX name point` | Loads a fix | `OK` |
@@ -153,5 +156,5 @@ waiting in ten queues.
 - That nothing confirmed is lost, and no strip is sent twice, through crashes, power failures and a
   failing disk.
 - That an earlier build's flights keep their strips, from its snapshot or its log.
-- Which fixes, airways and sectors are refused, the listings, the log, the timeouts and the sizes of
-  the quotas.
+- Which fixes, airways and sectors are refused, which lines are skipped, the listings, the log, the
+  timeouts and the sizes of the quotas.

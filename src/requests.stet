@@ -10,6 +10,12 @@ pub type Request =
   | next_strip(sector: Name, timeout: Duration)
   | list_strips(status: Status?)
 
+// This looks at bytes, since a comment needn't be UTF-8.
+pub fn is_blank_or_comment(line: [u8]) -> Bool {
+  first_word = line.words().first() else return true
+  first_word.starts_with("#")
+}
+
 pub fn parse(line: [u8]) -> Request {
   text = line.utf8() else fail Refusal.unknown_command
   words = text.words().list()
@@ -64,7 +70,7 @@ expect parse(
   each("FIX", "FIX A", "FIX a 0,0", "FIX A 0", "FIX A 0,1000001", "FIX A 0,0,0")
 ) fails :bad_arguments
 
-expect parse(each("", "fix A 0,0", "GET / HTTP/1.1")) fails :unknown_command
+expect parse(each("FIX#", "fix A 0,0", "GET / HTTP/1.1")) fails :unknown_command
 expect parse(each("NEXT", "NEXT MID -1", "NEXT MID 1.5", "NEXT MID 1 2")) fails :bad_arguments
 
 expect parse("REPORT P A 500") == :command(:report_visit("P", "A", 500))

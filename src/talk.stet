@@ -26,6 +26,7 @@ pub fn handle_connection(edit connection: listener.Connection) {
   loop {
     connection.mark_idle()  // A shutdown doesn't wait for a connection that is between requests.
     line = connection.read_line(max_line_size)
+    if requests.is_blank_or_comment(line) { continue }
     reply = respond(edit connection, line) catch e {
       match e {
         listener.EndReason(reason) => fail reason
