@@ -4,18 +4,6 @@
 - **Which is the boundary fix, if a crossing is at a point that two fixes in a row share?** The
   ticket gives "the fix before that one". Here it's the fix before both, so that the strip comes in
   time. The alternative is the first of the two.
-- **May an airway be flown backwards?** Here it may. If the exit is listed before the entry, the
-  leg has the fixes between them in the opposite order.
-- **What ends a hold?** The spec gives instructors no way to end one. Here a held strip stays held
-  until its boundary fix is reported in order, and that releases it.
-- **Does the departure sector get a strip?** Here it doesn't, since the flight crosses no boundary
-  to get there. It gets one if the flight leaves and comes back.
-- **Is a lost strip better than a repeated one?** The spec says "at most once", so a strip is saved
-  as sent before it's written to the console. The console never sees it, and the instructor's list
-  shows it as sent, if the connection, the server or the disk fails just then. The same goes for a
-  console that has lost its network unnoticed, or hung up after `NEXT sector 0`. The alternative is
-  for consoles to confirm each strip, and to be sent it again until they do.
-- **Who may do what?** The spec names roles but no sign-in, so every client may use every command.
 
 ## Rules that must always hold
 1. No sector gets a flight's strip before the flight has reported the fix before the crossing.
@@ -32,14 +20,23 @@
 
 ## Other rules
 - A flight flies straight from fix to fix, so it may enter a sector where it has no fix.
+- A flight that departs inside a sector gives it no strip, unless it leaves and comes back.
 - Sectors may overlap or leave gaps, but a boundary may not touch or cross itself.
 - Nothing that's loaded or filed can be changed or removed, and a callsign is used once in an
   exercise. No sector can be added after the first flight is filed, since that flight would have no
   strip for it. Fixes and airways can be added at any time.
+- An airway runs both ways. If a leg's exit is listed before its entry, the leg has the fixes
+  between them in the opposite order.
 - An airway can't list a fix twice, or be named `DCT`.
+- A held strip stays held until its boundary fix is reported in order, which releases it.
 - A rejected report never takes back a strip that's already released.
 - A released strip waits until a console takes it, and a sector's strips go out in the order of
   their release. If a sector has several consoles, only the one that has waited longest gets it.
+- A lost strip is better than a repeated one, and consoles don't confirm strips. A strip is saved as
+  sent before it's written to the console, so it's lost, and still listed as sent, if the connection,
+  the server or the disk fails just then. The same goes for a console that has lost its network
+  unnoticed, or hung up after `NEXT sector 0`.
+- There's no sign-in, so every client may use every command.
 - A connection that begins like an HTTP request is closed with no reply, since a web page may have
   sent it. That includes a first line such as `# see HTTP/1.1`.
 - A connection is closed after an hour of silence, unless it's a console that's waiting.
