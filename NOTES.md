@@ -33,9 +33,9 @@
 - A released strip waits until a console takes it, and a sector's strips go out in the order of
   their release. If a sector has several consoles, only the one that has waited longest gets it.
 - A lost strip is better than a repeated one, and consoles don't confirm strips. A strip is saved as
-  sent before it's written to the console, so it's lost, and still listed as sent, if the connection,
-  the server or the disk fails just then. The same goes for a console that has lost its network
-  unnoticed, or hung up after `NEXT sector 0`.
+  sent before it's written to the console, so it's lost, and still listed as sent, if the
+  connection, the server or the disk fails just then. The same goes for a console that has lost its
+  network unnoticed, or hung up after `NEXT sector 0`.
 - There's no sign-in, so every client may use every command.
 - A connection that begins like an HTTP request is closed with no reply, since a web page may have
   sent it. That includes a first line such as `# see HTTP/1.1`.

@@ -68,9 +68,9 @@ If the crossing is exactly at a fix, that's the fix before that one, and if it's
 route, it's the departure fix. A flight's strips are in the order of their boundary fixes, and then
 in the order that their sectors were loaded.
 
-Other fixes may go unreported. A report's **visit** counts, from 1, the times that the expanded route
-has that fix, and the report then means exactly that place. On `A B C B A`, the way home is `B 2`
-and `A 2`. A visit that isn't a whole number from 1 to 500 gets `ERR bad-arguments`.
+Other fixes may go unreported. A report's **visit** counts, from 1, the times that the expanded
+route has that fix, and the report then means exactly that place. On `A B C B A`, the way home is
+`B 2` and `A 2`. A visit that isn't a whole number from 1 to 500 gets `ERR bad-arguments`.
 
 **Give visits on any route that comes back to a fix.** Without one, a report means a later visit
 only if that's the very next fix. So after one missed report on the way back, good ones get

@@ -56,6 +56,15 @@ pub type Exercise {
     if (old self).has_right_strips() { @has_right_strips() }
   }
 
+  // Beside such flights, each new one still keeps the right strips.
+  claim every method {
+    every callsign, was in old @flights {
+      if was.has_right_strips(old @chart) {
+        @flights.get(callsign) is some(now) and now.has_right_strips(@chart)
+      }
+    }
+  }
+
   // Consoles ignore a backlog that's no newer than theirs, so they'd miss an uncounted change.
   claim every method {
     @queue_changes > old @queue_changes

@@ -39,6 +39,8 @@ pub type EntryRule = crossing | touching
 
 fn positions(chart: Chart, route: [Name]) -> List<Point> {
   proved require every fix in route { chart.fixes.has(fix) }
+  claim result.size == route.size
+  claim every i, fix in route { chart.fixes.get(fix) == result[i] }
 
   route.map(fix => chart.fixes.get(fix) else panic("a route has only the chart's fixes"))
 }
@@ -78,7 +80,10 @@ pub fn Flight.new(chart: Chart, take route: List<Name>, rule: EntryRule = :cross
   points = positions(chart, route)
   var strips = Map<Name, Strip>()
   for sector, boundary in chart.sectors {
-    invariant every _, strip in strips { strip.boundary_index < route.size }
+    invariant every done, strip in strips {
+      chart.sectors.has(done) and strip.boundary_index < route.size and strip.status is :pending
+    }
+
     invariant every done, outline in chart.sectors {
       if rule is :crossing {
         strips.get(done)?.boundary_index
