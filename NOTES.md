@@ -1,41 +1,50 @@
 # Notes
 
 ## Open questions about the spec
-- **Which is the boundary fix, if a crossing is at a point that two fixes in a row share?** The
-  ticket gives "the fix before that one". Here it's the fix before both, so that the strip comes in
-  time. The alternative is the first of the two.
+None.
 
 ## Rules that must always hold
-1. No sector gets a flight's strip before the flight has reported the fix before the crossing.
-2. No sector gets the same flight's strip twice, even after a crash.
+1. No sector gets a flight's strip before the flight has reached the fix before the crossing, on its
+   route as it then stands. It has reached a fix once it has reported that one or a later one.
+2. No sector gets the same flight's strip twice, even after a reroute or a crash.
 3. Each sector that a flight gets inside by a crossing has one strip, at the fix before the first
-   crossing, and no other sector has one. It's released as soon as that fix is reported in order.
-   A flight that an earlier build filed keeps the strips that it was given.
+   crossing, and no other sector has one. It's released as soon as that fix is reported in order, or
+   at once if a reroute puts it at a fix that the flight has reached. But a strip that a console has
+   taken stays as it was, and a flight that an earlier build filed keeps the strips that it was
+   given until a reroute changes its route.
 4. A report that goes backwards or skips a boundary fix is rejected and holds the strip. It never
    moves the flight or releases anything.
 5. An airway leg has exactly the airway's fixes from its entry to its exit, in order. A route that
    names a fix that isn't on its airway is rejected with the position of that token.
 6. Whatever the server has confirmed is still there after a crash or a restart.
 7. A report that names its visit is never taken for another visit.
+8. Only a reroute changes a route, or moves or takes back a strip.
+9. A reroute never changes what a flight has flown or how far it has reported.
+10. No sector gets a notice about a flight whose strip it hasn't taken.
 
 ## Other rules
 - A flight flies straight from fix to fix, so it may enter a sector where it has no fix.
+- If a crossing is at a point that two fixes in a row share, the strip is at the fix before both.
 - A flight that departs inside a sector gives it no strip, unless it leaves and comes back.
 - Sectors may overlap or leave gaps, but a boundary may not touch or cross itself.
-- Nothing that's loaded or filed can be changed or removed, and a callsign is used once in an
-  exercise. No sector can be added after the first flight is filed, since that flight would have no
-  strip for it. Fixes and airways can be added at any time.
+- Nothing that's loaded can be changed or removed. No flight can be removed, and a callsign is used
+  once in an exercise. No sector can be added after the first flight is filed, since that flight
+  would have no strip for it. Fixes and airways can be added at any time.
 - An airway runs both ways. If a leg's exit is listed before its entry, the leg has the fixes
   between them in the opposite order.
 - An airway can't list a fix twice, or be named `DCT`.
-- A held strip stays held until its boundary fix is reported in order, which releases it.
+- A held strip stays held until its boundary fix is reported in order, which releases it, or until
+  a reroute moves that fix or replaces the part of the route that has it.
 - A rejected report never takes back a strip that's already released.
-- A released strip waits until a console takes it, and a sector's strips go out in the order of
-  their release. If a sector has several consoles, only the one that has waited longest gets it.
+- A released strip waits until a console takes it or a reroute takes it back. A sector's strips and
+  notices go out in the order that they joined its queue. If a sector has several consoles, only the
+  one that has waited longest gets each, even if another took the strip that a notice is about.
+- A notice is never taken back. It still goes out if the flight has since left the sector, and a
+  later reroute that gives that sector no notice leaves it waiting.
 - A lost strip is better than a repeated one, and consoles don't confirm strips. A strip is saved as
   sent before it's written to the console, so it's lost, and still listed as sent, if the
   connection, the server or the disk fails just then. The same goes for a console that has lost its
-  network unnoticed, or hung up after `NEXT sector 0`.
+  network unnoticed, or hung up after `NEXT sector 0`. A notice can be lost in the same ways.
 - There's no sign-in, so every client may use every command.
 - A connection that begins like an HTTP request is closed with no reply, since a web page may have
   sent it. That includes a first line such as `# see HTTP/1.1`.
