@@ -52,6 +52,7 @@ file can be piped in as it is. The limit on a line's length applies to those too
 | `REPORT callsign fix [visit]` | Reports a position | `OK`, or `OK released sector…` |
 | `NEXT sector [seconds]` | Waits in line for the sector's next strip | `STRIP callsign sector AFTER fix ROUTE fix…`, or `NONE` if the time runs out or the server stops |
 | `STRIPS [pending\|released\|held]` | Lists strips | `OK n`, then n lines of `callsign sector fix status`, ending in `sent` once a console has taken the strip |
+| `FLIGHT callsign` | Shows a flight's last report and its route | `OK AT fix visit ROUTE fix…`, or `OK ROUTE fix…` if it hasn't reported |
 
 A **route** alternates between fixes and the way to the next one, which is an airway, or `DCT` for a
 straight line: `ALPHA J1 DELTA DCT BRAVO`. A bad one gets `ERR route problem position`, where the

@@ -4,7 +4,7 @@ import error
 import tasks
 import server/state_machine
 import ./exercise { Backlog, Exercise, Handoff, ListedStrip }
-import ./flight { Outcome, Status, Visit }
+import ./flight { Flight, Outcome, Status, Visit }
 import ./geometry { Point }
 import ./names { Name }
 import ./refusal { Refusal }
@@ -25,8 +25,8 @@ pub Command is Bytes { file_by_touch as "file" }
 // A rejected report is an Answer and not a Refusal, because it may hold a strip.
 pub type Answer = loaded | filed(route: List<Name>) | reported(Outcome) | handed_off(Handoff?)
 
-pub type Query = strips(status: Status?) | backlog
-pub type QueryResult = strips(List<ListedStrip>) | backlog(Backlog)
+pub type Query = strips(status: Status?) | flight(callsign: Name) | backlog
+pub type QueryResult = strips(List<ListedStrip>) | flight(Flight?) | backlog(Backlog)
 
 pub shared port Engine =
   state_machine.Machine<Exercise, Command, Query, Answer, Refusal, QueryResult>
@@ -60,6 +60,12 @@ pub fn list_strips(status: Status?) -> List<ListedStrip> {
   :strips(listed) =
     state_machine.look_up(Engine, :strips(status)) else panic("the wrong kind of result")
   listed
+}
+
+pub fn find_flight(callsign: Name) -> Flight? {
+  :flight(found) =
+    state_machine.look_up(Engine, :flight(callsign)) else panic("the wrong kind of result")
+  found
 }
 
 pub fn backlog() -> Backlog {
@@ -104,6 +110,7 @@ fn answer_query(exercise: Exercise, query: Query) -> QueryResult {
 
   match query {
     :strips(status) => :strips(exercise.list_strips(status))
+    :flight(callsign) => :flight(exercise.find_flight(callsign))
     :backlog => :backlog(exercise.backlog())
   }
 }

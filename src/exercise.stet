@@ -324,6 +324,8 @@ pub fn Exercise.backlog(self) -> Backlog {
   Backlog { version: @queue_changes, sizes }
 }
 
+pub fn Exercise.find_flight(self, callsign: Name) -> Flight? { @flights.get(callsign) }
+
 pub data ListedStrip {
   callsign: Name,
   sector: Name,

@@ -113,6 +113,15 @@ fn in_route_order(strips: Map<Name, Strip>) -> Map<Name, Strip> {
 
 pub fn Flight.boundary_fix(self, strip: Strip) -> Name { @route[strip.boundary_index] }
 
+// Returns the last fix reported, and which visit to it that was.
+pub fn Flight.last_report(self) -> (Name, Int)? {
+  claim (result is none) == (@passed == 0)
+  claim if result is some((fix, visit)) { is_visit(@route, @passed - 1, fix, visit) }
+
+  fix = try @route.get(@passed - 1)
+  (fix, @route[..@passed].count(name => name == fix))
+}
+
 // Whether the flight has a strip for the sector that's released and not yet sent.
 pub spec fn Flight.is_due(self, sector: Name) -> Bool {
   @strips.get(sector) is some(strip) and strip.status is :released and not strip.is_sent

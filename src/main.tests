@@ -440,6 +440,19 @@ test "an old report that names its visit releases nothing when it's sent again" 
   })
 }
 
+test "an instructor is shown a flight's route, and the visit that it last reported" {
+  with_fixes_on_a_line(() => {
+    expect send("instructor", "FLIGHT T8") == "ERR unknown-flight"
+    expect file("T8 B DCT A DCT B DCT C") == "OK B A B C"
+    expect send("instructor", "FLIGHT T8") == "OK ROUTE B A B C"
+    expect report("T8 B") == "OK"
+    expect report("T8 C") == "ERR skips-boundary held EAST"
+    expect send("instructor", "FLIGHT T8") == "OK AT B 1 ROUTE B A B C"
+    expect report("T8 B 2") == "OK released EAST"
+    expect send("instructor", "FLIGHT T8") == "OK AT B 2 ROUTE B A B C"
+  })
+}
+
 table Stop | fix: Str | position: Str {
   west     | "B"      | "60,50"
   on_line  | "L"      | "100,50"

@@ -1,6 +1,7 @@
 // The text of each reply, without its last newline.
 import ./engine { Answer }
 import ./exercise { Handoff, ListedStrip }
+import ./flight { Flight }
 import ./names { Name }
 import ./refusal { Refusal }
 
@@ -31,6 +32,12 @@ pub fn for_listing(strips: [ListedStrip]) -> Text {
   }
 
   text
+}
+
+pub fn for_flight(filed: Flight) -> Text {
+  route = filed.route.join(" ")
+  (fix, visit) = filed.last_report() else return "OK ROUTE {route}"
+  "OK AT {fix} {visit} ROUTE {route}"
 }
 
 pub fn for_refusal(refusal: Refusal) -> Text {

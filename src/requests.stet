@@ -9,6 +9,7 @@ pub type Request =
   | command(Command)
   | next_strip(sector: Name, timeout: Duration)
   | list_strips(status: Status?)
+  | show_flight(callsign: Name)
 
 // This looks at bytes, since a comment needn't be UTF-8.
 pub fn is_blank_or_comment(line: [u8]) -> Bool {
@@ -33,7 +34,8 @@ pub fn parse(line: [u8]) -> Request {
     ["NEXT", sector, seconds] => :next_strip(parse_name(sector), parse_seconds(seconds))
     ["STRIPS"] => :list_strips(none)
     ["STRIPS", status] => :list_strips(parse_status(status))
-    ["FIX" | "AIRWAY" | "SECTOR" | "FILE" | "REPORT" | "NEXT" | "STRIPS", ..] =>
+    ["FLIGHT", callsign] => :show_flight(parse_name(callsign))
+    ["FIX" | "AIRWAY" | "SECTOR" | "FILE" | "REPORT" | "NEXT" | "STRIPS" | "FLIGHT", ..] =>
       fail Refusal.bad_arguments
     else => fail Refusal.unknown_command
   }
@@ -72,6 +74,7 @@ expect parse(
 
 expect parse(each("FIX#", "fix A 0,0", "GET / HTTP/1.1")) fails :unknown_command
 expect parse(each("NEXT", "NEXT MID -1", "NEXT MID 1.5", "NEXT MID 1 2")) fails :bad_arguments
+expect parse(each("FLIGHT", "FLIGHT p", "FLIGHT P A")) fails :bad_arguments
 
 expect parse("REPORT P A 500") == :command(:report_visit("P", "A", 500))
 

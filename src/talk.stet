@@ -57,6 +57,8 @@ fn respond(edit connection: listener.Connection, line: [u8]) -> Text {
       connection.reserve_memory(listing_memory)
       replies.for_listing(engine.list_strips(status))
     }
+    :show_flight(callsign) =>
+      replies.for_flight(engine.find_flight(callsign) else fail Refusal.unknown_flight)
   }
 }
 
