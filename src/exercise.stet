@@ -118,7 +118,7 @@ pub fn Exercise.file(
   spec may_add = not (old @flights).has(callsign) and old @flights.size < max_flights
   spec spare_strips = max_strips - (old @flights).values().sum(filed => filed.strips.size)
 
-  claim if succeeds { route.is_valid(@chart, tokens) }
+  claim if succeeds { route.is_valid(@chart, tokens, 0) }
   claim if may_add and route.expand(@chart, tokens) returns fixes {
     succeeds == (Flight.new(@chart, fixes, rule).strips.size <= spare_strips)
   }

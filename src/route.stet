@@ -12,18 +12,22 @@ pub table Problem | code: Str {
   same_fix        | "same-fix"
   missing_token   | "missing-token"
   too_many_fixes  | "too-many-fixes"
+  not_ahead       | "not-ahead"
 }
 
 // `position` counts tokens from 1.
 pub data BadRoute { problem: Problem, position: Int }
 
-pub fn expand(chart: Chart, tokens: [Text]) -> List<Name> fails BadRoute {
+// `earlier` is the number of fixes that the whole route has before these, which count toward its
+// limit.
+pub fn expand(chart: Chart, tokens: [Text], earlier: Size = 0) -> List<Name> fails BadRoute {
   // Every valid route is accepted, and no other.
-  claim succeeds == is_valid(chart, tokens)
+  claim succeeds == is_valid(chart, tokens, earlier)
 
   // A rejection names the first token that has a problem, and a problem that it has.
   claim if fails BadRoute { problem, position } {
-    has_problem(chart, tokens, position, problem) and is_sound_before(chart, tokens, position)
+    has_problem(chart, tokens, earlier, position, problem)
+      and is_sound_before(chart, tokens, earlier, position)
   }
 
   claim if succeeds { result == fixes_up_to(chart, tokens, tokens.size) }
@@ -34,7 +38,7 @@ pub fn expand(chart: Chart, tokens: [Text]) -> List<Name> fails BadRoute {
 
   // The flight goes somewhere, and it starts and ends where its author said.
   claim if succeeds {
-    2 <= result.size <= max_fixes
+    2 <= result.size <= max_fixes - earlier
       and result[0] == tokens[0]
       and result[result.size - 1] == tokens[tokens.size - 1]
   }
@@ -60,8 +64,9 @@ pub fn expand(chart: Chart, tokens: [Text]) -> List<Name> fails BadRoute {
     invariant entry_position % 2 == 1 and 1 <= entry_position <= tokens.size
     invariant fixes == fixes_up_to(chart, tokens, entry_position)
     invariant every fix in fixes { chart.fixes.has(fix) }
-    invariant is_sound_before(chart, tokens, entry_position)
-    invariant fixes.size <= max_fixes and chart.fixes.has(tokens[entry_position - 1])
+    invariant is_sound_before(chart, tokens, earlier, entry_position)
+    invariant entry_position == 1 or earlier + fixes.size <= max_fixes
+    invariant chart.fixes.has(tokens[entry_position - 1])
     invariant entry_position == 1
       or (entry_position < tokens.size and tokens[entry_position - 1] != tokens[entry_position - 3])
     invariant every way in 2..entry_position {
@@ -72,13 +77,57 @@ pub fn expand(chart: Chart, tokens: [Text]) -> List<Name> fails BadRoute {
 
     exit_position = entry_position + 2
     fixes.append(expand_leg(chart, tokens, entry_position))
-    if fixes.size > max_fixes {
+    if earlier + fixes.size > max_fixes {
       fail BadRoute { problem: :too_many_fixes, position: exit_position }
     }
 
     if exit_position == tokens.size { return fixes }
     entry_position = exit_position
   }
+}
+
+// A whole route after a reroute, and the index of the fix at which it leaves the old one.
+pub data Diversion { route: List<Name>, turn_index: Size }
+
+// Replaces the end of `present`, whose first `passed` fixes end with the last one reported.
+pub fn divert(chart: Chart, present: [Name], passed: Size, tokens: [Text]) -> Diversion
+    fails BadRoute {
+  proved require passed <= present.size
+
+  // The flight keeps its route up to the turn, and then flies these tokens.
+  claim if succeeds {
+    is_turn(present, passed, tokens[0], result.turn_index)
+      and result.route == present[..result.turn_index] + fixes_up_to(chart, tokens, tokens.size)
+      and result.route[..result.turn_index + 1] == present[..result.turn_index + 1]
+      and result.route.size <= max_fixes
+  }
+
+  claim if succeeds and (every fix in present { chart.fixes.has(fix) }) {
+    every fix in result.route { chart.fixes.has(fix) }
+  }
+
+  // A loaded first fix has to be ahead, and then the tokens are judged as those of any route are.
+  claim if not (tokens.first() is some(first) and chart.fixes.has(first)) {
+    fails BadRoute { problem, position: 1 } and has_problem(chart, tokens, 0, 1, problem)
+  } else if every index in max(passed - 1, 0)..present.size { present[index] != tokens[0] } {
+    fails BadRoute { problem: :not_ahead, position: 1 }
+  } else {
+    every index in 0..present.size {
+      if is_turn(present, passed, tokens[0], index) {
+        succeeds == is_valid(chart, tokens, index)
+          and (if fails BadRoute { problem, position } {
+            has_problem(chart, tokens, index, position, problem)
+              and is_sound_before(chart, tokens, index, position)
+          })
+      }
+    }
+  }
+
+  turn_fix = fix_at(chart, tokens, 1)
+  start = max(passed - 1, 0)
+  distance = present[start..].find(turn_fix) else fail BadRoute { problem: :not_ahead, position: 1 }
+  turn_index = start + distance
+  Diversion { route: present[..turn_index] + expand(chart, tokens, turn_index), turn_index }
 }
 
 // Returns the fixes after a leg's entry, up to and including its exit.
@@ -174,7 +223,13 @@ pub spec fn fixes_up_to(chart: Chart, tokens: [Text], position: Int) -> [Text] {
 }
 
 // Whether the token at `position` has this problem, whatever is wrong with the others.
-spec fn has_problem(chart: Chart, tokens: [Text], position: Int, problem: Problem) -> Bool {
+spec fn has_problem(
+  chart: Chart,
+  tokens: [Text],
+  earlier: Int,
+  position: Int,
+  problem: Problem,
+) -> Bool {
   if not (1 <= position <= tokens.size) {
     return problem is :missing_token
       and position == tokens.size + 1
@@ -191,8 +246,9 @@ spec fn has_problem(chart: Chart, tokens: [Text], position: Int, problem: Proble
     :not_on_airway => is_off_airway(chart, token, tokens.get(position - 2))
       or is_off_airway(chart, token, tokens.get(position))
     :same_fix => position >= 3 and token == tokens[position - 3]
-    :too_many_fixes => fixes_up_to(chart, tokens, position).size > max_fixes
-    :unknown_airway | :missing_token => false
+    :too_many_fixes =>
+      position >= 3 and earlier + fixes_up_to(chart, tokens, position).size > max_fixes
+    :unknown_airway | :missing_token | :not_ahead => false
   }
 }
 
@@ -204,13 +260,20 @@ spec fn is_off_airway(chart: Chart, fix: Text, way: Text?) -> Bool {
 }
 
 // Whether no token before `end` has a problem.
-spec fn is_sound_before(chart: Chart, tokens: [Text], end: Int) -> Bool {
+spec fn is_sound_before(chart: Chart, tokens: [Text], earlier: Int, end: Int) -> Bool {
   every position in 1..end {
-    every problem: Problem { not has_problem(chart, tokens, position, problem) }
+    every problem: Problem { not has_problem(chart, tokens, earlier, position, problem) }
   }
 }
 
 // The position after the last token counts too, since that's where one may be missing.
-pub spec fn is_valid(chart: Chart, tokens: [Text]) -> Bool {
-  is_sound_before(chart, tokens, tokens.size + 2)
+pub spec fn is_valid(chart: Chart, tokens: [Text], earlier: Int) -> Bool {
+  is_sound_before(chart, tokens, earlier, tokens.size + 2)
+}
+
+// Whether `index` is the first visit to the fix at or after the last fix reported.
+spec fn is_turn(route: [Name], passed: Int, fix: Text, index: Int) -> Bool {
+  max(passed - 1, 0) <= index < route.size
+    and route[index] == fix
+    and every before in max(passed - 1, 0)..index { route[before] != fix }
 }

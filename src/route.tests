@@ -57,6 +57,41 @@ test "a route may have 500 fixes and no more" {
   expect expanded("{longest} J1 E") == "too-many-fixes 253"
 }
 
+// ## Diversions
+
+fn diverted(present: Str, passed: Size, route: Str) -> Text {
+  (chart, tokens) = (sample_chart(), route.words().map(word => Text(word)))
+  diversion = divert(chart, names(present), passed, tokens) catch e {
+    return "{e.problem.code} {e.position}"
+  }
+
+  diversion.route.join(" ")
+}
+
+test "a diversion starts at the first visit to its fix at or after the last one reported" {
+  expect diverted("A B C B A", each(0, 1, 2), "B DCT Z") == "A B Z"
+  expect diverted("A B C B A", each(3, 4), "B DCT Z") == "A B C B Z"
+  expect diverted("A B C B A", each(0, 1), "A J1 C") == "A B C"
+  expect diverted("A B C B A", each(2, 5), "A J1 C") == "A B C B A B C"
+}
+
+test "a loaded first fix that isn't ahead is rejected before any other fault" {
+  expect diverted("A B C", 2, each("A J1 E", "Z DCT A", "A", "Z J1 E", "A J9 Y")) == "not-ahead 1"
+  expect diverted("A B C", 2, each("Y DCT A", "b DCT A")) == "unknown-fix 1"
+  expect diverted("A B C", 2, "") == "missing-token 1"
+  expect diverted("A B C", 2, "C") == "missing-token 2"
+  expect diverted("A B C", 2, "B J2 S") == "not-on-airway 1"
+}
+
+test "the fixes that a diversion keeps count toward the limit" {
+  present = "{"A B ".repeat(249)}C Z"
+  expect diverted(present, 0, "C J1 D").words().count() == 500
+  expect diverted(present, 0, each("C J1 E", "C J1 E J9 Y")) == "too-many-fixes 3"
+  expect diverted(present, 0, "C J1 D DCT E") == "too-many-fixes 5"
+  expect diverted(present, 500, "Z DCT A") == "too-many-fixes 3"
+  expect diverted(present, 500, "Z DCT Y") == "unknown-fix 3"
+}
+
 // ## A plain model
 // It's written from README.md, and shares no code with `expand` or with its claims.
 
