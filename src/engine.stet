@@ -3,7 +3,7 @@ import bytes { Bytes }
 import error
 import tasks
 import server/state_machine
-import ./exercise { Backlog, Exercise, Handoff, ListedStrip }
+import ./exercise { Backlog, Exercise, Handoff, ListedStrip, Rerouted }
 import ./flight { Flight, Outcome, Status, Visit }
 import ./geometry { Point }
 import ./names { Name }
@@ -17,13 +17,19 @@ pub type Command =
   | report(callsign: Name, fix: Name)
   | report_visit(callsign: Name, fix: Name, visit: Visit)
   | hand_off(sector: Name)
+  | reroute(callsign: Name, tokens: List<Text>)
   // Only earlier builds logged this. Its flight has to get the strips that it had then.
   | file_by_touch(callsign: Name, tokens: List<Text>)
 
 pub Command is Bytes { file_by_touch as "file" }
 
 // A rejected report is an Answer and not a Refusal, because it may hold a strip.
-pub type Answer = loaded | filed(route: List<Name>) | reported(Outcome) | handed_off(Handoff?)
+pub type Answer =
+  | loaded
+  | filed(route: List<Name>)
+  | reported(Outcome)
+  | handed_off(Handoff?)
+  | rerouted(Rerouted)
 
 pub type Query = strips(status: Status?) | flight(callsign: Name) | backlog
 pub type QueryResult = strips(List<ListedStrip>) | flight(Flight?) | backlog(Backlog)
@@ -102,6 +108,7 @@ fn apply(edit exercise: Exercise, command: Command) -> Answer {
     :report(callsign, fix) => :reported(exercise.report(callsign, fix))
     :report_visit(callsign, fix, visit) => :reported(exercise.report(callsign, fix, visit))
     :hand_off(sector) => :handed_off(exercise.hand_off(sector))
+    :reroute(callsign, tokens) => :rerouted(exercise.reroute(callsign, tokens))
   }
 }
 

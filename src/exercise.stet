@@ -17,6 +17,11 @@ pub type Exercise {
   queues: Map<Name, Deque<Name>> = Map(),
   queue_changes: Int = 0,
 }
+  claim @flights.size <= max_flights
+  claim every _, filed in @flights {
+    every fix in filed.route { @chart.fixes.has(fix) }
+  }
+
   // Each sector has a queue, and nothing else has one.
   claim every sector, _ in @chart.sectors { @queues.has(sector) }
   claim every sector, _ in @queues { @chart.sectors.has(sector) }
@@ -36,16 +41,25 @@ pub type Exercise {
     }
   }
 
-  // No command changes what's loaded, or removes or replaces a flight. So a sent strip stays sent.
+  // No command changes what's loaded, removes a flight or undoes its past. So a sent strip stays
+  // sent.
   claim every method { @chart.extends(old @chart) }
   claim every method {
+    every callsign, was in old @flights {
+      @flights.get(callsign) is some(now) and now.keeps_past(was)
+    }
+  }
+
+  // Only a reroute changes a route, or moves or takes back a strip.
+  claim every method except [reroute] {
     every callsign, was in old @flights {
       @flights.get(callsign) is some(now) and now.continues(was)
     }
   }
 
-  // Only a report moves a flight, and only a handoff marks a strip as sent.
-  claim every method except [report, hand_off] {
+  // Only a report moves a flight, and only a handoff marks a strip as sent. `reroute` makes these
+  // claims for itself.
+  claim every method except [report, hand_off, reroute] {
     every callsign, was in old @flights { identical(@flights.get(callsign), was) }
   }
 
@@ -137,7 +151,6 @@ pub fn Exercise.file(
 }
 
 fn Exercise.strip_count(self) -> Int {
-  proved require @flights.size <= max_flights
   claim result == @flights.values().sum(filed => filed.strips.size)
 
   var count = 0
@@ -249,6 +262,38 @@ spec fn is_enqueued(
   }
 }
 
+// The whole route, and the sectors whose strips the reroute released.
+pub data Rerouted { route: List<Name>, released: List<Name> }
+
+pub fn Exercise.reroute(edit self, callsign: Name, tokens: [Text]) -> Rerouted {
+  was = @flights.get(callsign) else fail Refusal.unknown_flight
+  diversion = route.divert(@chart, was.route, was.passed, tokens) catch fault {
+    fail Refusal.bad_route(fault)
+  }
+
+  if diversion.route == was.route { return Rerouted { route: was.route, released: [] } }
+  now = was.rerouted(@chart, diversion)
+  if @strip_count() - was.strips.size + now.strips.size > max_strips { fail Refusal.over_quota }
+
+  released = now.released_since(was)
+  requeue(edit @queues, callsign, was, now)
+  count_changes(edit @queue_changes, 1)
+  @flights[callsign] = now
+  Rerouted { route: diversion.route, released }
+}
+
+// A flight that's due to a sector both before and after a reroute keeps its place in that queue.
+fn requeue(edit queues: Map<Name, Deque<Name>>, callsign: Name, was: Flight, now: Flight) {
+  for sector, edit queue in queues {
+    if now.is_due(sector) == was.is_due(sector) { continue }
+    if now.is_due(sector) {
+      queue.push_back(callsign)
+    } else {
+      queue.retain(queued => queued != callsign)
+    }
+  }
+}
+
 // What a console receives.
 pub data Handoff { callsign: Name, sector: Name, boundary_fix: Name, route: List<Name> }
 
@@ -309,7 +354,7 @@ pub fn Exercise.hand_off(edit self, sector: Name) -> Handoff? {
   Handoff { callsign, sector, boundary_fix: filed.boundary_fix(strip), route: filed.route }
 }
 
-// A strip joins a queue once and leaves it once, so the quotas keep this far from overflowing.
+// A command adds at most one for each sector, so no exercise runs long enough for this to overflow.
 fn count_changes(edit count: Int, more: Size) { count += more }
 
 // How many strips each sector has yet to take. Of two backlogs, the newer has the higher version.

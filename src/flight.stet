@@ -4,6 +4,7 @@ import bytes { Bytes }
 import ./chart { Chart }
 import ./geometry { Point }
 import ./names { Name }
+import ./route { Diversion }
 
 pub type Status = pending | held | released
 
@@ -46,12 +47,33 @@ fn positions(chart: Chart, route: [Name]) -> List<Point> {
 }
 
 // Whether each sector that the flight enters has a strip, at the fix before its first crossing, and
-// no other sector has one.
+// no other sector has one. That leaves out sectors that have taken theirs, perhaps on another
+// route.
 pub spec fn Flight.has_right_strips(self, chart: Chart) -> Bool {
   (every fix in @route { chart.fixes.has(fix) })
     and (every sector, _ in @strips { chart.sectors.has(sector) })
     and every sector, boundary in chart.sectors {
-      @strips.get(sector)?.boundary_index == boundary.fix_before_crossing(positions(chart, @route))
+      @has_sent(sector)
+        or @strips.get(sector)?.boundary_index
+          == boundary.fix_before_crossing(positions(chart, @route))
+    }
+}
+
+pub fn Flight.has_sent(self, sector: Name) -> Bool {
+  @strips.get(sector) is some(strip) and strip.is_sent
+}
+
+// Whether the flight has flown all that the earlier one had, and still has each strip that was
+// taken. Unlike `continues`, this holds across a reroute.
+pub spec fn Flight.keeps_past(self, earlier: Flight) -> Bool {
+  @passed >= earlier.passed
+    and @route[..earlier.passed] == earlier.route[..earlier.passed]
+    and every sector, was in earlier.strips {
+      if was.is_sent {
+        @strips.get(sector) is some(now)
+          and now.is_sent
+          and now.boundary_index == was.boundary_index
+      }
     }
 }
 
@@ -123,7 +145,7 @@ pub fn Flight.last_report(self) -> (Name, Int)? {
 }
 
 // Whether the flight has a strip for the sector that's released and not yet sent.
-pub spec fn Flight.is_due(self, sector: Name) -> Bool {
+pub fn Flight.is_due(self, sector: Name) -> Bool {
   @strips.get(sector) is some(strip) and strip.status is :released and not strip.is_sent
 }
 
@@ -144,6 +166,43 @@ pub fn Flight.send(edit self, sector: Name) -> Strip? {
   if strip.status is not :released or strip.is_sent { return none }
   strip.is_sent = true
   strip
+}
+
+// ## Reroutes
+
+// Returns this flight on its new route, with the strips that go with that.
+pub fn Flight.rerouted(self, chart: Chart, diversion: Diversion) -> Flight {
+  proved require @passed <= diversion.route.size
+  proved require every fix in diversion.route { chart.fixes.has(fix) }
+
+  points = positions(chart, diversion.route)
+  var strips = Map<Name, Strip>()
+  for sector, boundary in chart.sectors {
+    if @has_sent(sector) {
+      strips[sector] = @strips[sector]
+    } else if boundary.fix_before_crossing(points) is some(boundary_index) {
+      status = @status_after_reroute(sector, boundary_index, diversion.turn_index)
+      strips[sector] = Strip { boundary_index, status }
+    }
+  }
+
+  Flight { route: diversion.route, strips: in_route_order(strips), passed: @passed }
+}
+
+fn Flight.status_after_reroute(
+  self,
+  sector: Name,
+  boundary_index: Size,
+  turn_index: Size,
+) -> Status {
+  if boundary_index < @passed { return :released }
+  was_held_there = @strips.get(sector) == Strip { boundary_index, status: :held }
+  if was_held_there and boundary_index <= turn_index { :held } else { :pending }
+}
+
+// The sectors whose strips are waiting for a console now, and weren't before.
+pub fn Flight.released_since(self, earlier: Flight) -> List<Name> {
+  @strips.keys().filter(sector => @is_due(sector) and not earlier.is_due(sector))
 }
 
 // ## Position reports

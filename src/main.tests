@@ -486,6 +486,162 @@ test "a report that names its visit is judged as if no other visit had that fix"
   })
 }
 
+// ## Reroutes
+
+fn with_room_to_turn(scenario: fn()) {
+  with_server(() => {
+    for line in sample.with_room_to_turn { expect send("author", line) == "OK" }
+    scenario()
+  })
+}
+
+// Sends each line that begins with "> ", and expects the lines below it as its reply.
+fn play(transcript: Str) {
+  for step in transcript.trim_prefix("> ").split_text("\n> ") {
+    (request, reply) = step.cut('\n')
+    expect "{request}\n{send("instructor", request)}" == "{request}\n{reply else ""}"
+  }
+}
+
+fn reroute_from_a_fix_ahead() {
+  play("""
+    > FILE T1 A J1 E
+    OK A B C D E
+    > FLIGHT T1
+    OK ROUTE A B C D E
+    > REPORT T1 A
+    OK
+    > REROUTE T1 B DCT N DCT Q DCT D
+    OK A B N Q D
+    > STRIPS
+    OK 2
+    T1 NORTH B pending
+    T1 EAST Q pending
+    > REPORT T1 C
+    ERR off-route
+    > FLIGHT T1
+    OK AT A 1 ROUTE A B N Q D
+    """)
+}
+
+fn reroute_with_strips_waiting() {
+  play("""
+    > FILE T2 A J1 E
+    OK A B C D E
+    > FILE T3 A J1 E
+    OK A B C D E
+    > FILE T4 A J1 E
+    OK A B C D E
+    > REPORT T2 B
+    OK released EAST
+    > REPORT T3 B
+    OK released EAST
+    > REPORT T4 B
+    OK released EAST
+    > REROUTE T2 B DCT N DCT Q DCT D
+    OK A B N Q D released NORTH
+    > REROUTE T3 B DCT E
+    OK A B E released FAR
+    > NEXT EAST 0
+    STRIP T3 EAST AFTER B ROUTE A B E
+    > NEXT EAST 0
+    STRIP T4 EAST AFTER B ROUTE A B C D E
+    > NEXT EAST 0
+    NONE
+    > REPORT T2 Q
+    OK released EAST
+    > NEXT EAST 0
+    STRIP T2 EAST AFTER Q ROUTE A B N Q D
+    """)
+}
+
+fn reroute_with_strips_held() {
+  play("""
+    > FILE T5 A J1 E
+    OK A B C D E
+    > REPORT T5 E
+    ERR skips-boundary held EAST FAR
+    > REROUTE T5 C DCT G
+    OK A B C G
+    > STRIPS held
+    OK 1
+    T5 EAST B held
+    > STRIPS pending
+    OK 3
+    T1 NORTH B pending
+    T1 EAST Q pending
+    T5 FAR C pending
+    """)
+}
+
+fn reroute_from_the_line() {
+  play("""
+    > FILE T6 A DCT B DCT L DCT W DCT B
+    OK A B L W B
+    > REPORT T6 L
+    OK
+    > REROUTE T9 A DCT B
+    ERR unknown-flight
+    > REROUTE T6 A J1 E
+    ERR route not-ahead 1
+    > REROUTE T6 L DCT C J1 N
+    ERR route not-on-airway 5
+    > REROUTE T6 L
+    ERR route missing-token 2
+    > REROUTE T6 B DCT A
+    OK A B L W B A
+    > REROUTE T6 L DCT C
+    OK A B L C released EAST
+    > NEXT EAST 0
+    STRIP T6 EAST AFTER B ROUTE A B L C
+    """)
+}
+
+test "an exercise's reroutes move, release and take back its strips" {
+  with_room_to_turn(() => {
+    reroute_from_a_fix_ahead()
+    reroute_with_strips_held()
+    reroute_with_strips_waiting()
+    reroute_from_the_line()
+  })
+}
+
+test "a hold ends if its boundary fix is replaced, even by the same fix" {
+  with_room_to_turn(() => play("""
+    > FILE T1 A J1 E
+    OK A B C D E
+    > REPORT T1 C
+    ERR skips-boundary held EAST
+    > REROUTE T1 A DCT B J1 E
+    OK A B C D E
+    > REROUTE T1 B J1 D
+    OK A B C D
+    > STRIPS
+    OK 1
+    T1 EAST B held
+    > REROUTE T1 A J1 C
+    OK A B C
+    > STRIPS
+    OK 1
+    T1 EAST B pending
+    """))
+}
+
+test "a rejected reroute is logged, and changes nothing" {
+  with_room_to_turn(() => {
+    expect file("T1 A J1 E") == "OK A B C D E"
+    expect report("T1 B") == "OK released EAST"
+    since = checkpoint()
+    expect send("instructor", "REROUTE T1 A DCT N") == "ERR route not-ahead 1"
+    expect since.was_logged(`route rejected flight="T1" problem="not-ahead" token=1`)
+    expect send("instructor", "REROUTE T1 B DCT N J1 C") == "ERR route not-on-airway 3"
+    expect since.was_logged(`route rejected flight="T1" problem="not-on-airway" token=3`)
+    expect send("instructor", "REROUTE T9") == "ERR unknown-flight"
+    expect send("instructor", "FLIGHT T1") == "OK AT B 1 ROUTE A B C D E"
+    expect strips() == ["T1 EAST B released", "T1 FAR D pending"]
+  })
+}
+
 // ## An earlier build's exercise
 // The last build for which the line was part of a sector wrote these folders. One has just its log,
 // without the zeros that pad it, and the other has a snapshot. It had loaded
@@ -520,6 +676,36 @@ test "an earlier build's exercise carries on, and its flights keep their strips"
     expect send("console", "NEXT EAST 0") == "STRIP T3 EAST AFTER B ROUTE A B L C D C L B A"
     expect send("console", "NEXT EAST 0") == "STRIP T4 EAST AFTER B ROUTE A B L"
     expect send("console", "NEXT EAST 0") == "NONE"
+  })
+}
+
+test "an earlier build's flight gets today's strips once a reroute changes its route" {
+  with_server(() => {
+    kill()
+    for (name, contents) in each(killed, stopped) { write_file("data/{name}", contents) }
+    start([])
+
+    play("""
+      > REROUTE T4 B J1 L
+      OK A B L
+      > STRIPS held
+      OK 1
+      T4 EAST B held
+      > REROUTE T4 L DCT M
+      OK A B L M
+      > REPORT T1 C
+      OK
+      > REROUTE T1 D DCT W
+      OK L C D W released EAST
+      """)
+    restart(each(:after_kill, :after_shutdown))
+    expect strips() == [
+      "T1 EAST L released",
+      "T1 WEST D pending",
+      "T2 EAST B released sent",
+      "T3 EAST B released",
+      "T3 WEST C pending",
+    ]
   })
 }
 

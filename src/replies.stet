@@ -12,6 +12,7 @@ pub fn for_answer(answer: Answer) -> Text {
     :reported(:accepted(released)) => "OK{list_sectors("released", released)}"
     :reported(:rejected(fault, held)) => "ERR {fault.code}{list_sectors("held", held)}"
     :handed_off(handoff) => for_handoff(handoff)
+    :rerouted(change) => "OK {change.route.join(" ")}{list_sectors("released", change.released)}"
   }
 }
 

@@ -27,6 +27,8 @@ pub fn parse(line: [u8]) -> Request {
     // The route's tokens are checked as it's expanded, so that a bad one is given its position.
     ["FILE", callsign, ..] =>
       :command(:file_by_crossing(parse_name(callsign), words[2..].map(word => Text(word))))
+    ["REROUTE", callsign, ..] =>
+      :command(:reroute(parse_name(callsign), words[2..].map(word => Text(word))))
     ["REPORT", callsign, fix] => :command(:report(parse_name(callsign), parse_name(fix)))
     ["REPORT", callsign, fix, visit] =>
       :command(:report_visit(parse_name(callsign), parse_name(fix), parse_visit(visit)))
@@ -35,8 +37,10 @@ pub fn parse(line: [u8]) -> Request {
     ["STRIPS"] => :list_strips(none)
     ["STRIPS", status] => :list_strips(parse_status(status))
     ["FLIGHT", callsign] => :show_flight(parse_name(callsign))
-    ["FIX" | "AIRWAY" | "SECTOR" | "FILE" | "REPORT" | "NEXT" | "STRIPS" | "FLIGHT", ..] =>
-      fail Refusal.bad_arguments
+    [
+      "FIX" | "AIRWAY" | "SECTOR" | "FILE" | "REROUTE" | "REPORT" | "NEXT" | "STRIPS" | "FLIGHT",
+      ..,
+    ] => fail Refusal.bad_arguments
     else => fail Refusal.unknown_command
   }
 }
@@ -75,6 +79,7 @@ expect parse(
 expect parse(each("FIX#", "fix A 0,0", "GET / HTTP/1.1")) fails :unknown_command
 expect parse(each("NEXT", "NEXT MID -1", "NEXT MID 1.5", "NEXT MID 1 2")) fails :bad_arguments
 expect parse(each("FLIGHT", "FLIGHT p", "FLIGHT P A")) fails :bad_arguments
+expect parse(each("REROUTE", "REROUTE p A DCT B")) fails :bad_arguments
 
 expect parse("REPORT P A 500") == :command(:report_visit("P", "A", 500))
 

@@ -31,3 +31,23 @@ pub const with_fixes_on_a_line: List<Text> = [
   "FIX P 60,150",
   "AIRWAY J1 A B L C D",
 ]
+
+// NORTH lies along the top of WEST and EAST, and FAR is beyond EAST. L is on the line between WEST
+// and EAST.
+pub const with_room_to_turn: List<Text> = [
+  "SECTOR WEST 0,0 100,0 100,100 0,100",
+  "SECTOR EAST 100,0 200,0 200,100 100,100",
+  "SECTOR NORTH 0,100 200,100 200,200 0,200",
+  "SECTOR FAR 200,0 300,0 300,100 200,100",
+  "FIX A 20,50",
+  "FIX B 60,50",
+  "FIX C 140,50",
+  "FIX D 180,50",
+  "FIX E 260,50",
+  "FIX G 280,20",
+  "FIX L 100,50",
+  "FIX N 60,150",
+  "FIX Q 140,150",
+  "FIX W 60,20",
+  "AIRWAY J1 A B C D E",
+]

@@ -65,7 +65,8 @@ fn respond(edit connection: listener.Connection, line: [u8]) -> Text {
 // The engine can't log, since it runs its commands again at a restart.
 fn execute_and_log(command: Command) -> Answer {
   answer = engine.execute(command) catch Refusal(refusal) {
-    if command is :file_by_crossing(callsign, _) and refusal is :bad_route(fault) {
+    if command is :file_by_crossing(callsign, _) | :reroute(callsign, _)
+        and refusal is :bad_route(fault) {
       logging.warn("route rejected", [
         ("flight", "{callsign}"),
         ("problem", "{fault.problem.code}"),
