@@ -1,4 +1,4 @@
-// Consoles that wait in line for their sector's next strip.
+// Consoles that wait in line for their sector's next strip. A notice is taken just as a strip is.
 //
 // A waiter can't ask the engine whether its turn has come, since that would be a wait of its own.
 // So this keeps a copy of each queue's size. The copy only decides when a console tries to take a

@@ -79,7 +79,7 @@ pub fn backlog() -> Backlog {
   found
 }
 
-// The sector has to exist. The strip is saved as sent before this returns it.
+// The sector has to exist. The strip or notice is saved as sent before this returns it.
 pub fn hand_off(sector: Name) -> Handoff? {
   answer = execute(:hand_off(sector)) catch Refusal(_) { panic("a sector is never removed") }
   :handed_off(handoff) = answer else panic("the wrong kind of answer")

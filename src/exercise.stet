@@ -1,7 +1,7 @@
 // All that the server saves, and the ways to change it.
 import bytes { Bytes }
 import ./chart { Chart }
-import ./flight { EntryRule, Flight, Outcome, Status, Visit }
+import ./flight { EntryRule, Flight, Notice, Outcome, Status, Strip, Visit }
 import ./geometry { Point }
 import ./names { Name }
 import ./refusal { Refusal }
@@ -13,7 +13,7 @@ const max_strips = 50_000
 pub type Exercise {
   chart: Chart = Chart.new(),
   flights: Map<Name, Flight> = Map(),
-  // For each sector, the flights whose strips are released but not yet sent, oldest first.
+  // For each sector, the flights that have a strip or a notice waiting for it, oldest first.
   queues: Map<Name, Deque<Name>> = Map(),
   queue_changes: Int = 0,
 }
@@ -26,14 +26,14 @@ pub type Exercise {
   claim every sector, _ in @chart.sectors { @queues.has(sector) }
   claim every sector, _ in @queues { @chart.sectors.has(sector) }
 
-  // A queue has only strips that are due to its sector.
+  // A queue has only strips and notices that are due to its sector.
   claim every sector, queue in @queues {
     every callsign in queue {
       @flights.get(callsign) is some(filed) and filed.is_due(sector)
     }
   }
 
-  // Each strip has a queue to go to, and is in it exactly once while it's due.
+  // Each strip has a queue to go to, and is in it exactly once while it or its notice is due.
   claim every callsign, filed in @flights {
     every sector, _ in filed.strips {
       @queues.get(sector) is some(queue)
@@ -283,6 +283,7 @@ pub fn Exercise.reroute(edit self, callsign: Name, tokens: [Text]) -> Rerouted {
 }
 
 // A flight that's due to a sector both before and after a reroute keeps its place in that queue.
+// That goes for a notice that replaces another, as it does for a strip.
 fn requeue(edit queues: Map<Name, Deque<Name>>, callsign: Name, was: Flight, now: Flight) {
   for sector, edit queue in queues {
     if now.is_due(sector) == was.is_due(sector) { continue }
@@ -294,33 +295,42 @@ fn requeue(edit queues: Map<Name, Deque<Name>>, callsign: Name, was: Flight, now
   }
 }
 
-// What a console receives.
-pub data Handoff { callsign: Name, sector: Name, boundary_fix: Name, route: List<Name> }
+// What a console receives: a strip, or else a notice about one that its sector took earlier.
+pub data Handoff {
+  callsign: Name,
+  sector: Name,
+  boundary_fix: Name,
+  route: List<Name>,
+  notice: Notice?,
+}
 
-// Takes the sector's oldest released strip, if it has one.
+// Takes the first strip or notice in the sector's queue, if it has one.
 pub fn Exercise.hand_off(edit self, sector: Name) -> Handoff? {
   claim fails == not @chart.sectors.has(sector)
   claim if fails or result is none { identical(self, old self) }
 
-  // A console is never turned away while a strip is due to its sector.
+  // A console is never turned away while a strip or a notice is due to its sector.
   claim if succeeds {
     (result is none) == every _, filed in old @flights { not filed.is_due(sector) }
   }
 
   // It gets a strip for its own sector, which wasn't sent before and is now marked as sent, from a
-  // flight that has reported the boundary fix.
+  // flight that has reached the boundary fix. Or it gets the notice that's waiting, about a strip
+  // that was sent before.
   claim if succeeds and result is some(handoff) {
     handoff.sector == sector
       and (old @flights).get(handoff.callsign) is some(was)
       and was.strips.get(sector) is some(strip)
       and strip.boundary_index < was.passed
-      and not strip.is_sent
-      and @flights[handoff.callsign].strips[sector].is_sent
+      and handoff.notice == strip.notice
+      and strip.is_sent == (handoff.notice is not none)
+      and @flights[handoff.callsign].strips[sector]
+        == Strip { ..strip, is_sent: true, notice: none }
       and handoff.boundary_fix == was.route[strip.boundary_index]
       and handoff.route == was.route
   }
 
-  // That strip was the first in its queue, and no other strip changes.
+  // That was the first in its queue, and no other strip changes.
   claim if succeeds and result is some(handoff) {
     every other, was in old @queues {
       was.items()
@@ -346,18 +356,25 @@ pub fn Exercise.hand_off(edit self, sector: Name) -> Handoff? {
 
   count_changes(edit @queue_changes, 1)
   edit filed = @flights[callsign]
-  strip = filed.send(sector) else panic("a queued strip is released and not yet sent")
+  strip = filed.send(sector) else panic("a queue has only what's due")
 
   // This step makes the proof that every flight keeps the right strips much quicker.
   prove if (old @flights)[callsign].has_right_strips(@chart) { filed.has_right_strips(@chart) }
 
-  Handoff { callsign, sector, boundary_fix: filed.boundary_fix(strip), route: filed.route }
+  Handoff {
+    callsign,
+    sector,
+    boundary_fix: filed.boundary_fix(strip),
+    route: filed.route,
+    notice: strip.notice,
+  }
 }
 
 // A command adds at most one for each sector, so no exercise runs long enough for this to overflow.
 fn count_changes(edit count: Int, more: Size) { count += more }
 
-// How many strips each sector has yet to take. Of two backlogs, the newer has the higher version.
+// How many strips and notices each sector has yet to take. Of two backlogs, the newer has the
+// higher version.
 pub data Backlog { version: Int = 0, sizes: Map<Name, Size> = Map() }
 
 pub fn Exercise.backlog(self) -> Backlog {

@@ -2,15 +2,23 @@
 // enters.
 import bytes { Bytes }
 import ./chart { Chart }
-import ./geometry { Point }
+import ./geometry { Boundary, Point }
 import ./names { Name }
 import ./route { Diversion }
 
 pub type Status = pending | held | released
 
+// What a sector is told about a reroute, once it has taken the flight's strip.
+pub type Notice = revised | dropped
+
 // A strip's boundary fix is the last fix before the flight crosses into its sector. This keeps its
 // index in the route, since a route may pass a fix twice.
-pub data Strip { boundary_index: Size, status: Status = :pending, is_sent: Bool = false }
+pub data Strip {
+  boundary_index: Size,
+  status: Status = :pending,
+  is_sent: Bool = false,
+  notice: Notice? = none,  // the one that's waiting for a console
+}
 
 pub type Flight {
   pub readonly route: List<Name>,
@@ -28,6 +36,11 @@ pub type Flight {
   // Only a released strip is ever sent.
   claim every _, strip in @strips {
     if strip.is_sent { strip.status is :released }
+  }
+
+  // A sector only has a notice once it has taken its strip.
+  claim every _, strip in @strips {
+    if strip.notice is not none { strip.is_sent }
   }
 
   // Nothing makes a sent strip unsent, so it can't be sent again.
@@ -144,28 +157,34 @@ pub fn Flight.last_report(self) -> (Name, Int)? {
   (fix, @route[..@passed].count(name => name == fix))
 }
 
-// Whether the flight has a strip for the sector that's released and not yet sent.
+// Whether the sector has yet to take the flight's released strip, or a notice about it.
 pub fn Flight.is_due(self, sector: Name) -> Bool {
-  @strips.get(sector) is some(strip) and strip.status is :released and not strip.is_sent
+  @strips.get(sector) is some(strip)
+    and strip.status is :released
+    and (not strip.is_sent or strip.notice is not none)
 }
 
-// Marks a sector's strip as sent and returns it. Returns none if it may not be sent.
+// Marks a sector's strip or its notice as sent, and returns the strip as it was. Returns none if
+// neither is due.
 pub fn Flight.send(edit self, sector: Name) -> Strip? {
-  claim (result is not none)
-    == ((old @strips).get(sector) is some(was) and was.status is :released and not was.is_sent)
-  claim if result is some(strip) { strip.is_sent and @strips.get(sector) == strip }
+  claim result == if (old self).is_due(sector) { (old @strips).get(sector) } else { none }
+  claim not @is_due(sector)
 
   // Nothing else changes.
   claim @passed == old @passed and @route == old @route and @strips.size == old @strips.size
   claim every other, was in old @strips {
     @strips.get(other)
-      == Strip { ..was, is_sent: was.is_sent or (other == sector and result is not none) }
+      == if other == sector and result is not none {
+        Strip { ..was, is_sent: true, notice: none }
+      } else {
+        was
+      }
   }
 
-  edit strip = @strips.get(sector) else return none
-  if strip.status is not :released or strip.is_sent { return none }
-  strip.is_sent = true
-  strip
+  if not @is_due(sector) { return none }
+  was = @strips[sector]
+  @strips[sector] = Strip { ..was, is_sent: true, notice: none }
+  was
 }
 
 // ## Reroutes
@@ -175,11 +194,13 @@ pub fn Flight.rerouted(self, chart: Chart, diversion: Diversion) -> Flight {
   proved require @passed <= diversion.route.size
   proved require every fix in diversion.route { chart.fixes.has(fix) }
 
-  points = positions(chart, diversion.route)
+  (old_points, points) = (positions(chart, @route), positions(chart, diversion.route))
   var strips = Map<Name, Strip>()
   for sector, boundary in chart.sectors {
     if @has_sent(sector) {
-      strips[sector] = @strips[sector]
+      taken = @strips[sector]
+      notice = notice_for(boundary, old_points[@passed - 1..], points[@passed - 1..])
+      strips[sector] = Strip { ..taken, notice: notice else taken.notice }
     } else if boundary.fix_before_crossing(points) is some(boundary_index) {
       status = @status_after_reroute(sector, boundary_index, diversion.turn_index)
       strips[sector] = Strip { boundary_index, status }
@@ -187,6 +208,12 @@ pub fn Flight.rerouted(self, chart: Chart, diversion: Diversion) -> Flight {
   }
 
   Flight { route: diversion.route, strips: in_route_order(strips), passed: @passed }
+}
+
+// `before` and `after` are the two routes, from the last reported fix onward.
+fn notice_for(boundary: Boundary, before: [Point], after: [Point]) -> Notice? {
+  if boundary.has_part_of(after) { return :revised }
+  if boundary.has_part_of(before) { :dropped } else { none }
 }
 
 fn Flight.status_after_reroute(
@@ -202,7 +229,8 @@ fn Flight.status_after_reroute(
 
 // The sectors whose strips are waiting for a console now, and weren't before.
 pub fn Flight.released_since(self, earlier: Flight) -> List<Name> {
-  @strips.keys().filter(sector => @is_due(sector) and not earlier.is_due(sector))
+  @strips.keys()
+    .filter(sector => @is_due(sector) and not @has_sent(sector) and not earlier.is_due(sector))
 }
 
 // ## Position reports

@@ -105,6 +105,15 @@ spec fn Boundary.is_before_crossing(self, route: [Point], index: Int, leg: Int) 
   }
 }
 
+// Whether any of the route is inside the sector, and off the line.
+pub fn Boundary.has_part_of(self, route: [Point]) -> Bool {
+  claim never panics
+  claim terminates
+
+  start = route.first() else return false
+  @surrounds(start) or @fix_before_crossing(route) is not none
+}
+
 // Whether the point is inside the sector, and off the line.
 fn Boundary.surrounds(self, point: Point) -> Bool {
   claim never panics

@@ -555,6 +555,52 @@ fn reroute_with_strips_waiting() {
     """)
 }
 
+fn reroute_away_and_back() {
+  play("""
+    > REROUTE T4 B DCT N
+    OK A B N released NORTH
+    > NEXT EAST 0
+    DROPPED T4 EAST
+    > REROUTE T4 N DCT C
+    OK A B N C
+    > NEXT EAST 0
+    REVISED T4 EAST ROUTE A B N C
+    > REROUTE T4 N DCT C
+    OK A B N C
+    > REPORT T4 C
+    OK
+    > NEXT EAST 0
+    NONE
+    """)
+}
+
+fn reroute_with_a_notice_waiting() {
+  play("""
+    > NEXT FAR 0
+    STRIP T3 FAR AFTER B ROUTE A B E
+    > REROUTE T3 B DCT W
+    OK A B W
+    > REROUTE T4 C DCT D
+    OK A B N C D
+    > REROUTE T3 W DCT E
+    OK A B W E
+    > NEXT EAST 0
+    REVISED T3 EAST ROUTE A B W E
+    > NEXT EAST 0
+    REVISED T4 EAST ROUTE A B N C D
+    > REPORT T3 E
+    OK
+    > REROUTE T3 E DCT G
+    OK A B W E G
+    > NEXT EAST 0
+    NONE
+    > NEXT FAR 0
+    REVISED T3 FAR ROUTE A B W E G
+    > NEXT FAR 0
+    NONE
+    """)
+}
+
 fn reroute_with_strips_held() {
   play("""
     > FILE T5 A J1 E
@@ -597,13 +643,57 @@ fn reroute_from_the_line() {
     """)
 }
 
-test "an exercise's reroutes move, release and take back its strips" {
+fn reroute_with_a_console_waiting() {
+  expect send("east", "NEXT EAST") == ""
+  expect write_bytes("instructor", "REROUTE T6 C DCT D\n", 10ms).bytes() == "OK A B L C D\n"
+  expect write_bytes("east", "", 10ms).bytes() == "REVISED T6 EAST ROUTE A B L C D\n"
+}
+
+fn reroute_before_a_restart(how: Restart) {
+  expect send("instructor", "REROUTE T6 L DCT W") == "OK A B L W"
+  restart(how)
+  expect send("instructor", "FLIGHT T6") == "OK AT L 1 ROUTE A B L W"
+  expect send("console", "NEXT EAST 0") == "DROPPED T6 EAST"
+  restart(how)
+  expect send("console", "NEXT EAST 0") == "NONE"
+}
+
+test "an exercise's reroutes redo its strips, and tell the sectors that have taken theirs" {
   with_room_to_turn(() => {
     reroute_from_a_fix_ahead()
-    reroute_with_strips_held()
     reroute_with_strips_waiting()
+    reroute_away_and_back()
+    reroute_with_a_notice_waiting()
+    reroute_with_strips_held()
     reroute_from_the_line()
+    reroute_with_a_console_waiting()
+    reroute_before_a_restart(each(Restart.all))
   })
+}
+
+test "a notice outlasts a reroute that gives none, and carries the route as it is when taken" {
+  with_room_to_turn(() => play("""
+    > FILE T1 B DCT C
+    OK B C
+    > REPORT T1 B
+    OK released EAST
+    > NEXT EAST 0
+    STRIP T1 EAST AFTER B ROUTE B C
+    > REROUTE T1 C DCT E
+    OK B C E
+    > REPORT T1 C
+    OK released FAR
+    > REPORT T1 E
+    OK
+    > REROUTE T1 E DCT G
+    OK B C E G
+    > STRIPS
+    OK 2
+    T1 EAST B released sent
+    T1 FAR C released
+    > NEXT EAST 0
+    REVISED T1 EAST ROUTE B C E G
+    """))
 }
 
 test "a hold ends if its boundary fix is replaced, even by the same fix" {
@@ -697,6 +787,8 @@ test "an earlier build's flight gets today's strips once a reroute changes its r
       OK
       > REROUTE T1 D DCT W
       OK L C D W released EAST
+      > REROUTE T2 L DCT M
+      OK B L M
       """)
     restart(each(:after_kill, :after_shutdown))
     expect strips() == [
@@ -706,6 +798,15 @@ test "an earlier build's flight gets today's strips once a reroute changes its r
       "T3 EAST B released",
       "T3 WEST C pending",
     ]
+
+    play("""
+      > NEXT EAST 0
+      STRIP T3 EAST AFTER B ROUTE A B L C D C L B A
+      > NEXT EAST 0
+      STRIP T1 EAST AFTER L ROUTE L C D W
+      > NEXT EAST 0
+      DROPPED T2 EAST
+      """)
   })
 }
 

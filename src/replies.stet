@@ -17,8 +17,13 @@ pub fn for_answer(answer: Answer) -> Text {
 }
 
 pub fn for_handoff(handoff: Handoff?) -> Text {
-  strip = handoff else return "NONE"
-  "STRIP {strip.callsign} {strip.sector} AFTER {strip.boundary_fix} ROUTE {strip.route.join(" ")}"
+  taken = handoff else return "NONE"
+  route = taken.route.join(" ")
+  match taken.notice {
+    none => "STRIP {taken.callsign} {taken.sector} AFTER {taken.boundary_fix} ROUTE {route}"
+    some(:revised) => "REVISED {taken.callsign} {taken.sector} ROUTE {route}"
+    some(:dropped) => "DROPPED {taken.callsign} {taken.sector}"
+  }
 }
 
 fn list_sectors(label: Str, sectors: [Name]) -> Text {
