@@ -6,6 +6,7 @@ type FixNumber = Int where 0 <= it < 7
 type Band = Int where 0 <= it < 3
 type VisitNumber = Int where 1 <= it <= 3
 type FlightNumber = Int where 0 <= it < 2
+type Distance = Int where 0 <= it <= 2
 
 data Leg { is_direct: Bool, exit: FixNumber }
 data Plan { departure: FixNumber, legs: [Leg; 3] }
@@ -14,6 +15,9 @@ type Step =
   | report(FlightNumber, FixNumber, VisitNumber?)
   | report_next(FlightNumber)  // Random fixes alone would seldom get a flight far.
   | hand_off(Band)
+  | hand_off_everywhere
+  | reroute(FlightNumber, Plan)
+  | reroute_soon(FlightNumber, Distance, Leg)  // Most random fixes aren't ahead.
 
 // Band n runs from fix 2n to fix 2n + 2, so every other fix is on a boundary.
 fn banded_exercise() -> Exercise {
@@ -28,14 +32,14 @@ fn banded_exercise() -> Exercise {
   exercise
 }
 
-data ModelStrip { band: Int, boundary: Int, state: Text = "pending" }
+data ModelStrip { band: Int, boundary: Int, state: Text = "pending", is_taken: Bool = false }
 data ModelFlight { route: List<Int>, strips: List<ModelStrip> = [], last_reported: Int = -1 }
 
 // Returns the route's tokens, and the flight that they should make.
-fn model_flight(plan: Plan) -> (List<Text>, ModelFlight) {
-  var tokens: List<Text> = ["F{plan.departure}"], route: List<Int> = [plan.departure]
-  var here: Int = plan.departure
-  for leg in plan.legs {
+fn model_flight(departure: Int, legs: [Leg]) -> (List<Text>, ModelFlight) {
+  var tokens: List<Text> = ["F{departure}"], route: List<Int> = [departure]
+  var here = departure
+  for leg in legs {
     exit: Int = if leg.exit == here { (here + 1) % 7 } else { leg.exit }
     tokens.append([if leg.is_direct { "DCT" } else { "J1" }, "F{exit}"])
     while here != exit {
@@ -44,12 +48,16 @@ fn model_flight(plan: Plan) -> (List<Text>, ModelFlight) {
     }
   }
 
+  (tokens, ModelFlight { route, strips: model_strips(route) })
+}
+
+fn model_strips(route: [Int]) -> List<ModelStrip> {
   var strips = List<ModelStrip>()
   for band in 0..3 {
     if model_boundary(route, band) is some(boundary) { strips.push(ModelStrip { band, boundary }) }
   }
 
-  (tokens, ModelFlight { route, strips: strips.sorted_by(strip => strip.boundary) })
+  strips.sorted_by(strip => strip.boundary)
 }
 
 // Moves one unit at a time. The only whole number inside a band is its middle.
@@ -95,14 +103,62 @@ fn ModelFlight.set_state(edit self, boundaries: [Int], state: Str) {
   }
 }
 
-// `unsent` has the flight and the band of each released strip that no console has taken.
-data Model { flights: List<ModelFlight> = [], unsent: List<(Int, Int)> = [] }
+// Whether the flight is at the band's middle, or has yet to get to it.
+fn ModelFlight.has_yet_to_leave(self, band: Int) -> Bool {
+  rest = @route[@last_reported..]
+  rest.any(fix => fix <= 2 * band + 1) and rest.any(fix => fix >= 2 * band + 1)
+}
+
+// `unsent` has the flight, the band and the kind of each strip or notice that's waiting.
+data Model { flights: List<ModelFlight> = [], unsent: List<(Int, Int, Text)> = [] }
+
+// Returns the bands whose strips it releases.
+fn Model.reroute(edit self, number: Int, turn: Int, fixes: [Int]) -> List<Int> {
+  was = copy @flights[number]
+  var now = ModelFlight { ..was, route: was.route[..turn] + fixes }
+  if now.route == was.route { return [] }
+
+  now.strips = was.strips.filter(strip => strip.is_taken)
+  for taken in now.strips {
+    if now.has_yet_to_leave(taken.band) {
+      @notify(number, taken.band, "revised")
+    } else if was.has_yet_to_leave(taken.band) {
+      @notify(number, taken.band, "dropped")
+    }
+  }
+
+  var due = List<Int>()
+  for strip in model_strips(now.route) {
+    if was.strips.any(taken => taken.is_taken and taken.band == strip.band) { continue }
+    held = ModelStrip { ..strip, state: "held" }
+    if strip.boundary <= was.last_reported {
+      now.strips.push(ModelStrip { ..strip, state: "released" })
+      due.push(strip.band)
+    } else {
+      now.strips.push(if strip.boundary <= turn and was.strips.has(held) { held } else { strip })
+    }
+  }
+
+  now.strips.sort_by(strip => (strip.boundary, strip.band))
+  @flights[number] = now
+  @unsent.retain(((other, band, kind)) => other != number or kind != "strip" or due.has(band))
+  released = due.filter(band => not @unsent.has((number, band, "strip")))
+  for band in released { @unsent.push((number, band, "strip")) }
+  released
+}
+
+fn Model.notify(edit self, number: Int, band: Int, kind: Text) {
+  match @unsent.find_where(item => item.0 == number and item.1 == band and item.2 != "strip") {
+    some(place) => @unsent[place].2 = kind
+    none => @unsent.push((number, band, kind))
+  }
+}
 
 fn Model.listing(self) -> List<Text> {
   var lines = List<Text>()
   for number, modeled in @flights {
     for strip in modeled.strips {
-      is_sent = strip.state == "released" and not @unsent.has((number, strip.band))
+      is_sent = strip.is_taken
       lines.push("P{number} S{strip.band} F{modeled.route[strip.boundary]} {strip.state} {is_sent}")
     }
   }
@@ -128,16 +184,50 @@ fn report_to_both(
   if expected != "accepted" { return }
   for strip in model.flights[number].strips {
     if strip.boundary == model.flights[number].last_reported {
-      model.unsent.push((number, strip.band))
+      model.unsent.push((number, strip.band, "strip"))
     }
   }
+}
+
+fn names_of(fixes: [Int]) -> List<Name> { fixes.map(fix => Name("F{fix}")) }
+
+fn reroute_in_both(
+  edit exercise: Exercise,
+  edit model: Model,
+  number: Int,
+  start: Int,
+  legs: [Leg],
+) {
+  (tokens, fresh) = model_flight(start, legs)
+  was = copy model.flights[number]
+  places = List.filled_by(was.route.size, i => i)
+  turn = places.find_where(i => i >= was.last_reported and was.route[i] == start) else {
+    expect exercise.reroute("P{number}", tokens) fails :bad_route(route.BadRoute {
+      problem: :not_ahead,
+      position: 1,
+    })
+
+    return
+  }
+
+  released = model.reroute(number, turn, fresh.route).map(band => Name("S{band}"))
+  expect exercise.reroute("P{number}", tokens)
+    == Rerouted { route: names_of(model.flights[number].route), released }
 }
 
 fn hand_off_in_both(edit exercise: Exercise, edit model: Model, band: Int) {
   handoff = exercise.hand_off("S{band}")
   if model.unsent.find_where(strip => strip.1 == band) is some(oldest) {
-    (number, _) = model.unsent.remove(oldest)
-    expect handoff is some(strip) and strip.callsign == "P{number}" and strip.sector == "S{band}"
+    (number, _, kind) = model.unsent.remove(oldest)
+    expect handoff is some(taken)
+      and taken.callsign == "P{number}"
+      and taken.sector == "S{band}"
+      and taken.notice == Notice.from_name(kind)
+      and taken.route == names_of(model.flights[number].route)
+
+    for edit strip in model.flights[number].strips {
+      if strip.band == band { strip.is_taken = true }
+    }
   } else {
     expect handoff is none
   }
@@ -146,8 +236,8 @@ fn hand_off_in_both(edit exercise: Exercise, edit model: Model, band: Int) {
 test "an exercise agrees with the model" (plans: [Plan; 2], steps: List<Step>) {
   var exercise = banded_exercise(), model = Model {}
   for number, plan in plans {
-    (tokens, modeled) = model_flight(plan)
-    expect exercise.file("P{number}", tokens) == modeled.route.map(fix => Name("F{fix}"))
+    (tokens, modeled) = model_flight(plan.departure, plan.legs)
+    expect exercise.file("P{number}", tokens) == names_of(modeled.route)
     model.flights.push(modeled)
   }
 
@@ -161,6 +251,14 @@ test "an exercise agrees with the model" (plans: [Plan; 2], steps: List<Step>) {
         report_to_both(edit exercise, edit model, number, next, none)
       }
       :hand_off(band) => hand_off_in_both(edit exercise, edit model, band)
+      :hand_off_everywhere => for band in 0..3 { hand_off_in_both(edit exercise, edit model, band) }
+      :reroute(number, plan) =>
+        reroute_in_both(edit exercise, edit model, number, plan.departure, plan.legs)
+      :reroute_soon(number, distance, leg) => {
+        modeled = model.flights[number]
+        start: Int = modeled.route.get(modeled.last_reported + distance) else continue
+        reroute_in_both(edit exercise, edit model, number, start, [leg])
+      }
     }
 
     expect model.listing() == exercise.list_strips(none).map(
@@ -172,5 +270,10 @@ test "an exercise agrees with the model" (plans: [Plan; 2], steps: List<Step>) {
     for band in 0..3 {
       expect after.sizes["S{band}"] == model.unsent.count(strip => strip.1 == band)
     }
+  }
+
+  // The order of what's left shows only as it's taken.
+  while model.unsent.first() is some((_, band, _)) {
+    hand_off_in_both(edit exercise, edit model, band)
   }
 }

@@ -47,6 +47,31 @@ test "any route has a strip before its first crossing into each sector, in order
   for departure in 0..route.size - 1 { expect_model_agrees(outlines, route[departure..]) }
 }
 
+fn model_has_part_of(corners: [Point], route: [Point]) -> Bool {
+  for i, end in route {
+    start = route[max(i - 1, 0)]
+    for step in 0..=steps {
+      x = start.x * (steps - step) + end.x * step
+      y = start.y * (steps - step) + end.y * step
+      if grid.place_of(corners, x, y) is :inside { return true }
+    }
+  }
+
+  false
+}
+
+test "a sector has part of a route exactly when a slow walk along it gets inside" (
+  drawn: [Spot; 8],
+  spots: [Spot; 4],
+) {
+  corners = grid.outline_from(drawn)
+  boundary = Boundary.through(corners) else return
+  route = spots.map(spot => Point { x: spot.x, y: spot.y })
+  for reported in 0..route.size {
+    expect boundary.has_part_of(route[reported..]) == model_has_part_of(corners, route[reported..])
+  }
+}
+
 // A leg along y = 2 can leave this, come back, run along an edge and come off it into the inside.
 fn stepped() -> List<Point> {
   corners = [(0, 0), (4, 0), (4, 4), (3, 4), (3, 2), (2, 2), (1, 1), (1, 3), (0, 3)]
