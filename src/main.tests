@@ -6,6 +6,7 @@ import server/scenarios {
 }
 import ./exercise { Exercise }
 import ./names { Name }
+import ./refusal { Refusal }
 import ./requests
 import ./sample
 
@@ -717,6 +718,36 @@ test "a hold ends if its boundary fix is replaced, even by the same fix" {
     """))
 }
 
+test "when a reroute races with consoles, a strip is either taken back or followed by a notice" {
+  with_flights(["EB1 C J1 D"], () => {
+    expect report("EB1 C") == "OK released MID"
+    requests = ["NEXT MID 3", "REROUTE EB1 C J1 A", "NEXT MID 3"]
+    replies = simulate(only: [], () => tasks.map_index(3, i => send("client-{i}", requests[i])))
+    if strips().is_empty() {
+      expect replies == ["NONE", "OK C B A", "NONE"]
+    } else {
+      expect strips() == ["EB1 MID C released sent"]
+      expect replies.sorted() == ["DROPPED EB1 MID", "OK C B A", "STRIP EB1 MID AFTER C ROUTE C D"]
+    }
+  })
+}
+
+test "a console whose strip is taken back before its turn goes on waiting, and is still first" {
+  with_flights(["EB1 C J1 D"], () => {
+    for console in ["first", "second"] { expect send(console, "NEXT MID") == "" }
+    set_disk_fault(:slow(1s))
+    expect write_bytes("simulator", "REPORT EB1 C\n", 100ms).bytes() == ""
+    expect write_bytes("instructor", "REROUTE EB1 C J1 A\n", 100ms).bytes() == ""
+    wait(5s)
+    set_disk_fault(:ok)
+    expect receive("simulator") == "OK released MID" and receive("instructor") == "OK C B A"
+    expect receive("first") == ""
+
+    expect send("instructor", "REROUTE EB1 C J1 E") == "OK C D E released MID"
+    expect receive("first") == "STRIP EB1 MID AFTER C ROUTE C D E" and receive("second") == ""
+  })
+}
+
 test "a rejected reroute is logged, and changes nothing" {
   with_room_to_turn(() => {
     expect file("T1 A J1 E") == "OK A B C D E"
@@ -829,6 +860,29 @@ test "whatever fails, a strip isn't sent twice or early, and one that's lost is 
     second_try = send("mid-again", "NEXT MID 0")
     is_due = mid == "EB1 MID C released"
     expect second_try == if is_due { "STRIP EB1 MID AFTER C ROUTE C D E F G" } else { "NONE" }
+  })
+}
+
+test "whatever fails, a reroute is kept whole or not at all, and its notice isn't sent twice" {
+  with_flights(["EB1 C J1 G"], () => {
+    expect report("EB1 C") == "OK released MID"
+    expect send("mid", "NEXT MID").starts_with("STRIP EB1 ")
+    (rerouted, first_try) =
+      simulate(() => (send("author", "REROUTE EB1 C J1 B"), send("mid", "NEXT MID 0")))
+    power_loss()
+    start([])
+
+    second_try = send("mid-again", "NEXT MID 0")
+    if send("instructor", "FLIGHT EB1") == "OK AT C 1 ROUTE C B" {
+      expect strips() == ["EB1 MID C released sent"]
+      expect second_try is "DROPPED EB1 MID" | "NONE"
+      if first_try == "DROPPED EB1 MID" { expect second_try == "NONE" }
+      if first_try == "NONE" { expect second_try == "DROPPED EB1 MID" }
+    } else {
+      expect send("instructor", "FLIGHT EB1") == "OK AT C 1 ROUTE C D E F G"
+      expect strips() == ["EB1 MID C released sent", "EB1 EAST F pending"]
+      expect rerouted != "OK C B" and first_try != "DROPPED EB1 MID" and second_try == "NONE"
+    }
   })
 }
 
@@ -1007,7 +1061,12 @@ type FlightNumber = Int where 0 <= it < 3
 type FixNumber = Int where 0 <= it < 4
 type SectorNumber = Int where 0 <= it < 3
 type Restart = after_kill | after_power_loss | after_shutdown
-type Action = report(FlightNumber, FixNumber) | next(SectorNumber) | restart(Restart)
+
+type Action =
+  | report(FlightNumber, FixNumber)
+  | reroute(FlightNumber, from: FixNumber, to: FixNumber)
+  | next(SectorNumber)
+  | restart(Restart)
 
 const sector_names: List<Name> = ["WEST", "MID", "EAST"]
 const reported_fixes: List<Name> = ["C", "D", "F", "G"]  // Each is beside a boundary.
@@ -1041,7 +1100,19 @@ fn expect_same_report(edit exercise: Exercise, callsign: Name, fix: Name) {
     == if sectors.is_empty() { answer } else { "{answer} {label} {sectors.join(" ")}" }
 }
 
-// Returns whether the sector had a strip.
+fn expect_same_reroute(edit exercise: Exercise, callsign: Name, from: Name, to: Name) {
+  reply = send("instructor", "REROUTE {callsign} {from} J1 {to}")
+  change = exercise.reroute(callsign, [from, "J1", to]) catch Refusal(refusal) {
+    expect refusal is :bad_route(fault)
+      and reply == "ERR route {fault.problem.code} {fault.position}"
+    return
+  }
+
+  released = if change.released.is_empty() { "" } else { " released {change.released.join(" ")}" }
+  expect reply == "OK {change.route.join(" ")}{released}"
+}
+
+// Returns whether the sector had a strip or a notice.
 fn expect_same_handoff(edit exercise: Exercise, sector: Name) -> Bool {
   reply = send("console", "NEXT {sector} 0")
   strip = exercise.hand_off(sector) else {
@@ -1049,8 +1120,13 @@ fn expect_same_handoff(edit exercise: Exercise, sector: Name) -> Bool {
     return false
   }
 
-  expect reply
-    == "STRIP {strip.callsign} {sector} AFTER {strip.boundary_fix} ROUTE {strip.route.join(" ")}"
+  route = strip.route.join(" ")
+  expect reply == match strip.notice {
+    none => "STRIP {strip.callsign} {sector} AFTER {strip.boundary_fix} ROUTE {route}"
+    some(:revised) => "REVISED {strip.callsign} {sector} ROUTE {route}"
+    some(:dropped) => "DROPPED {strip.callsign} {sector}"
+  }
+
   true
 }
 
@@ -1081,6 +1157,8 @@ test "through any restarts, the server answers as an exercise in memory does" (
     for action in actions {
       match action {
         :report(number, fix) => expect_same_report(edit exercise, "P{number}", reported_fixes[fix])
+        :reroute(number, from, to) =>
+          expect_same_reroute(edit exercise, "P{number}", reported_fixes[from], reported_fixes[to])
         :next(sector) => _ = expect_same_handoff(edit exercise, sector_names[sector])
         :restart(how) => restart(how)
       }
