@@ -112,11 +112,41 @@ fn serve_consoles(edit simulator: Client, port: net.Port) {
   }
 }
 
-fn check_saved(port: net.Port) {
+// The exercise has no room for another strip, and every route is as long as it may be.
+fn reroute_flights(edit instructor: Client) {
+  kept = List.filled_by(route_size - 1, i => name("F", i))
+  request = "REROUTE {name("P", 10)} {kept.join(" DCT ")} DCT"
+  instructor.ask("{request} {name("F", route_size + 450)}", "ERR over-quota")
+  instructor.ask("FLIGHT {name("P", 10)}", "OK ROUTE {row_of_fixes(0)}")
+  instructor.ask("{request} {name("F", 0)}", "OK {kept.join(" ")} {name("F", 0)}")
+
+  // Each of these flights turns back along its row, so all ten of its sectors get a notice.
+  for row in 0..10 {
+    first = row * route_size
+    back = "DCT {name("F", first)}"
+    instructor.ask(
+      "REROUTE {name("P", row)} {name("F", first + 499)} {back}",
+      "ERR route too-many-fixes 3",
+    )
+    instructor.ask(
+      "REROUTE {name("P", row)} {name("F", first + 498)} {back}",
+      "OK {name("F", first)}",
+    )
+  }
+}
+
+// Each start takes the notices of one row, and finds those of the rows before it gone.
+fn check_saved(port: net.Port, row: Int) {
   var instructor = Client(port)
   instructor.expect_listing("", flights * strips_per_flight)
   instructor.expect_listing("released", sectors)
-  instructor.ask("NEXT {name("S", 0)} 0", "NONE")
+  for i in 0..(row + 1) * 10 {
+    if i / 10 == row {
+      instructor.ask("NEXT {name("S", i)} 0", "REVISED {name("P", row)} {name("S", i)} ROUTE ")
+    }
+
+    instructor.ask("NEXT {name("S", i)} 0", "NONE")
+  }
 }
 
 fn start_server(port: net.Port) -> exec.Child {
@@ -135,12 +165,13 @@ fn main() {
   load_chart(edit client)
   file_flights(edit client)
   serve_consoles(edit client, port)
+  reroute_flights(edit client)
   _ = exec.stop(first, :kill, 10s)
 
   // The first of these starts follows a kill, and the second a shutdown.
-  for _ in 0..2 {
+  for row in 0..2 {
     server = start_server(port)
-    check_saved(port)
+    check_saved(port, row)
     if exec.stop(server, :term, 30s) is not :exited(0) { panic("the server didn't stop cleanly") }
   }
 }
