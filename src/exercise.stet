@@ -181,11 +181,16 @@ pub fn Exercise.report(edit self, callsign: Name, fix: Name, visit: Visit? = non
 
   edit filed = @flights.get(callsign) else fail Refusal.unknown_flight
   outcome = filed.report(fix, visit)
+  prove filed.keeps_past((old @flights)[callsign])
 
   // This step makes the proof that every flight keeps the right strips much quicker.
   prove if (old @flights)[callsign].has_right_strips(@chart) { filed.has_right_strips(@chart) }
 
   // What's queued already stays due.
+  prove every sector, _ in (old @flights)[callsign].strips {
+    if (old @flights)[callsign].is_due(sector) { filed.is_due(sector) }
+  }
+
   prove every sector, queue in old @queues {
     every other in queue { @flights.get(other) is some(now) and now.is_due(sector) }
   }
@@ -216,6 +221,13 @@ pub fn Exercise.report(edit self, callsign: Name, fix: Name, visit: Visit? = non
 
     prove every sector in released {
       (old @queues)[sector].count(queued => queued == callsign) == 0
+    }
+
+    prove every sector, _ in @flights[callsign].strips {
+      @queues.get(sector) is some(queue)
+        and (if @flights[callsign].is_due(sector) {
+          queue.count(queued => queued == callsign) == 1
+        })
     }
   }
 
@@ -266,6 +278,54 @@ spec fn is_enqueued(
 pub data Rerouted { route: List<Name>, released: List<Name> }
 
 pub fn Exercise.reroute(edit self, callsign: Name, tokens: [Text]) -> Rerouted {
+  claim if fails { identical(self, old self) }
+  claim has_only_changed(old @flights, @flights, callsign)
+
+  // It never moves the flight, or marks a strip as sent.
+  claim if succeeds {
+    @flights[callsign].passed == (old @flights)[callsign].passed and every sector: Name {
+      @flights[callsign].has_sent(sector) == (old @flights)[callsign].has_sent(sector)
+    }
+  }
+
+  // A bad route gets its own fault, and a good one is flown if there's room for its strips.
+  spec spare_strips = max_strips - (old @flights).values().sum(filed => filed.strips.size)
+
+  claim if (old @flights).get(callsign) is some(was) {
+    (if route.divert(@chart, was.route, was.passed, tokens) fails fault {
+      fails :bad_route(given) and given == fault
+    })
+      and if route.divert(@chart, was.route, was.passed, tokens) returns diversion {
+        if diversion.route == was.route {
+          succeeds and identical(self, old self)
+        } else if was.rerouted(@chart, diversion).strips.size - was.strips.size <= spare_strips {
+          succeeds and identical(@flights[callsign], was.rerouted(@chart, diversion))
+        } else {
+          fails :over_quota
+        }
+      }
+  } else {
+    fails :unknown_flight
+  }
+
+  // The answer has the whole route, and names each strip that has begun to wait, once.
+  claim if succeeds {
+    result.route == @flights[callsign].route and every sector: Name {
+      result.released.count_of(sector)
+        == if @flights[callsign].is_due(sector)
+            and not (old @flights)[callsign].is_due(sector)
+            and not (old @flights)[callsign].has_sent(sector) {
+              1
+            } else {
+              0
+            }
+    }
+  }
+
+  claim if succeeds {
+    is_requeued(old @queues, @queues, callsign, (old @flights)[callsign], @flights[callsign])
+  }
+
   was = @flights.get(callsign) else fail Refusal.unknown_flight
   diversion = route.divert(@chart, was.route, was.passed, tokens) catch fault {
     fail Refusal.bad_route(fault)
@@ -278,14 +338,60 @@ pub fn Exercise.reroute(edit self, callsign: Name, tokens: [Text]) -> Rerouted {
   released = now.released_since(was)
   requeue(edit @queues, callsign, was, now)
   count_changes(edit @queue_changes, 1)
+
+  // The flight is in a queue once if it's now due there.
+  prove every sector, queue in old @queues {
+    queue.count(queued => queued == callsign) == if was.is_due(sector) { 1 } else { 0 }
+  }
+
+  prove every sector, queue in @queues {
+    queue.count(queued => queued == callsign) == if now.is_due(sector) { 1 } else { 0 }
+  }
+
+  prove every sector, queue in @queues {
+    every other in queue {
+      if other == callsign { now.is_due(sector) } else { (old @queues)[sector].items().has(other) }
+    }
+  }
+
+  prove every sector, queue in @queues {
+    every other in queue {
+      other == callsign or (@flights.get(other) is some(filed) and filed.is_due(sector))
+    }
+  }
+
+  prove now.keeps_past(was)
   @flights[callsign] = now
+  prove every other, earlier in old @flights {
+    @flights.get(other) is some(later) and later.keeps_past(earlier)
+  }
+
   Rerouted { route: diversion.route, released }
 }
 
 // A flight that's due to a sector both before and after a reroute keeps its place in that queue.
 // That goes for a notice that replaces another, as it does for a strip.
 fn requeue(edit queues: Map<Name, Deque<Name>>, callsign: Name, was: Flight, now: Flight) {
+  claim is_requeued(old queues, queues, callsign, was, now)
+  claim every sector, queue in queues {
+    every other: Name {
+      other == callsign
+        or queue.count(queued => queued == other)
+          == (old queues)[sector].count(queued => queued == other)
+    }
+  }
+
   for sector, edit queue in queues {
+    invariant every done, earlier in old queues {
+      queues.get(done) is some(after)
+        and after.items()
+          == if _rest.has(done) {
+            earlier.items()
+          } else {
+            requeued(earlier.items(), callsign, was.is_due(done), now.is_due(done))
+          }
+    }
+
     if now.is_due(sector) == was.is_due(sector) { continue }
     if now.is_due(sector) {
       queue.push_back(callsign)
@@ -293,6 +399,30 @@ fn requeue(edit queues: Map<Name, Deque<Name>>, callsign: Name, was: Flight, now
       queue.retain(queued => queued != callsign)
     }
   }
+}
+
+spec fn is_requeued(
+  before: Map<Name, Deque<Name>>,
+  after: Map<Name, Deque<Name>>,
+  callsign: Name,
+  was: Flight,
+  now: Flight,
+) -> Bool {
+  (every sector, _ in after { before.has(sector) }) and every sector, earlier in before {
+    after.get(sector) is some(queue)
+      and queue.items()
+        == requeued(earlier.items(), callsign, was.is_due(sector), now.is_due(sector))
+  }
+}
+
+// The flight joins the back of a queue as it becomes due, and leaves as it stops. No other moves.
+spec fn requeued(queue: [Name], callsign: Name, was_due: Bool, is_due: Bool) -> [Name] {
+  claim every other: Name {
+    other == callsign or result.count_of(other) == queue.count_of(other)
+  }
+
+  if is_due == was_due { return queue }
+  if is_due { queue + [callsign] } else { queue.filter(queued => queued != callsign) }
 }
 
 // What a console receives: a strip, or else a notice about one that its sector took earlier.

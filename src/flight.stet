@@ -80,7 +80,7 @@ pub fn Flight.has_sent(self, sector: Name) -> Bool {
 // taken. Unlike `continues`, this holds across a reroute.
 pub spec fn Flight.keeps_past(self, earlier: Flight) -> Bool {
   @passed >= earlier.passed
-    and @route[..earlier.passed] == earlier.route[..earlier.passed]
+    and (every i in 0..earlier.passed { @route[i] == earlier.route[i] })
     and every sector, was in earlier.strips {
       if was.is_sent {
         @strips.get(sector) is some(now)
@@ -191,12 +191,56 @@ pub fn Flight.send(edit self, sector: Name) -> Strip? {
 
 // Returns this flight on its new route, with the strips that go with that.
 pub fn Flight.rerouted(self, chart: Chart, diversion: Diversion) -> Flight {
-  proved require @passed <= diversion.route.size
+  proved require @passed <= diversion.route.size and diversion.route[..@passed] == @route[..@passed]
+  proved require every fix in @route { chart.fixes.has(fix) }
   proved require every fix in diversion.route { chart.fixes.has(fix) }
+  proved require every sector, _ in @strips { chart.sectors.has(sector) }
+  claim never panics
+  claim result.route == diversion.route and result.passed == @passed
+  claim result.has_right_strips(chart) and result.keeps_past(self)
+  claim every sector: Name { result.has_sent(sector) == @has_sent(sector) }
+
+  // A strip that's taken stays as it was, and its sector is told if it has to be.
+  claim every sector, was in @strips {
+    if was.is_sent {
+      result.strips.get(sector) is some(now)
+        and now == Strip { ..was, notice: now.notice }
+        and @is_right_notice(chart, sector, diversion.route, now.notice)
+    }
+  }
+
+  claim every sector, now in result.strips {
+    (now.status is :held) == @keeps_hold(sector, now, diversion.turn_index)
+  }
 
   (old_points, points) = (positions(chart, @route), positions(chart, diversion.route))
   var strips = Map<Name, Strip>()
   for sector, boundary in chart.sectors {
+    invariant every done, strip in strips {
+      chart.sectors.has(done)
+        and not _rest.has(done)
+        and strip.boundary_index < diversion.route.size
+        and (strip.status is :released) == (strip.boundary_index < @passed)
+        and (strip.status is :held) == @keeps_hold(done, strip, diversion.turn_index)
+        and strip.is_sent == @has_sent(done)
+        and if strip.is_sent {
+          strip == Strip { ..@strips[done], notice: strip.notice }
+            and @is_right_notice(chart, done, diversion.route, strip.notice)
+        } else {
+          strip.notice is none
+        }
+    }
+
+    invariant every done, outline in chart.sectors {
+      if not _rest.has(done) {
+        if @has_sent(done) {
+          strips.has(done)
+        } else {
+          strips.get(done)?.boundary_index == outline.fix_before_crossing(points)
+        }
+      }
+    }
+
     if @has_sent(sector) {
       taken = @strips[sector]
       notice = notice_for(boundary, old_points[@passed - 1..], points[@passed - 1..])
@@ -208,6 +252,33 @@ pub fn Flight.rerouted(self, chart: Chart, diversion: Diversion) -> Flight {
   }
 
   Flight { route: diversion.route, strips: in_route_order(strips), passed: @passed }
+}
+
+// Whether this is the notice that should be waiting for a sector that has taken its strip.
+spec fn Flight.is_right_notice(
+  self,
+  chart: Chart,
+  sector: Name,
+  new_route: [Name],
+  notice: Notice?,
+) -> Bool {
+  boundary = chart.sectors[sector]
+  if boundary.has_part_of(positions(chart, new_route)[@passed - 1..]) {
+    notice == :revised
+  } else if boundary.has_part_of(positions(chart, @route)[@passed - 1..]) {
+    notice == :dropped
+  } else {
+    notice == @strips[sector].notice
+  }
+}
+
+// Whether the sector's strip was held at the same place as `now`, in the part of the route that's
+// kept.
+spec fn Flight.keeps_hold(self, sector: Name, now: Strip, turn_index: Int) -> Bool {
+  @strips.get(sector) is some(was)
+    and was.status is :held
+    and was.boundary_index == now.boundary_index
+    and was.boundary_index <= turn_index
 }
 
 // `before` and `after` are the two routes, from the last reported fix onward.
@@ -229,6 +300,15 @@ fn Flight.status_after_reroute(
 
 // The sectors whose strips are waiting for a console now, and weren't before.
 pub fn Flight.released_since(self, earlier: Flight) -> List<Name> {
+  claim every sector: Name {
+    result.count_of(sector)
+      == if @is_due(sector) and not @has_sent(sector) and not earlier.is_due(sector) {
+        1
+      } else {
+        0
+      }
+  }
+
   @strips.keys()
     .filter(sector => @is_due(sector) and not @has_sent(sector) and not earlier.is_due(sector))
 }

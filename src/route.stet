@@ -102,6 +102,11 @@ pub fn divert(chart: Chart, present: [Name], passed: Size, tokens: [Text]) -> Di
       and result.route.size <= max_fixes
   }
 
+  // What the flight has flown never changes.
+  claim if succeeds {
+    passed <= result.route.size and result.route[..passed] == present[..passed]
+  }
+
   claim if succeeds and (every fix in present { chart.fixes.has(fix) }) {
     every fix in result.route { chart.fixes.has(fix) }
   }
