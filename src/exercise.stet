@@ -392,8 +392,8 @@ fn requeue(edit queues: Map<Name, Deque<Name>>, callsign: Name, was: Flight, now
           }
     }
 
-    if now.is_due(sector) == was.is_due(sector) { continue }
-    if now.is_due(sector) {
+    if now.has_waiting(sector) == was.has_waiting(sector) { continue }
+    if now.has_waiting(sector) {
       queue.push_back(callsign)
     } else {
       queue.retain(queued => queued != callsign)

@@ -72,7 +72,7 @@ pub spec fn Flight.has_right_strips(self, chart: Chart) -> Bool {
     }
 }
 
-pub fn Flight.has_sent(self, sector: Name) -> Bool {
+pub spec fn Flight.has_sent(self, sector: Name) -> Bool {
   @strips.get(sector) is some(strip) and strip.is_sent
 }
 
@@ -158,10 +158,17 @@ pub fn Flight.last_report(self) -> (Name, Int)? {
 }
 
 // Whether the sector has yet to take the flight's released strip, or a notice about it.
-pub fn Flight.is_due(self, sector: Name) -> Bool {
+pub spec fn Flight.is_due(self, sector: Name) -> Bool {
   @strips.get(sector) is some(strip)
     and strip.status is :released
     and (not strip.is_sent or strip.notice is not none)
+}
+
+pub fn Flight.has_waiting(self, sector: Name) -> Bool {
+  claim result == @is_due(sector)
+
+  strip = @strips.get(sector) else return false
+  if strip.is_sent { strip.notice is not none } else { strip.status is :released }
 }
 
 // Marks a sector's strip or its notice as sent, and returns the strip as it was. Returns none if
@@ -181,7 +188,7 @@ pub fn Flight.send(edit self, sector: Name) -> Strip? {
       }
   }
 
-  if not @is_due(sector) { return none }
+  if not @has_waiting(sector) { return none }
   was = @strips[sector]
   @strips[sector] = Strip { ..was, is_sent: true, notice: none }
   was
@@ -241,8 +248,7 @@ pub fn Flight.rerouted(self, chart: Chart, diversion: Diversion) -> Flight {
       }
     }
 
-    if @has_sent(sector) {
-      taken = @strips[sector]
+    if @strips.get(sector) is some(taken) and taken.is_sent {
       notice = notice_for(boundary, old_points[@passed - 1..], points[@passed - 1..])
       strips[sector] = Strip { ..taken, notice: notice else taken.notice }
     } else if boundary.fix_before_crossing(points) is some(boundary_index) {
@@ -309,8 +315,11 @@ pub fn Flight.released_since(self, earlier: Flight) -> List<Name> {
       }
   }
 
-  @strips.keys()
-    .filter(sector => @is_due(sector) and not @has_sent(sector) and not earlier.is_due(sector))
+  @strips.keys().filter(
+    sector => @has_waiting(sector)
+      and not @strips[sector].is_sent
+      and not earlier.has_waiting(sector)
+  )
 }
 
 // ## Position reports
