@@ -8,8 +8,9 @@ flight enters that sector.
     tmp/main --listen 127.0.0.1:9000 --data data
 
 The data folder holds one exercise, which carries on after a restart or an upgrade, even if the
-server crashed. Its flights keep the strips that they have. Use a new folder for the next exercise.
-There's no sign-in, so listen only where every client is trusted.
+server crashed. Its flights keep the strips that they have, and can be rerouted. A build from before
+reroutes can't read what this one saves, so copy the folder first if you may go back to one. Use a
+new folder for the next exercise. There's no sign-in, so listen only where every client is trusted.
 
 ## An example
 Connect with any line client, such as `nc 127.0.0.1 9000`, and type what follows each `>`.
@@ -35,6 +36,10 @@ Connect with any line client, such as `nc 127.0.0.1 9000`, and type what follows
     OK released EAST
     > NEXT EAST
     STRIP BAW1 EAST AFTER BRAVO ROUTE ALPHA BRAVO DELTA
+    > REROUTE BAW1 BRAVO DCT ALPHA
+    OK ALPHA BRAVO ALPHA
+    > NEXT EAST
+    DROPPED BAW1 EAST
 
 ## The protocol
 A request is one line of words. A name has 1 to 16 capital letters, digits or hyphens. A point is
@@ -49,8 +54,9 @@ file can be piped in as it is. The limit on a line's length applies to those too
 | `AIRWAY name fix fix…` | Loads an airway, with its fixes in order | `OK` |
 | `SECTOR name point point point…` | Loads a sector's boundary, giving each corner once | `OK` |
 | `FILE callsign route` | Files a flight | `OK` and every fix of the route |
+| `REROUTE callsign route` | Replaces the end of a flight's route | `OK` and every fix of the whole route, then `released sector…` if it released any strips |
 | `REPORT callsign fix [visit]` | Reports a position | `OK`, or `OK released sector…` |
-| `NEXT sector [seconds]` | Waits in line for the sector's next strip | `STRIP callsign sector AFTER fix ROUTE fix…`, or `NONE` if the time runs out or the server stops |
+| `NEXT sector [seconds]` | Waits in line for the sector's next strip or notice | `STRIP callsign sector AFTER fix ROUTE fix…`, a notice, or `NONE` if the time runs out or the server stops |
 | `STRIPS [pending\|released\|held]` | Lists strips | `OK n`, then n lines of `callsign sector fix status`, ending in `sent` once a console has taken the strip |
 | `FLIGHT callsign` | Shows a flight's last report and its route | `OK AT fix visit ROUTE fix…`, or `OK ROUTE fix…` if it hasn't reported |
 
@@ -87,6 +93,32 @@ A rejected **report** gets one of these:
 | `ERR repeated` | It's the last fix reported | Nothing |
 | `ERR off-route` | The route doesn't have that fix, or that visit | Nothing |
 
+A **reroute** starts at its first fix: the first visit to that fix at or after the last one
+reported, or from the start if none was. The flight keeps its route up to and including that place,
+and reports and visits then go by the whole new route. A loaded first fix with no such visit gets
+`ERR route not-ahead 1`. Other problems are as in `FILE`, with positions in this request's tokens,
+and the limit on fixes applies to the whole route. A reroute that's refused, or that leaves the
+route as it was, changes nothing.
+
+Strips that no console has taken become what filing the whole new route would give:
+- One that's no longer called for goes, from its queue too.
+- One whose boundary fix the flight has reported or passed is released. If it was already waiting,
+  it keeps its place and isn't named in the reply.
+- Any other is pending, and leaves its queue. But a held strip stays held if its boundary fix is the
+  same place, in the part of the route that's kept.
+
+A strip that's taken stays listed as it was, and its sector never gets another for that flight. It
+gets a **notice** through `NEXT`, judged on the route from the last reported fix onward:
+
+| Notice | When |
+|-|-|
+| `REVISED callsign sector ROUTE fix…` | Any of that is now inside the sector, off its line. The route is as it stands when the notice is taken |
+| `DROPPED callsign sector` | None of it is, but some was before this reroute |
+| None | Neither, as when the flight has left the sector |
+
+A notice joins the back of the sector's queue, and is sent once. If that flight's earlier notice is
+still waiting there, the new one takes its place. `STRIPS` doesn't list notices.
+
 A **console** has to keep its connection open until `NEXT` is answered. If it hangs up, or just
 closes its sending side, it loses its place, gets no reply and takes no strip. Only `NEXT sector 0`
 is served regardless, so use that in a piped script.
@@ -115,13 +147,17 @@ those rules, the connection or the disk.
 
 **Which strips a flight has**
 - It has one for each sector that it crosses into, at the last fix before the first crossing or else
-  the departure fix, and no others. That stays true whatever is loaded later. Whether it departs
+  the departure fix, and no others. That stays true whatever is loaded later, and after a reroute
+  it's true of the new route, for each sector that hasn't taken its strip. Whether a flight departs
   inside a sector, and how each leg comes off a sector's line, are only tested. This leaves out
-  flights filed by an earlier build, which counted the line as part of the sector.
-- No command changes or removes what's loaded or filed, or moves a strip's boundary fix.
+  flights filed by a build that counted the line as part of the sector, until a reroute changes
+  their route.
+- No command changes or removes what's loaded, or removes a flight. Only a reroute changes a route,
+  or moves or takes back a strip.
 
 **Reports**
-- A strip is released exactly when its boundary fix is reported in order, and it stays released.
+- A strip is released exactly when the flight has reported or passed its boundary fix. A report
+  releases only the strips at its own fix.
 - A report that names its visit is judged at exactly that place, and never moves the flight to
   another. It's accepted if that place is ahead and skips no boundary fix.
 - With no visit, a report of the next fix is accepted. So is one further on that skips no boundary
@@ -131,31 +167,43 @@ those rules, the connection or the disk.
 - The answer names each strip that the report released or held, once. No other strip changes, in
   that flight or any other.
 
+**Reroutes**
+- One is accepted exactly when its flight is filed, its first fix is ahead, its route is valid with
+  the fixes that are kept, and there's room for its strips. The route is then the kept part and the
+  new one. One that's refused, or that leaves the route as it was, changes nothing.
+- It never changes what the flight has flown, how far it has reported, a strip that's taken, or any
+  other flight.
+- A hold is kept exactly as described above, and the answer names each strip that has begun to wait.
+- A sector that has taken its strip gets the notice in the table above, and no other sector gets
+  one. Whether any of a route is inside a sector is only tested.
+
 **Handoffs**
-- A sector's queue has each of its strips that's released and not yet sent, once, and nothing else.
-  Strips join it at the back as they're released.
-- A handoff takes the first strip in that sector's queue, with its own flight's boundary fix and
-  route. It finds none only if no strip is due there.
-- That strip's boundary fix has been reported, and it hasn't been sent before. It's marked as sent,
-  no other strip changes, and no command removes the mark.
+- A sector's queue has each of its released strips and its notices that's not yet sent, once, and
+  nothing else. Each joins at the back, and a reroute leaves in place any that's still due.
+- A handoff takes the first in that sector's queue, with its own flight's boundary fix and route as
+  they then stand. It finds none only if nothing is due there.
+- If that's a strip, the flight has reached its boundary fix, and it hasn't been sent before. It's
+  marked as sent, no other strip changes, and no command removes the mark.
+- If it's a notice, that sector has taken the flight's strip. The notice is cleared as it's taken.
 
 No command or listing can make these rules panic, which would end the server. That leaves out
 running out of memory, and an overflow of the 64-bit count of changes to the queues.
 
 ## What's checked at run time
-A snapshot is refused as it's loaded if its queues don't match its strips, or its strips don't match
-how far their flights have reported. That adds about a second to a start if all 50,000 strips are
-waiting in ten queues.
+A snapshot is refused as it's loaded if its queues don't match its strips and notices, its strips
+don't match how far their flights have reported, or a route has a fix that isn't loaded. That adds
+about a second to a start if all 50,000 strips are waiting in ten queues.
 
 ## What's only tested
-- Whether a point is inside a sector, how a leg comes off its line, the order of a flight's strips,
-  and whether a sector's corners make a boundary. All are compared with plain models on a small grid.
+- Whether a point or any of a route is inside a sector, how a leg comes off its line, the order of a
+  flight's strips, and whether a sector's corners make a boundary. All are compared with plain
+  models on a small grid.
 - That the server passes each request to those rules and writes their answer. It's compared with an
-  exercise in memory, through generated reports, handoffs and restarts.
-- That a waiting console is woken for its strip, that a sector's consoles are served in line, and
-  that one that hung up before its turn takes nothing.
-- That nothing confirmed is lost, and no strip is sent twice, through crashes, power failures and a
-  failing disk.
+  exercise in memory, through generated reports, reroutes, handoffs and restarts.
+- That a waiting console is woken for its strip or notice, that a sector's consoles are served in
+  line, and that one that hung up before its turn takes nothing.
+- That nothing confirmed is lost, and no strip or notice is sent twice, through crashes, power
+  failures and a failing disk.
 - That an earlier build's flights keep their strips, from its snapshot or its log.
 - Which fixes, airways and sectors are refused, which lines are skipped, the listings, the log, the
   timeouts and the sizes of the quotas.
