@@ -487,6 +487,10 @@ pub fn Exercise.hand_off(edit self, sector: Name) -> Handoff? {
   count_changes(edit @queue_changes, 1)
   edit filed = @flights[callsign]
   strip = filed.send(sector) else panic("a queue has only what's due")
+  prove filed.keeps_past((old @flights)[callsign])
+  prove every other, was in old @flights {
+    @flights.get(other) is some(now) and now.keeps_past(was)
+  }
 
   // This step makes the proof that every flight keeps the right strips much quicker.
   prove if (old @flights)[callsign].has_right_strips(@chart) { filed.has_right_strips(@chart) }
