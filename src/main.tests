@@ -867,8 +867,9 @@ test "whatever fails, a reroute is kept whole or not at all, and its notice isn'
   with_flights(["EB1 C J1 G"], () => {
     expect report("EB1 C") == "OK released MID"
     expect send("mid", "NEXT MID").starts_with("STRIP EB1 ")
-    (rerouted, first_try) =
-      simulate(() => (send("author", "REROUTE EB1 C J1 B"), send("mid", "NEXT MID 0")))
+    (rerouted, first_try) = simulate(
+      () => tasks.all(() => send("author", "REROUTE EB1 C J1 B"), () => send("mid", "NEXT MID 0"))
+    )
     power_loss()
     start([])
 
