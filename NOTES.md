@@ -1,26 +1,33 @@
 # Notes
 
 ## Open questions about the spec
-None.
+What should a rewind do about a strip that a console has taken, if its boundary fix is then ahead?
+As built, the rewind is accepted, and rules 2 and 3 keep the strip as it was, so a replay sends that
+sector nothing. Rule 4 still rejects a report that skips that fix, with a bare `ERR skips-boundary`,
+since the strip can't be held. Accepting such a report would be the other choice, but a stray one
+could then release the next sector's strip.
 
 ## Rules that must always hold
 1. No sector gets a flight's strip before the flight has reached the fix before the crossing, on its
-   route as it then stands. It has reached a fix once it has reported that one or a later one.
-2. No sector gets the same flight's strip twice, even after a reroute or a crash.
+   route as it then stands. It has reached a fix once it has reported that one or a later one, until
+   a rewind takes it back before that fix.
+2. No sector gets the same flight's strip twice, even after a reroute, a rewind or a crash.
 3. Each sector that a flight gets inside by a crossing has one strip, at the fix before the first
    crossing, and no other sector has one. It's released as soon as that fix is reported in order, or
    at once if a reroute puts it at a fix that the flight has reached. But a strip that a console has
    taken stays as it was, and a flight that an earlier build filed keeps the strips that it was
    given until a reroute changes its route.
-4. A report that goes backwards or skips a boundary fix is rejected and holds the strip. It never
-   moves the flight or releases anything.
+4. A report that goes backwards or skips a boundary fix is rejected and holds the strip, unless a
+   console has taken it. It never moves the flight or releases anything.
 5. An airway leg has exactly the airway's fixes from its entry to its exit, in order. A route that
    names a fix that isn't on its airway is rejected with the position of that token.
 6. Whatever the server has confirmed is still there after a crash or a restart.
 7. A report that names its visit is never taken for another visit.
-8. Only a reroute changes a route, or moves or takes back a strip.
+8. Only a reroute changes a route or moves a strip. Only a reroute or a rewind takes one back.
 9. A reroute never changes what a flight has flown or how far it has reported.
 10. No sector gets a notice about a flight whose strip it hasn't taken.
+11. A rewind never moves a flight forward, and never changes a route or another flight.
+12. Only a rewind moves a flight back.
 
 ## Other rules
 - A flight flies straight from fix to fix, so it may enter a sector where it has no fix.
@@ -33,14 +40,17 @@ None.
 - An airway runs both ways. If a leg's exit is listed before its entry, the leg has the fixes
   between them in the opposite order.
 - An airway can't list a fix twice, or be named `DCT`.
-- A held strip stays held until its boundary fix is reported in order, which releases it, or until
-  a reroute moves that fix or replaces the part of the route that has it.
+- A held strip stays held until its boundary fix is reported in order, which releases it, until
+  a reroute moves that fix or replaces the part of the route that has it, or until a rewind moves
+  the flight.
 - A rejected report never takes back a strip that's already released.
-- A released strip waits until a console takes it or a reroute takes it back. A sector's strips and
-  notices go out in the order that they joined its queue. If a sector has several consoles, only the
-  one that has waited longest gets each, even if another took the strip that a notice is about.
+- A released strip waits until a console takes it or a reroute or a rewind takes it back. A sector's
+  strips and notices go out in the order that they joined its queue. If a sector has several
+  consoles, only the one that has waited longest gets each, even if another took the strip that a
+  notice is about.
 - A notice is never taken back. It still goes out if the flight has since left the sector, and a
   later reroute that gives that sector no notice leaves it waiting.
+- A rewind gives no notice, leaves any that's waiting in its place, and doesn't undo a reroute.
 - A lost strip is better than a repeated one, and consoles don't confirm strips. A strip is saved as
   sent before it's written to the console, so it's lost, and still listed as sent, if the
   connection, the server or the disk fails just then. The same goes for a console that has lost its
