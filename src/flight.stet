@@ -4,6 +4,7 @@ import bytes { Bytes }
 import ./chart { Chart }
 import ./geometry { Boundary, Point }
 import ./names { Name }
+import ./refusal { Refusal }
 import ./route { Diversion }
 
 pub type Status = pending | held | released
@@ -589,4 +590,23 @@ fn Flight.hold_through(edit self, index: Int) -> List<Name> {
   }
 
   held
+}
+
+// ## Rewinds
+
+// The place that a rewind names. With no visit, it's the latest one that the flight has reached.
+pub data Target { fix: Name, visit: Visit? = none }
+
+// Returns what `passed` would be after a rewind. No target means before the first report.
+pub fn Flight.passed_at(self, target: Target?) -> Size fails Refusal {
+  Target { fix, visit } = target else return 0
+  if visit is some(number) {
+    index = find_visit(@route, fix, number) else fail Refusal.off_route
+    if index >= @passed { fail Refusal.not_behind }
+    return index + 1
+  }
+
+  if not @route.has(fix) { fail Refusal.off_route }
+  latest = @route[..@passed].find_last_where(name => name == fix) else fail Refusal.not_behind
+  latest + 1
 }

@@ -13,3 +13,5 @@ pub type Refusal =
   | bad_route(BadRoute)
   | unknown_flight
   | unknown_sector
+  | off_route   // A rewind names a fix or a visit that the route doesn't have.
+  | not_behind  // It names one that the flight hasn't reached.

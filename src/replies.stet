@@ -59,5 +59,7 @@ pub fn for_refusal(refusal: Refusal) -> Text {
     :bad_route(fault) => "ERR route {fault.problem.code} {fault.position}"
     :unknown_flight => "ERR unknown-flight"
     :unknown_sector => "ERR unknown-sector"
+    :off_route => "ERR off-route"
+    :not_behind => "ERR not-behind"
   }
 }
