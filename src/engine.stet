@@ -4,7 +4,7 @@ import error
 import tasks
 import server/state_machine
 import ./exercise { Backlog, Exercise, Handoff, ListedStrip, Rerouted }
-import ./flight { Flight, Outcome, Status, Visit }
+import ./flight { Flight, Outcome, Status, Target, Visit }
 import ./geometry { Point }
 import ./names { Name }
 import ./refusal { Refusal }
@@ -18,6 +18,7 @@ pub type Command =
   | report_visit(callsign: Name, fix: Name, visit: Visit)
   | hand_off(sector: Name)
   | reroute(callsign: Name, tokens: List<Text>)
+  | rewind(callsign: Name, target: Target?)
   // Only earlier builds logged this. Its flight has to get the strips that it had then.
   | file_by_touch(callsign: Name, tokens: List<Text>)
 
@@ -30,6 +31,7 @@ pub type Answer =
   | reported(Outcome)
   | handed_off(Handoff?)
   | rerouted(Rerouted)
+  | rewound(pending: List<Name>)
 
 pub type Query = strips(status: Status?) | flight(callsign: Name) | backlog
 pub type QueryResult = strips(List<ListedStrip>) | flight(Flight?) | backlog(Backlog)
@@ -109,6 +111,7 @@ fn apply(edit exercise: Exercise, command: Command) -> Answer {
     :report_visit(callsign, fix, visit) => :reported(exercise.report(callsign, fix, visit))
     :hand_off(sector) => :handed_off(exercise.hand_off(sector))
     :reroute(callsign, tokens) => :rerouted(exercise.reroute(callsign, tokens))
+    :rewind(callsign, target) => :rewound(exercise.rewind(callsign, target))
   }
 }
 

@@ -1,7 +1,7 @@
 // All that the server saves, and the ways to change it.
 import bytes { Bytes }
 import ./chart { Chart }
-import ./flight { EntryRule, Flight, Notice, Outcome, Status, Strip, Visit }
+import ./flight { EntryRule, Flight, Notice, Outcome, Status, Strip, Target, Visit }
 import ./geometry { Point }
 import ./names { Name }
 import ./refusal { Refusal }
@@ -41,25 +41,32 @@ pub type Exercise {
     }
   }
 
-  // No command changes what's loaded, removes a flight or undoes its past. So a sent strip stays
-  // sent.
+  // No command changes what's loaded or removes a flight, and a sent strip stays sent.
   claim every method { @chart.extends(old @chart) }
   claim every method {
+    every callsign, was in old @flights {
+      @flights.get(callsign) is some(now) and now.keeps_taken(was)
+    }
+  }
+
+  // Only a rewind moves a flight back.
+  claim every method except [rewind] {
     every callsign, was in old @flights {
       @flights.get(callsign) is some(now) and now.keeps_past(was)
     }
   }
 
-  // Only a reroute changes a route, or moves or takes back a strip.
-  claim every method except [reroute] {
+  // Only a reroute or a rewind takes back a strip. Only a reroute changes a route or moves a strip,
+  // as `rewind` claims for itself.
+  claim every method except [reroute, rewind] {
     every callsign, was in old @flights {
       @flights.get(callsign) is some(now) and now.continues(was)
     }
   }
 
-  // Only a report moves a flight, and only a handoff marks a strip as sent. `reroute` makes these
-  // claims for itself.
-  claim every method except [report, hand_off, reroute] {
+  // Only a report moves a flight on, and only a handoff marks a strip as sent. `reroute` and
+  // `rewind` make their own claims about that.
+  claim every method except [report, hand_off, reroute, rewind] {
     every callsign, was in old @flights { identical(@flights.get(callsign), was) }
   }
 
@@ -369,7 +376,21 @@ pub fn Exercise.reroute(edit self, callsign: Name, tokens: [Text]) -> Rerouted {
   Rerouted { route: diversion.route, released }
 }
 
-// A flight that's due to a sector both before and after a reroute keeps its place in that queue.
+// Returns the sectors whose strips it made pending.
+pub fn Exercise.rewind(edit self, callsign: Name, target: Target?) -> List<Name> {
+  was = @flights.get(callsign) else fail Refusal.unknown_flight
+  passed = was.passed_at(target)
+  if passed == was.passed { return [] }
+
+  now = was.rewound(@chart, passed)
+  pending = now.pending_since(was)
+  requeue(edit @queues, callsign, was, now)
+  count_changes(edit @queue_changes, 1)
+  @flights[callsign] = now
+  pending
+}
+
+// A flight that's due to a sector both before and after a change keeps its place in that queue.
 // That goes for a notice that replaces another, as it does for a strip.
 fn requeue(edit queues: Map<Name, Deque<Name>>, callsign: Name, was: Flight, now: Flight) {
   claim is_requeued(old queues, queues, callsign, was, now)
@@ -451,12 +472,12 @@ pub fn Exercise.hand_off(edit self, sector: Name) -> Handoff? {
     handoff.sector == sector
       and (old @flights).get(handoff.callsign) is some(was)
       and was.strips.get(sector) is some(strip)
-      and strip.boundary_index < was.passed
+      and (strip.is_sent or strip.boundary_index < was.passed)
       and handoff.notice == strip.notice
       and strip.is_sent == (handoff.notice is not none)
       and @flights[handoff.callsign].strips[sector]
         == Strip { ..strip, is_sent: true, notice: none }
-      and handoff.boundary_fix == was.route[strip.boundary_index]
+      and handoff.boundary_fix == was.listed_fix(strip)
       and handoff.route == was.route
   }
 

@@ -19,6 +19,9 @@ pub data Strip {
   status: Status = :pending,
   is_sent: Bool = false,
   notice: Notice? = none,  // the one that's waiting for a console
+  // A taken strip's boundary fix, if a rewind has put that ahead and the route no longer crosses
+  // there. Its index then only orders the strips, and may be past the end of the route.
+  former_fix: Name? = none,
 }
 
 pub type Flight {
@@ -27,11 +30,13 @@ pub type Flight {
   pub readonly passed: Size = 0,  // the number of fixes up to and including the last one reported
 }
   claim @passed <= @route.size
-  claim every _, strip in @strips { strip.boundary_index < @route.size }
-
-  // A strip is released exactly when the flight has got to its boundary fix.
   claim every _, strip in @strips {
-    (strip.status is :released) == (strip.boundary_index < @passed)
+    if strip.former_fix is none { strip.boundary_index < @route.size } else { strip.is_sent }
+  }
+
+  // Until it's taken, a strip is released exactly when the flight has got to its boundary fix.
+  claim every _, strip in @strips {
+    strip.is_sent or (strip.status is :released) == (strip.boundary_index < @passed)
   }
 
   // Only a released strip is ever sent.
@@ -77,18 +82,26 @@ pub spec fn Flight.has_sent(self, sector: Name) -> Bool {
   @strips.get(sector) is some(strip) and strip.is_sent
 }
 
-// Whether the flight has flown all that the earlier one had, and still has each strip that was
-// taken. Unlike `continues`, this holds across a reroute.
+// Whether the flight has flown all that the earlier one had. Unlike `continues`, this holds across
+// a reroute.
 pub spec fn Flight.keeps_past(self, earlier: Flight) -> Bool {
-  @passed >= earlier.passed
-    and (every i in 0..earlier.passed { @route[i] == earlier.route[i] })
-    and every sector, was in earlier.strips {
-      if was.is_sent {
-        @strips.get(sector) is some(now)
-          and now.is_sent
-          and now.boundary_index == was.boundary_index
-      }
+  @passed >= earlier.passed and every i in 0..earlier.passed { @route[i] == earlier.route[i] }
+}
+
+// Whether each strip that was taken is still listed as it was. This holds across a rewind too.
+pub spec fn Flight.keeps_taken(self, earlier: Flight) -> Bool {
+  every sector, was in earlier.strips {
+    if was.is_sent {
+      @strips.get(sector) is some(now)
+        and now.is_sent
+        and now.boundary_index == was.boundary_index
+        and @listed_fix(now) == earlier.listed_fix(was)
     }
+  }
+}
+
+pub spec fn Flight.listed_fix(self, strip: Strip) -> Name? {
+  strip.former_fix else @route.get(strip.boundary_index)
 }
 
 // Whether this is the earlier flight, with the same route and strips, and nothing undone.
@@ -99,6 +112,7 @@ pub spec fn Flight.continues(self, earlier: Flight) -> Bool {
     and every sector, was in earlier.strips {
       @strips.get(sector) is some(now)
         and now.boundary_index == was.boundary_index
+        and now.former_fix == was.former_fix
         and (now.is_sent or not was.is_sent)
     }
 }
@@ -147,7 +161,9 @@ fn in_route_order(strips: Map<Name, Strip>) -> Map<Name, Strip> {
   Map.of(sectors, sector => (sector, strips[sector]))
 }
 
-pub fn Flight.boundary_fix(self, strip: Strip) -> Name { @route[strip.boundary_index] }
+pub fn Flight.boundary_fix(self, strip: Strip) -> Name {
+  strip.former_fix else @route[strip.boundary_index]
+}
 
 // Returns the last fix reported, and which visit to it that was.
 pub fn Flight.last_report(self) -> (Name, Int)? {
@@ -205,14 +221,14 @@ pub fn Flight.rerouted(self, chart: Chart, diversion: Diversion) -> Flight {
   proved require every sector, _ in @strips { chart.sectors.has(sector) }
   claim never panics
   claim result.route == diversion.route and result.passed == @passed
-  claim result.has_right_strips(chart) and result.keeps_past(self)
+  claim result.has_right_strips(chart) and result.keeps_past(self) and result.keeps_taken(self)
   claim every sector: Name { result.has_sent(sector) == @has_sent(sector) }
 
   // A strip that's taken stays as it was, and its sector is told if it has to be.
   claim every sector, was in @strips {
     if was.is_sent {
       result.strips.get(sector) is some(now)
-        and now == Strip { ..was, notice: now.notice }
+        and now == Strip { ..was, notice: now.notice, former_fix: now.former_fix }
         and @is_right_notice(chart, sector, diversion.route, now.notice)
     }
   }
@@ -222,6 +238,7 @@ pub fn Flight.rerouted(self, chart: Chart, diversion: Diversion) -> Flight {
   }
 
   (old_points, points) = (positions(chart, @route), positions(chart, diversion.route))
+  start = max(@passed - 1, 0)  // A rewind may have left a taken strip and no report.
   var strips = Map<Name, Strip>()
   for sector, boundary in chart.sectors {
     invariant every done, strip in strips {
@@ -250,8 +267,14 @@ pub fn Flight.rerouted(self, chart: Chart, diversion: Diversion) -> Flight {
     }
 
     if @strips.get(sector) is some(taken) and taken.is_sent {
-      notice = notice_for(boundary, old_points[@passed - 1..], points[@passed - 1..])
-      strips[sector] = Strip { ..taken, notice: notice else taken.notice }
+      notice = notice_for(boundary, old_points[start..], points[start..])
+      former_fix = if taken.boundary_index < @passed {
+        taken.former_fix
+      } else {
+        @former_fix_on(taken, diversion.route, boundary.fix_before_crossing(points))
+      }
+
+      strips[sector] = Strip { ..taken, notice: notice else taken.notice, former_fix }
     } else if boundary.fix_before_crossing(points) is some(boundary_index) {
       status = @status_after_reroute(sector, boundary_index, diversion.turn_index)
       strips[sector] = Strip { boundary_index, status }
@@ -270,9 +293,10 @@ spec fn Flight.is_right_notice(
   notice: Notice?,
 ) -> Bool {
   boundary = chart.sectors[sector]
-  if boundary.has_part_of(positions(chart, new_route)[@passed - 1..]) {
+  start = if @passed == 0 { 0 } else { @passed - 1 }
+  if boundary.has_part_of(positions(chart, new_route)[start..]) {
     notice == :revised
-  } else if boundary.has_part_of(positions(chart, @route)[@passed - 1..]) {
+  } else if boundary.has_part_of(positions(chart, @route)[start..]) {
     notice == :dropped
   } else {
     notice == @strips[sector].notice
@@ -412,9 +436,7 @@ pub fn Flight.report(edit self, fix: Name, visit: Visit? = none) -> Outcome {
   place = if visit is some(number) { @locate_visit(fix, number) } else { @locate(fix) }
   match place {
     :ahead(index) => {
-      if @next_boundary() is some(boundary) and boundary < index {
-        return :rejected(:skips_boundary, @hold_through(index - 1))
-      }
+      if @skips_boundary(index) { return :rejected(:skips_boundary, @hold_through(index - 1)) }
 
       :accepted(@advance_to(index))
     }
@@ -506,7 +528,12 @@ fn Flight.locate(self, fix: Name) -> Place {
   if index < @passed { :behind } else { :ahead(index) }
 }
 
-// Returns the index of the first boundary fix that the flight hasn't reported.
+// After a rewind, even a taken strip's boundary fix may have to be reported again.
+fn Flight.skips_boundary(self, index: Size) -> Bool {
+  @strips.any((_, strip) => @passed <= strip.boundary_index < index and strip.former_fix is none)
+}
+
+// Returns the index of the boundary fix that's next to release a strip.
 fn Flight.next_boundary(self) -> Size? {
   claim if result is some(index) {
     any _, strip in @strips {
@@ -553,7 +580,7 @@ fn Flight.advance_to(edit self, index: Size) -> List<Name> {
         == if _rest.has(name) { 0 } else { count_between(old @strips, name, index, index) }
     }
 
-    if strip.boundary_index == index {
+    if strip.boundary_index == index and not strip.is_sent {
       strip.status = :released
       released.push(sector)
     }
@@ -609,4 +636,40 @@ pub fn Flight.passed_at(self, target: Target?) -> Size fails Refusal {
   if not @route.has(fix) { fail Refusal.off_route }
   latest = @route[..@passed].find_last_where(name => name == fix) else fail Refusal.not_behind
   latest + 1
+}
+
+// Returns this flight as if it had got no further than `passed`. Only what consoles have taken, and
+// the notices about that, aren't undone.
+pub fn Flight.rewound(self, chart: Chart, passed: Size) -> Flight {
+  proved require passed <= @passed
+  proved require every fix in @route { chart.fixes.has(fix) }
+  proved require every sector, _ in @strips { chart.sectors.has(sector) }
+
+  points = positions(chart, @route)
+  var strips = copy @strips
+  for sector, edit strip in strips {
+    if strip.boundary_index < passed { continue }
+    if strip.is_sent {
+      crossing = chart.sectors[sector].fix_before_crossing(points)
+      strip.former_fix = @former_fix_on(strip, @route, crossing)
+    } else {
+      strip.status = :pending
+    }
+  }
+
+  Flight { route: @route, strips, passed }
+}
+
+// Returns a taken strip's boundary fix, unless it's still the fix before this route's crossing.
+fn Flight.former_fix_on(self, taken: Strip, route: [Name], before_crossing: Size?) -> Name? {
+  fix = @boundary_fix(taken)
+  is_current = before_crossing == taken.boundary_index and route.get(taken.boundary_index) == fix
+  if is_current { none } else { fix }
+}
+
+// The sectors whose strips are pending now, and weren't before.
+pub fn Flight.pending_since(self, earlier: Flight) -> List<Name> {
+  @strips.keys().filter(
+    sector => @strips[sector].status is :pending and earlier.strips.get(sector)?.status != :pending
+  )
 }

@@ -763,6 +763,236 @@ test "a rejected reroute is logged, and changes nothing" {
   })
 }
 
+// ## Rewinds
+
+fn with_three_sectors(scenario: fn()) {
+  with_server(() => {
+    for line in sample.with_three_sectors { expect send("author", line) == "OK" }
+    scenario()
+  })
+}
+
+fn rewind_a_report_that_came_too_soon() {
+  play("""
+    > FILE T1 A J1 E
+    OK A B C D E
+    > REPORT T1 A
+    OK
+    > REPORT T1 B
+    OK released EAST
+    > REWIND T1 A
+    OK pending EAST
+    > FLIGHT T1
+    OK AT A 1 ROUTE A B C D E
+    > NEXT EAST 0
+    NONE
+    > REPORT T1 B
+    OK released EAST
+    > NEXT EAST 0
+    STRIP T1 EAST AFTER B ROUTE A B C D E
+    """)
+}
+
+fn rewind_to_an_unreported_fix() {
+  play("""
+    > REPORT T1 D
+    OK released FAR
+    > REWIND T1 C
+    OK pending FAR
+    > REPORT T1 E
+    ERR skips-boundary held FAR
+    > REWIND T1 C
+    OK
+    > STRIPS held
+    OK 1
+    T1 FAR D held
+    """)
+}
+
+fn rewind_with_strips_waiting() {
+  play("""
+    > FILE T2 A J1 E
+    OK A B C D E
+    > FILE T3 A J1 E
+    OK A B C D E
+    > FILE T4 A J1 E
+    OK A B C D E
+    > REPORT T2 B
+    OK released EAST
+    > REPORT T3 B
+    OK released EAST
+    > REPORT T4 B
+    OK released EAST
+    > REPORT T2 C
+    OK
+    > REWIND T2 B
+    OK
+    > REWIND T3
+    OK pending EAST
+    > FLIGHT T3
+    OK ROUTE A B C D E
+    > REPORT T3 B
+    OK released EAST
+    > NEXT EAST 0
+    STRIP T2 EAST AFTER B ROUTE A B C D E
+    > NEXT EAST 0
+    STRIP T4 EAST AFTER B ROUTE A B C D E
+    > NEXT EAST 0
+    STRIP T3 EAST AFTER B ROUTE A B C D E
+    """)
+}
+
+fn rewind_with_a_strip_held() {
+  play("""
+    > FILE T5 A J1 E
+    OK A B C D E
+    > REPORT T5 B
+    OK released EAST
+    > REPORT T5 A
+    ERR backwards held FAR
+    > REROUTE T5 A DCT W
+    ERR route not-ahead 1
+    > REWIND T5 A
+    OK pending EAST FAR
+    > REROUTE T5 A DCT W
+    OK A W
+    """)
+}
+
+fn rewind_to_a_visit() {
+  play("""
+    > FILE T6 A DCT B DCT W DCT B DCT A
+    OK A B W B A
+    > REWIND T6
+    OK
+    > REWIND T6 A
+    ERR not-behind
+    > REPORT T6 A 2
+    OK
+    > REWIND T6 B
+    OK
+    > FLIGHT T6
+    OK AT B 2 ROUTE A B W B A
+    > REWIND T6 A 2
+    ERR not-behind
+    > REWIND T6 B 3
+    ERR off-route
+    > REWIND T6 C
+    ERR off-route
+    > REWIND T6 B 0
+    ERR bad-arguments
+    > REWIND T9
+    ERR unknown-flight
+    > REWIND T6 B 1
+    OK
+    > FLIGHT T6
+    OK AT B 1 ROUTE A B W B A
+    """)
+}
+
+fn rewind_before_a_restart(how: Restart) {
+  expect report("T2 D") == "OK released FAR"
+  expect send("instructor", "REWIND T2 C") == "OK pending FAR"
+  restart(how)
+  expect send("instructor", "FLIGHT T2") == "OK AT C 1 ROUTE A B C D E"
+  expect send("console", "NEXT FAR 0") == "NONE"
+}
+
+test "an exercise's rewinds undo its reports, its holds and the strips that are waiting" {
+  with_three_sectors(() => {
+    rewind_a_report_that_came_too_soon()
+    rewind_to_an_unreported_fix()
+    rewind_with_strips_waiting()
+    rewind_with_a_strip_held()
+    rewind_to_a_visit()
+    rewind_before_a_restart(each(Restart.all))
+  })
+}
+
+test "after a rewind, a taken strip's fix can't be skipped, and doesn't release it again" {
+  with_three_sectors(() => play("""
+    > FILE T1 A J1 E
+    OK A B C D E
+    > REPORT T1 B
+    OK released EAST
+    > NEXT EAST 0
+    STRIP T1 EAST AFTER B ROUTE A B C D E
+    > REWIND T1 A
+    OK
+    > REPORT T1 D
+    ERR skips-boundary
+    > REPORT T1 E
+    ERR skips-boundary held FAR
+    > STRIPS
+    OK 2
+    T1 EAST B released sent
+    T1 FAR D held
+    > REPORT T1 B
+    OK
+    > NEXT EAST 0
+    NONE
+    """))
+}
+
+test "a taken strip stays listed as it was when a rewind lets a reroute remove its fix" {
+  with_three_sectors(() => {
+    play("""
+      > FILE T1 A J1 E
+      OK A B C D E
+      > REPORT T1 B
+      OK released EAST
+      > REPORT T1 D
+      OK released FAR
+      > NEXT EAST 0
+      STRIP T1 EAST AFTER B ROUTE A B C D E
+      > NEXT FAR 0
+      STRIP T1 FAR AFTER D ROUTE A B C D E
+      > REWIND T1
+      OK
+      > REROUTE T1 A DCT W DCT C
+      OK A W C
+      """)
+    restart(each(Restart.all))
+    play("""
+      > STRIPS
+      OK 2
+      T1 EAST B released sent
+      T1 FAR D released sent
+      > REPORT T1 C
+      OK
+      > REWIND T1 A
+      OK
+      > NEXT EAST 0
+      REVISED T1 EAST ROUTE A W C
+      > NEXT FAR 0
+      DROPPED T1 FAR
+      """)
+  })
+}
+
+test "after a rewind, a taken strip's fix may be skipped while the route doesn't cross there" {
+  with_three_sectors(() => play("""
+    > FILE T1 A J1 C
+    OK A B C
+    > REPORT T1 B
+    OK released EAST
+    > NEXT EAST 0
+    STRIP T1 EAST AFTER B ROUTE A B C
+    > REROUTE T1 B DCT W
+    OK A B W
+    > REWIND T1 A
+    OK
+    > REPORT T1 W
+    OK
+    > REWIND T1 A
+    OK
+    > REROUTE T1 B DCT D
+    OK A B D
+    > REPORT T1 D
+    ERR skips-boundary
+    """))
+}
+
 // ## An earlier build's exercise
 // The last build for which the line was part of a sector wrote these folders. One has just its log,
 // without the zeros that pad it, and the other has a snapshot. It had loaded

@@ -13,6 +13,7 @@ pub fn for_answer(answer: Answer) -> Text {
     :reported(:rejected(fault, held)) => "ERR {fault.code}{list_sectors("held", held)}"
     :handed_off(handoff) => for_handoff(handoff)
     :rerouted(change) => "OK {change.route.join(" ")}{list_sectors("released", change.released)}"
+    :rewound(pending) => "OK{list_sectors("pending", pending)}"
   }
 }
 

@@ -1,6 +1,6 @@
 // Parses a line into a request. README.md describes the commands.
 import ./engine { Command }
-import ./flight { Status, Visit }
+import ./flight { Status, Target, Visit }
 import ./geometry { Coordinate, Point }
 import ./names { Name }
 import ./refusal { Refusal }
@@ -32,15 +32,20 @@ pub fn parse(line: [u8]) -> Request {
     ["REPORT", callsign, fix] => :command(:report(parse_name(callsign), parse_name(fix)))
     ["REPORT", callsign, fix, visit] =>
       :command(:report_visit(parse_name(callsign), parse_name(fix), parse_visit(visit)))
+    ["REWIND", callsign] => :command(:rewind(parse_name(callsign), none))
+    ["REWIND", callsign, fix] =>
+      :command(:rewind(parse_name(callsign), Target { fix: parse_name(fix) }))
+    ["REWIND", callsign, fix, visit] => {
+      target = Target { fix: parse_name(fix), visit: parse_visit(visit) }
+      :command(:rewind(parse_name(callsign), target))
+    }
     ["NEXT", sector] => :next_strip(parse_name(sector), forever)
     ["NEXT", sector, seconds] => :next_strip(parse_name(sector), parse_seconds(seconds))
     ["STRIPS"] => :list_strips(none)
     ["STRIPS", status] => :list_strips(parse_status(status))
     ["FLIGHT", callsign] => :show_flight(parse_name(callsign))
-    [
-      "FIX" | "AIRWAY" | "SECTOR" | "FILE" | "REROUTE" | "REPORT" | "NEXT" | "STRIPS" | "FLIGHT",
-      ..,
-    ] => fail Refusal.bad_arguments
+    ["FIX" | "AIRWAY" | "SECTOR" | "FILE" | "REROUTE" | "REPORT" | "REWIND", ..]
+      | ["NEXT" | "STRIPS" | "FLIGHT", ..] => fail Refusal.bad_arguments
     else => fail Refusal.unknown_command
   }
 }
@@ -80,9 +85,10 @@ expect parse(each("FIX#", "fix A 0,0", "GET / HTTP/1.1")) fails :unknown_command
 expect parse(each("NEXT", "NEXT MID -1", "NEXT MID 1.5", "NEXT MID 1 2")) fails :bad_arguments
 expect parse(each("FLIGHT", "FLIGHT p", "FLIGHT P A")) fails :bad_arguments
 expect parse(each("REROUTE", "REROUTE p A DCT B")) fails :bad_arguments
+expect parse(each("REWIND", "REWIND p", "REWIND P a", "REWIND P a 1")) fails :bad_arguments
 
 expect parse("REPORT P A 500") == :command(:report_visit("P", "A", 500))
 
 expect parse(
-  "REPORT P A {each("0", "501", "-1", "1.5", "B", "1 2", "9".repeat(20))}"
+  "{each("REPORT", "REWIND")} P A {each("0", "501", "-1", "1.5", "B", "1 2", "9".repeat(20))}"
 ) fails :bad_arguments

@@ -51,3 +51,17 @@ pub const with_room_to_turn: List<Text> = [
   "FIX W 60,20",
   "AIRWAY J1 A B C D E",
 ]
+
+// J1 runs through all three, and W is off it in WEST.
+pub const with_three_sectors: List<Text> = [
+  "SECTOR WEST 0,0 100,0 100,100 0,100",
+  "SECTOR EAST 100,0 200,0 200,100 100,100",
+  "SECTOR FAR 200,0 300,0 300,100 200,100",
+  "FIX A 20,50",
+  "FIX B 60,50",
+  "FIX C 140,50",
+  "FIX D 180,50",
+  "FIX E 260,50",
+  "FIX W 60,20",
+  "AIRWAY J1 A B C D E",
+]
