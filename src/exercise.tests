@@ -18,6 +18,8 @@ type Step =
   | hand_off_everywhere
   | reroute(FlightNumber, Plan)
   | reroute_soon(FlightNumber, Distance, Leg)  // Most random fixes aren't ahead.
+  | rewind(FlightNumber, (FixNumber, VisitNumber?)?)
+  | rewind_a_little(FlightNumber, Distance)  // Most aren't behind either.
 
 // Band n runs from fix 2n to fix 2n + 2, so every other fix is on a boundary.
 fn banded_exercise() -> Exercise {
@@ -32,7 +34,14 @@ fn banded_exercise() -> Exercise {
   exercise
 }
 
-data ModelStrip { band: Int, boundary: Int, state: Text = "pending", is_taken: Bool = false }
+data ModelStrip {
+  band: Int,
+  boundary: Int,
+  fix: Int,
+  state: Text = "pending",
+  is_taken: Bool = false,
+}
+
 data ModelFlight { route: List<Int>, strips: List<ModelStrip> = [], last_reported: Int = -1 }
 
 // Returns the route's tokens, and the flight that they should make.
@@ -54,7 +63,8 @@ fn model_flight(departure: Int, legs: [Leg]) -> (List<Text>, ModelFlight) {
 fn model_strips(route: [Int]) -> List<ModelStrip> {
   var strips = List<ModelStrip>()
   for band in 0..3 {
-    if model_boundary(route, band) is some(boundary) { strips.push(ModelStrip { band, boundary }) }
+    boundary = model_boundary(route, band) else continue
+    strips.push(ModelStrip { band, boundary, fix: route[boundary] })
   }
 
   strips.sorted_by(strip => strip.boundary)
@@ -83,13 +93,19 @@ fn ModelFlight.report(edit self, fix: Int, visit: Int?) -> Text {
   first_visit = visits.first() else return "off_route"
   if visits.has(@last_reported) { return "repeated" }
   index: Int = if visits.has(@last_reported + 1) { @last_reported + 1 } else { first_visit }
-  due = @strips.map(strip => strip.boundary).filter(boundary => boundary > @last_reported)
+  ahead = @strips.filter(strip => strip.boundary > @last_reported)
   if index < @last_reported {
-    @set_state(due.first_items(1), "held")
+    unreleased = ahead.filter(strip => not strip.is_taken)
+    @set_state(unreleased.first_items(1).map(strip => strip.boundary), "held")
     return "backwards"
   }
 
-  skipped = due.filter(boundary => boundary < index)
+  // A taken strip's fix only counts while filing the route would give a strip there.
+  called_for = model_strips(@route).map(strip => (strip.band, strip.boundary, strip.fix))
+  skipped = ahead
+    .filter(strip => called_for.has((strip.band, strip.boundary, strip.fix)))
+    .map(strip => strip.boundary)
+    .filter(boundary => boundary < index)
   @set_state(skipped, "held")
   if not skipped.is_empty() { return "skips_boundary" }
   @last_reported = index
@@ -99,13 +115,13 @@ fn ModelFlight.report(edit self, fix: Int, visit: Int?) -> Text {
 
 fn ModelFlight.set_state(edit self, boundaries: [Int], state: Str) {
   for edit strip in @strips {
-    if boundaries.has(strip.boundary) { strip.state = state }
+    if boundaries.has(strip.boundary) and not strip.is_taken { strip.state = state }
   }
 }
 
 // Whether the flight is at the band's middle, or has yet to get to it.
 fn ModelFlight.has_yet_to_leave(self, band: Int) -> Bool {
-  rest = @route[@last_reported..]
+  rest = @route[max(@last_reported, 0)..]
   rest.any(fix => fix <= 2 * band + 1) and rest.any(fix => fix >= 2 * band + 1)
 }
 
@@ -147,6 +163,25 @@ fn Model.reroute(edit self, number: Int, turn: Int, fixes: [Int]) -> List<Int> {
   released
 }
 
+// Returns the bands whose strips it makes pending.
+fn Model.rewind(edit self, number: Int, place: Int) -> List<Int> {
+  edit modeled = @flights[number]
+  if place == modeled.last_reported { return [] }
+  modeled.last_reported = place
+
+  var pending = List<Int>()
+  for edit strip in modeled.strips {
+    is_waiting = @unsent.has((number, strip.band, "strip"))
+    if strip.state == "held" or (is_waiting and strip.boundary > place) {
+      strip.state = "pending"
+      pending.push(strip.band)
+    }
+  }
+
+  @unsent.retain(((other, band, _)) => other != number or not pending.has(band))
+  pending
+}
+
 fn Model.notify(edit self, number: Int, band: Int, kind: Text) {
   match @unsent.find_where(item => item.0 == number and item.1 == band and item.2 != "strip") {
     some(place) => @unsent[place].2 = kind
@@ -158,8 +193,7 @@ fn Model.listing(self) -> List<Text> {
   var lines = List<Text>()
   for number, modeled in @flights {
     for strip in modeled.strips {
-      is_sent = strip.is_taken
-      lines.push("P{number} S{strip.band} F{modeled.route[strip.boundary]} {strip.state} {is_sent}")
+      lines.push("P{number} S{strip.band} F{strip.fix} {strip.state} {strip.is_taken}")
     }
   }
 
@@ -183,7 +217,7 @@ fn report_to_both(
 
   if expected != "accepted" { return }
   for strip in model.flights[number].strips {
-    if strip.boundary == model.flights[number].last_reported {
+    if strip.boundary == model.flights[number].last_reported and not strip.is_taken {
       model.unsent.push((number, strip.band, "strip"))
     }
   }
@@ -215,6 +249,29 @@ fn reroute_in_both(
     == Rerouted { route: names_of(model.flights[number].route), released }
 }
 
+fn rewind_in_both(
+  edit exercise: Exercise,
+  edit model: Model,
+  number: Int,
+  named: (FixNumber, VisitNumber?)?,
+) {
+  var target: Target? = none, place = -1
+  if named is some((fix, visit)) {
+    target = Target { fix: "F{fix}", visit }
+    was = model.flights[number]
+    var visits = List.filled_by(was.route.size, i => i).filter(i => was.route[i] == fix)
+    if visit is some(nth) { visits = visits.filter(i => visits.find(i) == nth - 1) }
+    place = visits.filter(i => i <= was.last_reported).last() else {
+      refusal: Refusal = if visits.is_empty() { :off_route } else { :not_behind }
+      expect exercise.rewind("P{number}", target) fails given and given == refusal
+      return
+    }
+  }
+
+  expect exercise.rewind("P{number}", target)
+    == model.rewind(number, place).map(band => Name("S{band}"))
+}
+
 fn hand_off_in_both(edit exercise: Exercise, edit model: Model, band: Int) {
   handoff = exercise.hand_off("S{band}")
   if model.unsent.find_where(strip => strip.1 == band) is some(oldest) {
@@ -233,7 +290,7 @@ fn hand_off_in_both(edit exercise: Exercise, edit model: Model, band: Int) {
   }
 }
 
-test "an exercise agrees with the model" (plans: [Plan; 2], steps: List<Step>) {
+fn expect_model_agrees(plans: [Plan], steps: [Step]) {
   var exercise = banded_exercise(), model = Model {}
   for number, plan in plans {
     (tokens, modeled) = model_flight(plan.departure, plan.legs)
@@ -259,6 +316,16 @@ test "an exercise agrees with the model" (plans: [Plan; 2], steps: List<Step>) {
         start: Int = modeled.route.get(modeled.last_reported + distance) else continue
         reroute_in_both(edit exercise, edit model, number, start, [leg])
       }
+      :rewind(number, named) => rewind_in_both(edit exercise, edit model, number, named)
+      :rewind_a_little(number, distance) => {
+        modeled = model.flights[number]
+        fix = modeled.route.get(modeled.last_reported - distance) else continue
+        rewind_in_both(edit exercise, edit model, number, (FixNumber(fix), none))
+      }
+    }
+
+    for number, modeled in model.flights {
+      expect exercise.flights["P{number}"].passed == modeled.last_reported + 1
     }
 
     expect model.listing() == exercise.list_strips(none).map(
@@ -275,5 +342,27 @@ test "an exercise agrees with the model" (plans: [Plan; 2], steps: List<Step>) {
   // The order of what's left shows only as it's taken.
   while model.unsent.first() is some((_, band, _)) {
     hand_off_in_both(edit exercise, edit model, band)
+  }
+}
+
+test "an exercise agrees with the model" (plans: [Plan; 2], steps: List<Step>) {
+  expect_model_agrees(plans, steps)
+}
+
+// Random steps seldom take a strip, rewind to before it, and then reroute or report. So this stops
+// at each fix in turn, reroutes before or after it rewinds, and then tries a report of every fix.
+test "a replay agrees with the model, once strips have been taken" (
+  plan: Plan,
+  distance: Distance,
+  leg: Leg,
+  turns_first: Bool,
+) {
+  (_, modeled) = model_flight(plan.departure, plan.legs)
+  (turn, go_back) = (Step.reroute_soon(0, distance, leg), Step.rewind(0, none))
+  for flown in 1..=modeled.route.size {
+    var steps = List.filled(flown, Step.report_next(0)) + [:hand_off_everywhere]
+    steps.append(if turns_first { [turn, go_back] } else { [go_back, turn] })
+    for fix in 0..7 { steps.append([:report(0, fix, none), go_back]) }
+    expect_model_agrees([plan], steps)
   }
 }

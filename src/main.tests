@@ -990,6 +990,10 @@ test "after a rewind, a taken strip's fix may be skipped while the route doesn't
     OK A B D
     > REPORT T1 D
     ERR skips-boundary
+    > REROUTE T1 B DCT W DCT D
+    OK A B W D
+    > REPORT T1 D
+    OK
     """))
 }
 
