@@ -5,6 +5,7 @@ import server/scenarios {
   start_build, wait, write_bytes, write_file,
 }
 import ./exercise { Exercise }
+import ./flight { Target }
 import ./names { Name }
 import ./refusal { Refusal }
 import ./requests
@@ -997,6 +998,33 @@ test "after a rewind, a taken strip's fix may be skipped while the route doesn't
     """))
 }
 
+test "when a rewind and a replay race with consoles, the strip goes out exactly once" {
+  with_flights(["EB1 C J1 D"], () => {
+    expect report("EB1 C") == "OK released MID"
+    requests = ["NEXT MID 3", "REWIND EB1\nREPORT EB1 C", "NEXT MID 3"]
+    replies = simulate(only: [], () => tasks.map_index(3, i => send("client-{i}", requests[i])))
+    expect replies[1] is "OK\nOK" | "OK pending MID\nOK released MID"
+    expect [replies[0], replies[2]].sorted() == ["NONE", "STRIP EB1 MID AFTER C ROUTE C D"]
+    expect strips() == ["EB1 MID C released sent"]
+  })
+}
+
+test "a console whose strip is rewound before its turn waits for it to be released again" {
+  with_flights(["EB1 C J1 D"], () => {
+    for console in ["first", "second"] { expect send(console, "NEXT MID") == "" }
+    set_disk_fault(:slow(1s))
+    expect write_bytes("simulator", "REPORT EB1 C\n", 100ms).bytes() == ""
+    expect write_bytes("instructor", "REWIND EB1\n", 100ms).bytes() == ""
+    wait(5s)
+    set_disk_fault(:ok)
+    expect receive("simulator") == "OK released MID" and receive("instructor") == "OK pending MID"
+    expect receive("first") == ""
+
+    expect report("EB1 C") == "OK released MID"
+    expect receive("first") == "STRIP EB1 MID AFTER C ROUTE C D" and receive("second") == ""
+  })
+}
+
 // ## An earlier build's exercise
 // The last build for which the line was part of a sector wrote these folders. One has just its log,
 // without the zeros that pad it, and the other has a snapshot. It had loaded
@@ -1075,6 +1103,58 @@ test "an earlier build's flight gets today's strips once a reroute changes its r
   })
 }
 
+test "an earlier build's flight can be rewound, and keeps the strips that it was given" {
+  with_server(() => {
+    kill()
+    for (name, contents) in each(killed, stopped) { write_file("data/{name}", contents) }
+    start([])
+
+    play("""
+      > REWIND T2
+      OK
+      > REWIND T3 A
+      OK pending EAST
+      > REPORT T4 B
+      OK released EAST
+      > REWIND T4
+      OK pending EAST
+      """)
+    restart(each(:after_kill, :after_shutdown))
+    expect strips()
+      == ["T2 EAST B released sent", "T3 EAST B pending", "T3 WEST C pending", "T4 EAST B pending"]
+
+    expect report("T2 B") == "OK"
+    expect send("console", "NEXT EAST 0") == "NONE"
+  })
+}
+
+// The last build without rewinds wrote this snapshot, after sample.with_three_sectors and:
+//
+//     FILE T1 A J1 E    REPORT T1 B    REROUTE T1 B DCT W    REPORT T2 E
+//     FILE T2 A J1 E    NEXT EAST 0    REPORT T2 B
+const with_a_notice = embed "earlier_build/rerouted/"
+
+test "a saved exercise's flights can be rewound, and its notice still goes out" {
+  with_server(() => {
+    kill()
+    for (name, contents) in with_a_notice { write_file("data/{name}", contents) }
+    start([])
+
+    play("""
+      > REWIND T1
+      OK
+      > REWIND T2 A
+      OK pending EAST FAR
+      > REPORT T1 W
+      OK
+      > NEXT EAST 0
+      DROPPED T1 EAST
+      > NEXT EAST 0
+      NONE
+      """)
+  })
+}
+
 // ## Failures
 // Each of these runs many times, with a crash, a power loss or a bad disk at each step in turn.
 
@@ -1118,6 +1198,32 @@ test "whatever fails, a reroute is kept whole or not at all, and its notice isn'
       expect strips() == ["EB1 MID C released sent", "EB1 EAST F pending"]
       expect rerouted != "OK C B" and first_try != "DROPPED EB1 MID" and second_try == "NONE"
     }
+  })
+}
+
+test "whatever fails, a rewind is kept whole or not at all, and a replay repeats no strip" {
+  with_flights(["EB1 C J1 G"], () => {
+    expect report("EB1 C") == "OK released MID"
+    expect report("EB1 G") == "ERR skips-boundary held EAST"
+    (rewound, first_try) =
+      simulate(() => tasks.all(() => send("author", "REWIND EB1"), () => send("mid", "NEXT MID 0")))
+    power_loss()
+    start([])
+
+    listed = strips()
+    is_sent = listed[0] == "EB1 MID C released sent"
+    if first_try.starts_with("STRIP") or rewound == "OK pending EAST" { expect is_sent }
+    if rewound == "OK pending MID EAST" { expect not is_sent }
+    if send("instructor", "FLIGHT EB1") == "OK ROUTE C D E F G" {
+      expect listed[1] == "EB1 EAST F pending" and (is_sent or listed[0] == "EB1 MID C pending")
+      expect send("instructor", "REPORT EB1 C") == if is_sent { "OK" } else { "OK released MID" }
+    } else {
+      expect send("instructor", "FLIGHT EB1") == "OK AT C 1 ROUTE C D E F G"
+      expect listed[1] == "EB1 EAST F held" and not rewound.starts_with("OK")
+    }
+
+    expect send("mid-again", "NEXT MID 0")
+      == if is_sent { "NONE" } else { "STRIP EB1 MID AFTER C ROUTE C D E F G" }
   })
 }
 
@@ -1300,6 +1406,7 @@ type Restart = after_kill | after_power_loss | after_shutdown
 type Action =
   | report(FlightNumber, FixNumber)
   | reroute(FlightNumber, from: FixNumber, to: FixNumber)
+  | rewind(FlightNumber, FixNumber?)
   | next(SectorNumber)
   | restart(Restart)
 
@@ -1345,6 +1452,18 @@ fn expect_same_reroute(edit exercise: Exercise, callsign: Name, from: Name, to: 
 
   released = if change.released.is_empty() { "" } else { " released {change.released.join(" ")}" }
   expect reply == "OK {change.route.join(" ")}{released}"
+}
+
+fn expect_same_rewind(edit exercise: Exercise, callsign: Name, fix: Name?) {
+  reply = send("instructor", "REWIND {callsign}{fix.map(name => " {name}") else ""}")
+  pending = exercise.rewind(callsign, fix.map(name => Target {
+    fix: name,
+  })) catch Refusal(refusal) {
+    expect (refusal, reply) is (:off_route, "ERR off-route") | (:not_behind, "ERR not-behind")
+    return
+  }
+
+  expect reply == if pending.is_empty() { "OK" } else { "OK pending {pending.join(" ")}" }
 }
 
 // Returns whether the sector had a strip or a notice.
@@ -1394,6 +1513,8 @@ test "through any restarts, the server answers as an exercise in memory does" (
         :report(number, fix) => expect_same_report(edit exercise, "P{number}", reported_fixes[fix])
         :reroute(number, from, to) =>
           expect_same_reroute(edit exercise, "P{number}", reported_fixes[from], reported_fixes[to])
+        :rewind(number, fix) =>
+          expect_same_rewind(edit exercise, "P{number}", fix.map(index => reported_fixes[index]))
         :next(sector) => _ = expect_same_handoff(edit exercise, sector_names[sector])
         :restart(how) => restart(how)
       }
