@@ -135,11 +135,29 @@ fn reroute_flights(edit instructor: Client) {
   }
 }
 
+// The first ten flights go back past every strip that was taken, and keep their notices. Each of
+// the others has one strip waiting and nine held, and is rewound while the queues are long.
+fn rewind_flights(edit instructor: Client) {
+  for row in 0..10 { instructor.ask("REWIND {name("P", row)}", "OK") }
+  for i in 11..flights {
+    first = i % 10 * route_size
+    instructor.ask("REPORT {name("P", i)} {name("F", first + 9)}", "OK released")
+    instructor.ask("REPORT {name("P", i)} {name("F", first + 499)}", "ERR skips-boundary held")
+  }
+
+  for i in reverse 11..flights {
+    pending = List.filled_by(strips_per_flight, n => name("S", i % 10 * 10 + n)).join(" ")
+    instructor.ask("REWIND {name("P", i)} {name("F", i % 10 * route_size)}", "OK pending {pending}")
+  }
+}
+
 // Each start takes the notices of one row, and finds those of the rows before it gone.
 fn check_saved(port: net.Port, row: Int) {
   var instructor = Client(port)
   instructor.expect_listing("", flights * strips_per_flight)
   instructor.expect_listing("released", sectors)
+  instructor.expect_listing("held", 0)
+  instructor.ask("FLIGHT {name("P", row)}", "OK ROUTE ")
   for i in 0..(row + 1) * 10 {
     if i / 10 == row {
       instructor.ask("NEXT {name("S", i)} 0", "REVISED {name("P", row)} {name("S", i)} ROUTE ")
@@ -166,6 +184,7 @@ fn main() {
   file_flights(edit client)
   serve_consoles(edit client, port)
   reroute_flights(edit client)
+  rewind_flights(edit client)
   _ = exec.stop(first, :kill, 10s)
 
   // The first of these starts follows a kill, and the second a shutdown.
