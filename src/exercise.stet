@@ -343,32 +343,8 @@ pub fn Exercise.reroute(edit self, callsign: Name, tokens: [Text]) -> Rerouted {
   if @strip_count() - was.strips.size + now.strips.size > max_strips { fail Refusal.over_quota }
 
   released = now.released_since(was)
-  requeue(edit @queues, callsign, was, now)
-  count_changes(edit @queue_changes, 1)
-
-  // The flight is in a queue once if it's now due there.
-  prove every sector, queue in old @queues {
-    queue.count(queued => queued == callsign) == if was.is_due(sector) { 1 } else { 0 }
-  }
-
-  prove every sector, queue in @queues {
-    queue.count(queued => queued == callsign) == if now.is_due(sector) { 1 } else { 0 }
-  }
-
-  prove every sector, queue in @queues {
-    every other in queue {
-      if other == callsign { now.is_due(sector) } else { (old @queues)[sector].items().has(other) }
-    }
-  }
-
-  prove every sector, queue in @queues {
-    every other in queue {
-      other == callsign or (@flights.get(other) is some(filed) and filed.is_due(sector))
-    }
-  }
-
   prove now.keeps_past(was)
-  @flights[callsign] = now
+  replace_flight(edit self, callsign, now)
   prove every other, earlier in old @flights {
     @flights.get(other) is some(later) and later.keeps_past(earlier)
   }
@@ -378,16 +354,112 @@ pub fn Exercise.reroute(edit self, callsign: Name, tokens: [Text]) -> Rerouted {
 
 // Returns the sectors whose strips it made pending.
 pub fn Exercise.rewind(edit self, callsign: Name, target: Target?) -> List<Name> {
+  claim if fails { identical(self, old self) }
+  claim has_only_changed(old @flights, @flights, callsign)
+
+  // It never moves the flight forward, changes its route, moves a strip or marks one as sent.
+  claim if succeeds {
+    @flights[callsign].passed <= (old @flights)[callsign].passed
+      and @flights[callsign].route == (old @flights)[callsign].route
+      and @flights[callsign].has_same_strips((old @flights)[callsign])
+  }
+
+  // No console is sent anything because of it.
+  claim if succeeds {
+    every sector: Name {
+      if @flights[callsign].is_due(sector) { (old @flights)[callsign].is_due(sector) }
+    }
+  }
+
+  // The flight goes back to the place that's named, and nothing changes if it's there already.
+  claim if (old @flights).get(callsign) is some(was) {
+    (if was.passed_at(target) fails refusal { fails given and given == refusal })
+      and if was.passed_at(target) returns passed {
+        succeeds
+          and if passed == was.passed {
+            identical(self, old self)
+          } else {
+            identical(@flights[callsign], was.rewound(@chart, passed))
+          }
+      }
+  } else {
+    fails :unknown_flight
+  }
+
+  // The answer names each strip that has become pending, once.
+  claim if succeeds {
+    every sector: Name {
+      result.count_of(sector)
+        == if @flights[callsign].is_pending(sector)
+            and not (old @flights)[callsign].is_pending(sector) {
+              1
+            } else {
+              0
+            }
+    }
+  }
+
+  claim if succeeds {
+    is_requeued(old @queues, @queues, callsign, (old @flights)[callsign], @flights[callsign])
+  }
+
   was = @flights.get(callsign) else fail Refusal.unknown_flight
   passed = was.passed_at(target)
   if passed == was.passed { return [] }
 
   now = was.rewound(@chart, passed)
   pending = now.pending_since(was)
-  requeue(edit @queues, callsign, was, now)
-  count_changes(edit @queue_changes, 1)
-  @flights[callsign] = now
+  replace_flight(edit self, callsign, now)
   pending
+}
+
+// This isn't a method, since it doesn't keep the rules that each command has to.
+fn replace_flight(edit exercise: Exercise, callsign: Name, take now: Flight) {
+  proved require exercise.flights.has(callsign)
+  proved require every fix in now.route { exercise.chart.fixes.has(fix) }
+  proved require every sector, _ in now.strips { exercise.chart.sectors.has(sector) }
+  claim identical(exercise.chart, old exercise.chart)
+  claim exercise.queue_changes > old exercise.queue_changes
+  claim identical(exercise.flights.get(callsign), old now)
+  claim has_only_changed(old exercise.flights, exercise.flights, callsign)
+  claim is_requeued(
+    old exercise.queues,
+    exercise.queues,
+    callsign,
+    (old exercise.flights)[callsign],
+    old now,
+  )
+
+  was = exercise.flights[callsign]
+  requeue(edit exercise.queues, callsign, was, now)
+  count_changes(edit exercise.queue_changes, 1)
+
+  // The flight is in a queue once if it's now due there.
+  prove every sector, queue in old exercise.queues {
+    queue.count(queued => queued == callsign) == if was.is_due(sector) { 1 } else { 0 }
+  }
+
+  prove every sector, queue in exercise.queues {
+    queue.count(queued => queued == callsign) == if now.is_due(sector) { 1 } else { 0 }
+  }
+
+  prove every sector, queue in exercise.queues {
+    every other in queue {
+      if other == callsign {
+        now.is_due(sector)
+      } else {
+        (old exercise.queues)[sector].items().has(other)
+      }
+    }
+  }
+
+  prove every sector, queue in exercise.queues {
+    every other in queue {
+      other == callsign or (exercise.flights.get(other) is some(filed) and filed.is_due(sector))
+    }
+  }
+
+  exercise.flights[callsign] = now
 }
 
 // A flight that's due to a sector both before and after a change keeps its place in that queue.

@@ -223,6 +223,7 @@ pub fn Flight.rerouted(self, chart: Chart, diversion: Diversion) -> Flight {
   claim result.route == diversion.route and result.passed == @passed
   claim result.has_right_strips(chart) and result.keeps_past(self) and result.keeps_taken(self)
   claim every sector: Name { result.has_sent(sector) == @has_sent(sector) }
+  claim result.awaits_right_fixes(chart)
 
   // A strip that's taken stays as it was, and its sector is told if it has to be.
   claim every sector, was in @strips {
@@ -244,15 +245,20 @@ pub fn Flight.rerouted(self, chart: Chart, diversion: Diversion) -> Flight {
     invariant every done, strip in strips {
       chart.sectors.has(done)
         and not _rest.has(done)
-        and strip.boundary_index < diversion.route.size
-        and (strip.status is :released) == (strip.boundary_index < @passed)
+        and (strip.former_fix is not none or strip.boundary_index < diversion.route.size)
         and (strip.status is :held) == @keeps_hold(done, strip, diversion.turn_index)
         and strip.is_sent == @has_sent(done)
         and if strip.is_sent {
-          strip == Strip { ..@strips[done], notice: strip.notice }
+          strip == Strip { ..@strips[done], notice: strip.notice, former_fix: strip.former_fix }
+            and (strip.former_fix else diversion.route.get(strip.boundary_index))
+              == @listed_fix(@strips[done])
             and @is_right_notice(chart, done, diversion.route, strip.notice)
+            and (strip.boundary_index < @passed
+              or is_rightly_awaited(chart, done, diversion.route, strip))
         } else {
           strip.notice is none
+            and strip.former_fix is none
+            and (strip.status is :released) == (strip.boundary_index < @passed)
         }
     }
 
@@ -455,15 +461,19 @@ spec fn is_visit(route: [Name], index: Int, fix: Name, visit: Int) -> Bool {
 }
 
 // A fix that's further on is accepted unless it skips a boundary fix, and then exactly the strips
-// that it skips are held.
+// that it skips are held, apart from any that's taken.
 spec fn Flight.is_answer_ahead(self, index: Int, outcome: Outcome, now_passed: Int) -> Bool {
-  if every _, strip in @strips { not (@passed <= strip.boundary_index < index) } {
+  if every _, strip in @strips { not @is_skipped(strip, index) } {
     outcome is :accepted(_) and now_passed == index + 1
   } else {
     outcome is :rejected(:skips_boundary, held) and every sector, strip in @strips {
-      held.has(sector) == (@passed <= strip.boundary_index < index)
+      held.has(sector) == (@is_skipped(strip, index) and not strip.is_sent)
     }
   }
+}
+
+spec fn Flight.is_skipped(self, strip: Strip, index: Int) -> Bool {
+  strip.former_fix is none and @passed <= strip.boundary_index < index
 }
 
 // A report that goes backwards is rejected, and holds exactly the strips that were next to be
@@ -486,9 +496,11 @@ spec fn status_after(outcome: Outcome, sector: Name, before: Status) -> Status {
   if outcome is :accepted(_) { :released } else { :held }
 }
 
-// Whether the flight has no other boundary fix to report before this strip's.
+// Whether the flight has no other strip to release before this one.
 spec fn Flight.is_due_first(self, strip: Strip) -> Bool {
-  every _, other in @strips { not (@passed <= other.boundary_index < strip.boundary_index) }
+  every _, other in @strips {
+    other.is_sent or not (@passed <= other.boundary_index < strip.boundary_index)
+  }
 }
 
 type Place = ahead(index: Size) | here | behind | nowhere
@@ -554,14 +566,20 @@ fn Flight.next_boundary(self) -> Size? {
   next
 }
 
-// Counts the sector's strips whose boundary fix is from index `first` to `last`, so it's 0 or 1.
+// Counts the sector's unsent strips whose boundary fix is from index `first` to `last`: 0 or 1.
 spec fn count_between(strips: Map<Name, Strip>, sector: Name, first: Int, last: Int) -> Int {
-  if strips.get(sector) is some(strip) and first <= strip.boundary_index <= last { 1 } else { 0 }
+  if strips.get(sector) is some(strip)
+      and not strip.is_sent
+      and first <= strip.boundary_index <= last {
+    1
+  } else {
+    0
+  }
 }
 
 fn Flight.advance_to(edit self, index: Size) -> List<Name> {
   proved require @passed <= index < @route.size
-  proved require every _, strip in @strips { not (@passed <= strip.boundary_index < index) }
+  proved require every _, strip in @strips { not @is_skipped(strip, index) }
   claim @route == old @route and @passed == index + 1 and @strips.size == old @strips.size
   claim every sector, was in old @strips {
     @strips.get(sector)
@@ -596,7 +614,12 @@ fn Flight.hold_through(edit self, index: Int) -> List<Name> {
     (old @strips).get(sector) is some(was)
       and strip.boundary_index == was.boundary_index
       and strip.is_sent == was.is_sent
-      and strip.status == if @passed <= was.boundary_index <= index { :held } else { was.status }
+      and strip.status
+        == if not was.is_sent and @passed <= was.boundary_index <= index {
+          :held
+        } else {
+          was.status
+        }
   }
 
   claim every name: Name {
@@ -626,6 +649,23 @@ pub data Target { fix: Name, visit: Visit? = none }
 
 // Returns what `passed` would be after a rewind. No target means before the first report.
 pub fn Flight.passed_at(self, target: Target?) -> Size fails Refusal {
+  claim never panics
+  claim if succeeds { result <= @passed }
+  claim if target is none { succeeds and result == 0 }
+
+  claim if target is some(place) {
+    if @route.count_of(place.fix) < (place.visit else 1) {
+      fails :off_route
+    } else if @route[..@passed].count_of(place.fix) < (place.visit else 1) {
+      fails :not_behind
+    } else {
+      succeeds and result >= 1 and @route[result - 1] == place.fix and match place.visit {
+        some(number) => is_visit(@route, result - 1, place.fix, number)
+        none => every later in result..@passed { @route[later] != place.fix }
+      }
+    }
+  }
+
   Target { fix, visit } = target else return 0
   if visit is some(number) {
     index = find_visit(@route, fix, number) else fail Refusal.off_route
@@ -644,10 +684,37 @@ pub fn Flight.rewound(self, chart: Chart, passed: Size) -> Flight {
   proved require passed <= @passed
   proved require every fix in @route { chart.fixes.has(fix) }
   proved require every sector, _ in @strips { chart.sectors.has(sector) }
+  claim never panics
+  claim result.route == @route and result.passed == passed and result.keeps_taken(self)
+  claim result.has_same_strips(self) and result.awaits_right_fixes(chart)
+  claim if @has_right_strips(chart) { result.has_right_strips(chart) }
+
+  // Held strips become pending, and so do waiting ones whose boundary fix is now ahead.
+  claim every sector, was in @strips {
+    result.strips[sector].status
+      == if was.status is :held or (not was.is_sent and was.boundary_index >= passed) {
+        :pending
+      } else {
+        was.status
+      }
+  }
 
   points = positions(chart, @route)
   var strips = copy @strips
   for sector, edit strip in strips {
+    invariant every done, was in @strips {
+      strips.get(done) is some(now)
+        and if _rest.has(done) or was.boundary_index < passed {
+          now == was
+        } else if was.is_sent {
+          now == Strip { ..was, former_fix: now.former_fix }
+            and @listed_fix(now) == @listed_fix(was)
+            and is_rightly_awaited(chart, done, @route, now)
+        } else {
+          now == Strip { ..was, status: :pending }
+        }
+    }
+
     if strip.boundary_index < passed { continue }
     if strip.is_sent {
       crossing = chart.sectors[sector].fix_before_crossing(points)
@@ -660,6 +727,36 @@ pub fn Flight.rewound(self, chart: Chart, passed: Size) -> Flight {
   Flight { route: @route, strips, passed }
 }
 
+// Whether the same sectors have strips, at the same places, with the same marks and notices.
+pub spec fn Flight.has_same_strips(self, earlier: Flight) -> Bool {
+  (every sector, _ in @strips { earlier.strips.has(sector) })
+    and every sector, was in earlier.strips {
+      @strips.get(sector) is some(now)
+        and now.boundary_index == was.boundary_index
+        and now.is_sent == was.is_sent
+        and now.notice == was.notice
+    }
+}
+
+// Whether each taken strip whose boundary fix is ahead needs a report of it exactly when the route
+// still first crosses into its sector after that fix.
+spec fn Flight.awaits_right_fixes(self, chart: Chart) -> Bool {
+  every sector, strip in @strips {
+    if strip.is_sent and strip.boundary_index >= @passed {
+      is_rightly_awaited(chart, sector, @route, strip)
+    }
+  }
+}
+
+spec fn is_rightly_awaited(chart: Chart, sector: Name, route: [Name], taken: Strip) -> Bool {
+  crosses_there =
+    chart.sectors[sector].fix_before_crossing(positions(chart, route)) == taken.boundary_index
+  match taken.former_fix {
+    none => crosses_there
+    some(fix) => not crosses_there or route.get(taken.boundary_index) != fix
+  }
+}
+
 // Returns a taken strip's boundary fix, unless it's still the fix before this route's crossing.
 fn Flight.former_fix_on(self, taken: Strip, route: [Name], before_crossing: Size?) -> Name? {
   fix = @boundary_fix(taken)
@@ -669,7 +766,16 @@ fn Flight.former_fix_on(self, taken: Strip, route: [Name], before_crossing: Size
 
 // The sectors whose strips are pending now, and weren't before.
 pub fn Flight.pending_since(self, earlier: Flight) -> List<Name> {
+  claim every sector: Name {
+    result.count_of(sector)
+      == if @is_pending(sector) and not earlier.is_pending(sector) { 1 } else { 0 }
+  }
+
   @strips.keys().filter(
     sector => @strips[sector].status is :pending and earlier.strips.get(sector)?.status != :pending
   )
+}
+
+pub spec fn Flight.is_pending(self, sector: Name) -> Bool {
+  @strips.get(sector) is some(strip) and strip.status is :pending
 }
