@@ -8,9 +8,10 @@ flight enters that sector.
     tmp/main --listen 127.0.0.1:9000 --data data
 
 The data folder holds one exercise, which carries on after a restart or an upgrade, even if the
-server crashed. Its flights keep the strips that they have, and can be rerouted. A build from before
-reroutes can't read what this one saves, so copy the folder first if you may go back to one. Use a
-new folder for the next exercise. There's no sign-in, so listen only where every client is trusted.
+server crashed. Its flights keep the strips that they have, and can be rerouted and rewound. A build
+from before rewinds can't read what this one saves, so copy the folder first if you may go back to
+one. Use a new folder for the next exercise. There's no sign-in, so listen only where every client
+is trusted.
 
 ## An example
 Connect with any line client, such as `nc 127.0.0.1 9000`, and type what follows each `>`.
@@ -56,6 +57,7 @@ file can be piped in as it is. The limit on a line's length applies to those too
 | `FILE callsign route` | Files a flight | `OK` and every fix of the route |
 | `REROUTE callsign route` | Replaces the end of a flight's route | `OK` and every fix of the whole route, then `released sector…` if it released any strips |
 | `REPORT callsign fix [visit]` | Reports a position | `OK`, or `OK released sector…` |
+| `REWIND callsign [fix [visit]]` | Takes a flight back to an earlier fix | `OK`, or `OK pending sector…` |
 | `NEXT sector [seconds]` | Waits in line for the sector's next strip or notice | `STRIP callsign sector AFTER fix ROUTE fix…`, a notice, or `NONE` if the time runs out or the server stops |
 | `STRIPS [pending\|released\|held]` | Lists strips | `OK n`, then n lines of `callsign sector fix status`, ending in `sent` once a console has taken the strip |
 | `FLIGHT callsign` | Shows a flight's last report and its route | `OK AT fix visit ROUTE fix…`, or `OK ROUTE fix…` if it hasn't reported |
@@ -88,7 +90,7 @@ A rejected **report** gets one of these:
 
 | Reply | Why | What it holds |
 |-|-|-|
-| `ERR skips-boundary held sector…` | It's beyond a boundary fix that wasn't reported | Each strip whose fix it skips |
+| `ERR skips-boundary [held sector…]` | It's beyond a boundary fix that wasn't reported | Each strip whose fix it skips, unless it's taken |
 | `ERR backwards [held sector…]` | It's before the last fix reported | The strips that were to be released next |
 | `ERR repeated` | It's the last fix reported | Nothing |
 | `ERR off-route` | The route doesn't have that fix, or that visit | Nothing |
@@ -108,7 +110,8 @@ Strips that no console has taken become what filing the whole new route would gi
   same place, in the part of the route that's kept.
 
 A strip that's taken stays listed as it was, and its sector never gets another for that flight. It
-gets a **notice** through `NEXT`, judged on the route from the last reported fix onward:
+gets a **notice** through `NEXT`, judged on the route from the last reported fix onward, or on all
+of it if there's none:
 
 | Notice | When |
 |-|-|
@@ -118,6 +121,18 @@ gets a **notice** through `NEXT`, judged on the route from the last reported fix
 
 A notice joins the back of the sector's queue, and is sent once. If that flight's earlier notice is
 still waiting there, the new one takes its place. `STRIPS` doesn't list notices.
+
+A **rewind** makes a place on the route the flight's last report, even one that it passed without
+reporting. A visit counts as in a report, and without one it's the latest at or before the last
+report. With no fix, the flight goes back to before its first report. `FLIGHT`, reports and reroutes
+then go on from there. It gets `ERR off-route` if the route doesn't have that fix or visit, and
+`ERR not-behind` if the flight hasn't reached it. One that's refused, or that names the place where
+the flight is, changes nothing. Otherwise:
+- Held strips become pending.
+- So does each waiting strip whose boundary fix is now ahead, and it leaves its queue until it's
+  released again. Other waiting strips, and all notices, keep their places.
+- A strip that's taken stays listed as it was, and is never held or sent again. If its boundary fix
+  is now ahead, a report can't skip that while the route still first crosses into the sector there.
 
 A **console** has to keep its connection open until `NEXT` is answered. If it hangs up, or just
 closes its sending side, it loses its place, gets no reply and takes no strip. Only `NEXT sector 0`
@@ -152,12 +167,13 @@ those rules, the connection or the disk.
   inside a sector, and how each leg comes off a sector's line, are only tested. This leaves out
   flights filed by a build that counted the line as part of the sector, until a reroute changes
   their route.
-- No command changes or removes what's loaded, or removes a flight. Only a reroute changes a route,
-  or moves or takes back a strip.
+- No command changes or removes what's loaded, or removes a flight. Only a reroute changes a route
+  or moves a strip, and only a reroute or a rewind takes one back.
+- Only a rewind moves a flight back, and no command changes how a taken strip is listed.
 
 **Reports**
-- A strip is released exactly when the flight has reported or passed its boundary fix. A report
-  releases only the strips at its own fix.
+- Until it's taken, a strip is released exactly when the flight has reported or passed its boundary
+  fix. A report releases only the strips at its own fix, and none that was released already.
 - A report that names its visit is judged at exactly that place, and never moves the flight to
   another. It's accepted if that place is ahead and skips no boundary fix.
 - With no visit, a report of the next fix is accepted. So is one further on that skips no boundary
@@ -171,15 +187,26 @@ those rules, the connection or the disk.
 - One is accepted exactly when its flight is filed, its first fix is ahead, its route is valid with
   the fixes that are kept, and there's room for its strips. The route is then the kept part and the
   new one. One that's refused, or that leaves the route as it was, changes nothing.
-- It never changes what the flight has flown, how far it has reported, a strip that's taken, or any
-  other flight.
+- It never changes what the flight has flown, how far it has reported, how a taken strip is listed,
+  or any other flight.
 - A hold is kept exactly as described above, and the answer names each strip that has begun to wait.
 - A sector that has taken its strip gets the notice in the table above, and no other sector gets
   one. Whether any of a route is inside a sector is only tested.
 
+**Rewinds**
+- One is accepted exactly when its flight is filed and has reached the place that's named, which is
+  then its last report. Any other gets the error above. One that's refused, or that names the place
+  where the flight is, changes nothing.
+- It never moves the flight forward, changes a route or another flight, or adds to a queue.
+- Exactly the strips described above become pending, and the answer names each once. No notice
+  changes.
+- After a rewind or a reroute that changes the flight, a taken strip's boundary fix that's ahead
+  can't be skipped if the route still first crosses into its sector there, and otherwise can.
+
 **Handoffs**
 - A sector's queue has each of its released strips and its notices that's not yet sent, once, and
-  nothing else. Each joins at the back, and a reroute leaves in place any that's still due.
+  nothing else. Each joins at the back, and a reroute or a rewind leaves in place any that's still
+  due.
 - A handoff takes the first in that sector's queue, with its own flight's boundary fix and route as
   they then stand. It finds none only if nothing is due there.
 - If that's a strip, the flight has reached its boundary fix, and it hasn't been sent before. It's
@@ -190,16 +217,16 @@ No command or listing can make these rules panic, which would end the server. Th
 running out of memory, and an overflow of the 64-bit count of changes to the queues.
 
 ## What's checked at run time
-A snapshot is refused as it's loaded if its queues don't match its strips and notices, its strips
-don't match how far their flights have reported, or a route has a fix that isn't loaded. That adds
-about a second to a start if all 50,000 strips are waiting in ten queues.
+A snapshot is refused as it's loaded if its queues don't match its strips and notices, its untaken
+strips don't match how far their flights have reported, or a route has a fix that isn't loaded. That
+adds about a second to a start if all 50,000 strips are waiting in ten queues.
 
 ## What's only tested
 - Whether a point or any of a route is inside a sector, how a leg comes off its line, the order of a
   flight's strips, and whether a sector's corners make a boundary. All are compared with plain
   models on a small grid.
 - That the server passes each request to those rules and writes their answer. It's compared with an
-  exercise in memory, through generated reports, reroutes, handoffs and restarts.
+  exercise in memory, through generated reports, reroutes, rewinds, handoffs and restarts.
 - That a waiting console is woken for its strip or notice, that a sector's consoles are served in
   line, and that one that hung up before its turn takes nothing.
 - That nothing confirmed is lost, and no strip or notice is sent twice, through crashes, power
