@@ -152,7 +152,11 @@ snapshot, so its log keeps growing.
 
 ## What's proved
 The proofs are about the rules of the exercise in memory. They don't cover passing a request to
-those rules, the connection or the disk.
+those rules, writing a reply or a listing, the connection or the disk. So "taken" and "sent" mean
+that a strip was handed off, and not that a console received it.
+
+The geometry is only tested: whether a point or a route is inside a sector, and where a leg goes in
+or out. Each rule below about a crossing or a notice relies on it.
 
 **Routes**
 - Every valid route is accepted, and no other. It expands to its departure fix and then, leg by leg,
@@ -161,25 +165,28 @@ those rules, the connection or the disk.
 - A valid route with a new callsign is filed, with exactly those fixes, if the quotas have room.
 
 **Which strips a flight has**
-- It has one for each sector that it crosses into, at the last fix before the first crossing or else
-  the departure fix, and no others. That stays true whatever is loaded later, and after a reroute
-  it's true of the new route, for each sector that hasn't taken its strip. Whether a flight departs
-  inside a sector, and how each leg comes off a sector's line, are only tested. This leaves out
-  flights filed by a build that counted the line as part of the sector, until a reroute changes
-  their route.
+- It has one for each sector that it crosses into, and no others. Each is at the last fix before the
+  first crossing, or at the departure fix if there's none before it.
+- That stays true whatever is loaded later. After a reroute it's true of the new route, for each
+  sector that hasn't taken its strip.
+- An early build counted the line as part of the sector. For a flight that it filed, the two rules
+  above are proved only once a reroute has changed the route.
 - No command changes or removes what's loaded, or removes a flight. Only a reroute changes a route
   or moves a strip, and only a reroute or a rewind takes one back.
-- Only a rewind moves a flight back, and no command changes how a taken strip is listed.
+- Only a rewind moves a flight back.
+- No command removes a taken strip, or changes its boundary fix, its status or its mark as sent.
 
 **Reports**
-- Until it's taken, a strip is released exactly when the flight has reported or passed its boundary
-  fix. A report releases only the strips at its own fix, and none that was released already.
+- Until it's taken, a strip is released exactly when the flight's last report is at or beyond its
+  boundary fix.
+- A report releases only the strips at its own fix, and none that was released already.
 - A report that names its visit is judged at exactly that place, and never moves the flight to
   another. It's accepted if that place is ahead and skips no boundary fix.
 - With no visit, a report of the next fix is accepted. So is one further on that skips no boundary
-  fix, if the flight hasn't passed that fix before.
-- Any other is rejected for the reason in the table above, and holds exactly the strips that the
-  table gives. No rejected report moves the flight or releases anything.
+  fix, if the flight hasn't passed that fix before. On a route that comes back to a fix, this may
+  not be the visit that the sender meant, so a strip can still be released early.
+- Any other report is rejected for the reason in the table above, and holds exactly the strips that
+  the table gives. No rejected report moves the flight or releases anything.
 - The answer names each strip that the report released or held, once. No other strip changes, in
   that flight or any other.
 
@@ -187,11 +194,10 @@ those rules, the connection or the disk.
 - One is accepted exactly when its flight is filed, its first fix is ahead, its route is valid with
   the fixes that are kept, and there's room for its strips. The route is then the kept part and the
   new one. One that's refused, or that leaves the route as it was, changes nothing.
-- It never changes what the flight has flown, how far it has reported, how a taken strip is listed,
-  or any other flight.
+- It never changes what the flight has flown, how far it has reported, or any other flight.
 - A hold is kept exactly as described above, and the answer names each strip that has begun to wait.
 - A sector that has taken its strip gets the notice in the table above, and no other sector gets
-  one. Whether any of a route is inside a sector is only tested.
+  one.
 
 **Rewinds**
 - One is accepted exactly when its flight is filed and has reached the place that's named, which is
@@ -200,17 +206,17 @@ those rules, the connection or the disk.
 - It never moves the flight forward, changes a route or another flight, or adds to a queue.
 - Exactly the strips described above become pending, and the answer names each once. No notice
   changes.
-- After a rewind or a reroute that changes the flight, a taken strip's boundary fix that's ahead
-  can't be skipped if the route still first crosses into its sector there, and otherwise can.
+- If it puts a taken strip's boundary fix ahead, that fix has to be reported again, as long as it's
+  still the fix before the first crossing into that sector. If it isn't, as after some reroutes,
+  that strip stops no report, even one that skips the fix before the new crossing.
 
 **Handoffs**
-- A sector's queue has each of its released strips and its notices that's not yet sent, once, and
-  nothing else. Each joins at the back, and a reroute or a rewind leaves in place any that's still
-  due.
+- A sector's queue has exactly its released strips and its notices that aren't yet sent, once each.
+  Each joins at the back, and a reroute or a rewind doesn't reorder those that stay.
 - A handoff takes the first in that sector's queue, with its own flight's boundary fix and route as
-  they then stand. It finds none only if nothing is due there.
+  they then stand. It finds none only if the queue is empty.
 - If that's a strip, the flight has reached its boundary fix, and it hasn't been sent before. It's
-  marked as sent, no other strip changes, and no command removes the mark.
+  marked as sent, and no other strip changes.
 - If it's a notice, that sector has taken the flight's strip. The notice is cleared as it's taken.
 
 No command or listing can make these rules panic, which would end the server. That leaves out
