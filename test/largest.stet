@@ -5,7 +5,7 @@
 import exec
 import net
 import settings
-import server/listener
+import ./server { Client, start_server }
 
 const fixes = 10_000
 const airways = 2_000
@@ -43,32 +43,9 @@ fn file_request(number: Int) -> Text {
   "FILE {name("P", number)} {route}"
 }
 
-type Client { socket: net.Conn, connection: listener.Connection }
-
-fn Client.new(port: net.Port) -> Client {
-  socket = net.connect("127.0.0.1", port)
-  connection = listener.wrap_outgoing(socket.id(), 60s)
-  Client { socket, connection }
-}
-
-fn Client.send(edit self, request: Str) {
-  @connection.send("{request}\n")
-  @connection.flush()
-}
-
-fn Client.expect_line(edit self, start: Str) {
-  line = @connection.read_line(1 << 16).utf8_lossy()
-  if not line.starts_with(start) { panic("expected {start}, but got {line.first_bytes(200)}") }
-}
-
-fn Client.ask(edit self, request: Str, start: Str) {
-  @send(request)
-  @expect_line(start)
-}
-
-fn Client.expect_listing(edit self, status: Str, count: Int) {
-  @ask("STRIPS {status}", "OK {count}")
-  for _ in 0..count { @expect_line("P") }
+fn expect_listing(edit instructor: Client, status: Str, count: Int) {
+  instructor.ask("STRIPS {status}", "OK {count}")
+  for _ in 0..count { instructor.expect_line("P") }
 }
 
 fn load_chart(edit author: Client) {
@@ -154,9 +131,9 @@ fn rewind_flights(edit instructor: Client) {
 // Each start takes the notices of one row, and finds those of the rows before it gone.
 fn check_saved(port: net.Port, row: Int) {
   var instructor = Client(port)
-  instructor.expect_listing("", flights * strips_per_flight)
-  instructor.expect_listing("released", sectors)
-  instructor.expect_listing("held", 0)
+  expect_listing(edit instructor, "", flights * strips_per_flight)
+  expect_listing(edit instructor, "released", sectors)
+  expect_listing(edit instructor, "held", 0)
   instructor.ask("FLIGHT {name("P", row)}", "OK ROUTE ")
   for i in 0..(row + 1) * 10 {
     if i / 10 == row {
@@ -165,15 +142,6 @@ fn check_saved(port: net.Port, row: Int) {
 
     instructor.ask("NEXT {name("S", i)} 0", "NONE")
   }
-}
-
-fn start_server(port: net.Port) -> exec.Child {
-  program = Env.get("PROGRAM") else panic("PROGRAM isn't set")
-  command = exec.any_program(program, ["--listen", "127.0.0.1:{port}", "--data", "data"])
-  :started(server) = exec.start(command, exec.Start { output: :pipe, error: :inherit })
-    else panic("the server didn't start")
-  if Exec.stream(server, :output)?.next() is none { panic("the server didn't start") }
-  server
 }
 
 fn main() {
