@@ -57,11 +57,41 @@ fn hang_up_after_asking_for_every_strip(port: net.Port) {
   expect_live_consoles_served(port, "ENDLESS", ["EAST"])
 }
 
+// What a console sends, in pieces, before it hangs up. Each has a sector of its own.
+data Caller { sector: Text, pieces: List<Text> }
+
+// Each asks in a way that waits, and puts from 1 KiB to 1 MiB behind that, at once or as it waits.
+fn every_kind_of_caller() -> List<Caller> {
+  var callers = List<Caller>()
+  for doublings in 0..=10 {
+    for time_limit in ["", " 600"] {
+      for is_at_once in [true, false] {
+        for asks_again in [true, false] {
+          sector = "S{callers.size}"
+          request = "NEXT {sector}{time_limit}\n"
+          filler: Text = if asks_again { request } else { "# a comment\n" }
+          rest = filler.repeat((1024 << doublings) / filler.size)
+          pieces: List<Text> = if is_at_once { [request + rest] } else { [request, rest] }
+          callers.push(Caller { sector, pieces })
+        }
+      }
+    }
+  }
+
+  callers
+}
+
 fn main() {
   port = settings.port("PORT") else panic("PORT isn't set")
   server = start_server(port)
   var author = Client(port)
-  load_chart(edit author, ["EAST"])
+  callers = every_kind_of_caller()
+  sectors = callers.map(caller => caller.sector) + ["EAST"]
+  load_chart(edit author, sectors)
+
+  _ = tasks.map(callers, caller => send_and_hang_up(port, caller.pieces))
+  expect_live_consoles_served(port, "ANY", sectors)
+
   hang_up_after_asking_for_every_strip(port)
   if exec.stop(server, :term, 30s) is not :exited(0) { panic("the server didn't stop cleanly") }
 }
