@@ -1318,6 +1318,18 @@ test "a console that hangs up while its strip's release is being saved doesn't u
   })
 }
 
+test "a console that hangs up while its poll waits in line takes nothing with its next request" {
+  with_flights(["EB1 C DCT G"], () => {
+    set_disk_fault(:slow(1s))
+    expect write_bytes("simulator", "REPORT EB1 C\n", 100ms).bytes() == ""
+    expect write_bytes("mid", "NEXT MID 0\n", 100ms).bytes() == ""
+    expect write_bytes("gone", "NEXT MID 0\nNEXT EAST\n", 100ms).bytes() == ""
+    close("gone")
+    wait(10s)
+    expect strips() == ["EB1 MID C released sent", "EB1 EAST C released"]
+  })
+}
+
 test "every kind of state comes back from the snapshot that a shutdown takes" {
   with_flights(["EB1 A J1 H", "WB1 H J1 A"], () => {
     _ = report("EB1 C\nREPORT WB1 G\nREPORT EB1 A")
