@@ -28,6 +28,8 @@ could then release the next sector's strip.
 10. No sector gets a notice about a flight whose strip it hasn't taken.
 11. A rewind never moves a flight forward, and never changes a route or another flight.
 12. Only a rewind moves a flight back.
+13. A console that closed its connection before a strip was released doesn't use it up, however far
+    ahead it asked with a `NEXT` that waits.
 
 ## Other rules
 - A flight flies straight from fix to fix, so it may enter a sector where it has no fix.

@@ -138,12 +138,17 @@ A **console** has to keep its connection open until `NEXT` is answered. If it ha
 closes its sending side, it loses its place, gets no reply and takes no strip. Only `NEXT sector 0`
 is served regardless, so use that in a piped script.
 
+A console may send up to **32 KiB ahead**, counting every byte behind a `NEXT` that isn't yet
+answered. With more, the server can't tell whether it's still there. So it answers
+`ERR too-far-ahead`, at once or when the console's turn comes, and takes nothing for that `NEXT`.
+`NEXT sector 0` has no such limit.
+
 Rejected routes and held strips are logged to standard error.
 
 These **errors** change nothing: `ERR bad-arguments`, `exists`, `unknown-fix name`, `repeated-fix
 name`, `bad-boundary`, `flights-filed`, `unknown-flight`, `unknown-sector` and `over-quota`. After
-`ERR unknown-command`, `line-too-long`, `busy` or `down`, the server closes the connection. With
-`ERR down` or no reply, the request may or may not have taken effect.
+`ERR unknown-command`, `line-too-long`, `too-far-ahead`, `busy` or `down`, the server closes the
+connection. With `ERR down` or no reply, the request may or may not have taken effect.
 
 The **quotas** are 10,000 fixes, 2,000 airways, 100 sectors of up to 200 corners, 5,000 flights and
 50,000 strips. An airway or a route may have 500 fixes, and a line 32 KiB. A server that's full
@@ -234,7 +239,7 @@ adds about a second to a start if all 50,000 strips are waiting in ten queues.
 - That the server passes each request to those rules and writes their answer. It's compared with an
   exercise in memory, through generated reports, reroutes, rewinds, handoffs and restarts.
 - That a waiting console is woken for its strip or notice, that a sector's consoles are served in
-  line, and that one that hung up before its turn takes nothing.
+  line, and that one that hung up before its turn takes nothing, however far ahead it asked.
 - That nothing confirmed is lost, and no strip or notice is sent twice, through crashes, power
   failures and a failing disk.
 - That an earlier build's flights keep their strips, from its snapshot or its log.

@@ -4,6 +4,7 @@
 // So this keeps a copy of each queue's size. The copy only decides when a console tries to take a
 // strip. The engine decides whether it gets one.
 import error
+import net
 import tasks
 import server/listener
 import server/state_machine
@@ -14,6 +15,7 @@ import ./names { Name }
 import ./refusal { Refusal }
 
 const retry_delay = 1s
+const max_bytes_ahead = 32 << 10  // how much may follow a NEXT that waits
 
 pub shared port Consoles = WaitingRoom { update, answer_waiter }
 
@@ -61,7 +63,8 @@ pub fn follow_engine() {
   }
 }
 
-type Attempt = taken(Handoff) | failed(error.Error)
+// What a console's turn comes to. It's in doubt, and takes nothing, if the console may have left.
+type Attempt = taken(Handoff) | failed(error.Error) | in_doubt
 
 // Returns none if the time runs out or the server is stopping.
 pub fn next_strip(
@@ -76,25 +79,49 @@ pub fn next_strip(
 
   // On a busy server the console may have left by now, and the line wouldn't notice if a strip is
   // ready. A client that has only closed its sending side looks the same, so it can ask with 0s.
-  if timeout > 0s and has_hung_up(edit connection) { fail listener.EndReason.closed }
+  must_stay = timeout > 0s
+  if must_stay { check_console(edit connection) }
 
-  attempt = try waiters.wait_in_queue(
-    edit connection,
-    [sector],
-    timeout,
-    waiters.WaitOptions {},
-    query => Consoles.answer_waiter(sector, query),
-    _ => try_to_take(sector),
-  )
+  (socket, deadline) = (connection.socket, Clock.monotonic() + timeout)
+  loop {
+    attempt = try waiters.wait_in_queue(
+      edit connection,
+      [sector],
+      max(deadline - Clock.monotonic(), 0s),
+      waiters.WaitOptions { read_ahead_bytes: max_bytes_ahead },
+      query => Consoles.answer_waiter(sector, query),
+      _ => if must_stay and has_unread_input(socket) { :in_doubt } else { try_to_take(sector) },
+    )
 
-  match attempt {
-    :taken(handoff) => handoff
-    :failed(failure) => fail failure
+    match attempt {
+      :taken(handoff) => return handoff
+      :failed(failure) => fail failure
+      :in_doubt => {
+        // The line reads until it gets to the limit. Short of that, the input has only just
+        // arrived. This mustn't wait to read it, or the next console would go first.
+        if connection.buffered_size() >= max_bytes_ahead { fail Refusal.too_far_ahead }
+        if engine.hand_off(sector) is some(handoff) { return handoff }
+      }
+    }
   }
 }
 
-fn has_hung_up(edit connection: listener.Connection) -> Bool {
-  connection.wait_for(tasks.Notify.new(), 0s, () => false) is :peer_closed
+// TCP holds a close back behind unread input, so a console that has any may have left.
+fn has_unread_input(socket: net.ConnId) -> Bool { Net.peek(socket) is not :quiet }
+
+// Reads all that the console has sent, and fails if it has hung up or has sent too much.
+fn check_console(edit connection: listener.Connection) {
+  loop {
+    known = connection.buffered_size()
+    if known > max_bytes_ahead { fail Refusal.too_far_ahead }
+    if not has_unread_input(connection.socket) { return }
+
+    // This reads without waiting. It reports a close only once, and after that just finds no more.
+    seen = connection.wait_for(tasks.Notify.new(), 0s, () => false)
+    if seen is :peer_closed or connection.buffered_size() == known {
+      fail listener.EndReason.closed
+    }
+  }
 }
 
 fn try_to_take(sector: Name) -> Attempt? {

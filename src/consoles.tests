@@ -111,3 +111,36 @@ test "a client that has closed its sending side takes a strip only if it asks no
 
   expect received == ["polls: STRIP EB1 MID AFTER C ROUTE C D"]
 }
+
+test "a console keeps its turn if more of its input arrives just as that comes" {
+  clients = [
+    scripted("author", [(1, sample.airspace.join("\n")), (2, "FILE EB1 C J1 D")]),
+    scripted("first", [(3, "NEXT MID")]),
+    scripted("second", [(4, "NEXT MID")]),
+    scripted("instructor", [(5, "STRIPS held")]),
+    scripted("simulator", [(6, "REPORT EB1 C")]),
+  ]
+
+  var received = List<Text>()
+  _ = with_peers(
+    10s,
+    [],
+    clients,
+    (event, unread) => {
+      while test_peers.read_line(edit unread) is some(line) {
+        // No script can hit that moment. So the line's last look finds nothing, and the next does.
+        if event.peer == "instructor" {
+          Net.peek.answer_next(:quiet)
+          Net.peek.answer_next(:has_input)
+        }
+
+        if line.starts_with("STRIP ") { received.push("{event.peer}: {line.utf8_lossy()}") }
+      }
+
+      []
+    },
+    () => main.main(),
+  )
+
+  expect received == ["first: STRIP EB1 MID AFTER C ROUTE C D"]
+}

@@ -1407,6 +1407,71 @@ test "whichever consoles hang up on a busy server, its strips go to those that a
   })
 }
 
+// ## Asking ahead
+// test/hang_ups.stet has the consoles that ask far ahead and then hang up.
+
+// Exactly this many bytes, of which only the last line gets a reply.
+fn lines_ahead(size: Int) -> Text {
+  last = "\nSTRIPS held\n"
+  "#".repeat(size - last.size) + last
+}
+
+// When the lines behind a NEXT are sent.
+type Timing = at_once | as_it_waits | hours_later
+
+fn ask_ahead(console: Str, request: Str, size: Int, timing: Timing) -> Text {
+  if timing is :at_once {
+    return write_bytes(console, "{request}\n{lines_ahead(size)}", 1s).bytes().utf8_lossy()
+  }
+
+  expect send(console, request) == ""
+  if timing is :hours_later { wait(2h, jumps: 4) }
+  write_bytes(console, lines_ahead(size), 1s).bytes().utf8_lossy()
+}
+
+test "a console may send 32 KiB behind a NEXT, and keeps its place in line" {
+  with_flights(["EB1 C J1 D"], () => {
+    expect ask_ahead("first", "NEXT MID", each(20, 32 << 10), each(Timing.all)) == ""
+    expect send("second", "NEXT MID") == ""
+    expect report("EB1 C") == "OK released MID"
+    expect receive("first") == "STRIP EB1 MID AFTER C ROUTE C D\nOK 0" and receive("second") == ""
+  })
+}
+
+test "a console that sends any more is refused, and the strip goes to the next in line" {
+  with_flights(["EB1 C J1 D"], () => {
+    timing = each(Timing.all)
+    early = ask_ahead("first", each("NEXT MID", "NEXT MID 9000"), (32 << 10) + 1, timing)
+    if timing is :at_once { expect early == "ERR too-far-ahead\n" }
+    expect send("second", "NEXT MID") == ""
+    expect report("EB1 C") == "OK released MID"
+    expect receive("second") == "STRIP EB1 MID AFTER C ROUTE C D"
+
+    if timing is not :at_once {
+      reply = write_bytes("first", "", 1s)
+      expect early == "" and reply.bytes() == "ERR too-far-ahead\n" and reply.is_closed()
+    }
+  })
+}
+
+test "a strip that's ready goes to a console that's too far ahead only if it asks not to wait" {
+  with_flights(["EB1 C J1 D"], () => {
+    expect report("EB1 C") == "OK released MID"
+    reply = write_bytes("waits", "NEXT MID\n{lines_ahead((32 << 10) + 1)}", 1s)
+    expect reply.bytes() == "ERR too-far-ahead\n" and reply.is_closed()
+    expect send("polls", "NEXT MID 0\n{lines_ahead(32 << 10).repeat(3)}")
+      == "STRIP EB1 MID AFTER C ROUTE C D\nOK 0\nOK 0\nOK 0"
+  })
+}
+
+test "what a console sends while it waits is still carried out if its time runs out" {
+  with_flights([], () => {
+    expect ask_ahead("mid", "NEXT MID 10", 32 << 10, :as_it_waits) == ""
+    wait(5s)
+    expect receive("mid") == "NONE\nOK 0"
+  })
+}
+
 // ## Any history
 // An Exercise's rules are proved, so the server has to answer as one that stays in memory does.
 

@@ -13,5 +13,6 @@ pub type Refusal =
   | bad_route(BadRoute)
   | unknown_flight
   | unknown_sector
-  | off_route   // A rewind names a fix or a visit that the route doesn't have.
-  | not_behind  // It names one that the flight hasn't reached.
+  | off_route      // A rewind names a fix or a visit that the route doesn't have.
+  | not_behind     // It names one that the flight hasn't reached.
+  | too_far_ahead  // A console has sent too much behind a NEXT that waits.

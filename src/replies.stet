@@ -62,5 +62,6 @@ pub fn for_refusal(refusal: Refusal) -> Text {
     :unknown_sector => "ERR unknown-sector"
     :off_route => "ERR off-route"
     :not_behind => "ERR not-behind"
+    :too_far_ahead => "ERR too-far-ahead"
   }
 }

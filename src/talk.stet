@@ -30,9 +30,10 @@ pub fn handle_connection(edit connection: listener.Connection) {
     reply = respond(edit connection, line) catch e {
       match e {
         listener.EndReason(reason) => fail reason
-        // The client may be speaking another protocol, so its later lines mustn't run as commands.
-        Refusal(:unknown_command) =>
-          return connection.send("{replies.for_refusal(:unknown_command)}\n")
+        // The client may be speaking another protocol, or may have left, so its later lines mustn't
+        // run as commands.
+        Refusal(refusal) if refusal is :unknown_command | :too_far_ahead =>
+          return connection.send("{replies.for_refusal(refusal)}\n")
         Refusal(refusal) => replies.for_refusal(refusal)
         // Later lines may depend on this one, as a report depends on the one before it.
         error.Error(failure) => {
