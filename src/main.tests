@@ -998,6 +998,79 @@ test "after a rewind, a taken strip's fix may be skipped while the route doesn't
     """))
 }
 
+test "a rewind replaces a DROPPED if the flight is to fly through that sector again" {
+  with_three_sectors(() => play("""
+    > FILE T2 A J1 E DCT D
+    OK A B C D E D
+    > REPORT T2 B
+    OK released EAST
+    > NEXT EAST 0
+    STRIP T2 EAST AFTER B ROUTE A B C D E D
+    > REPORT T2 D
+    OK released FAR
+    > REPORT T2 E
+    OK
+    > REROUTE T2 E DCT G
+    OK A B C D E G
+    > REWIND T2 A
+    OK pending FAR
+    > NEXT EAST 0
+    REVISED T2 EAST ROUTE A B C D E G
+    > NEXT EAST 0
+    NONE
+    """))
+}
+
+test "a sector that missed a reroute is told once, when a rewind puts the flight back in it" {
+  with_three_sectors(() => {
+    play("""
+      > FILE T3 A J1 E
+      OK A B C D E
+      > REPORT T3 B
+      OK released EAST
+      > NEXT EAST 0
+      STRIP T3 EAST AFTER B ROUTE A B C D E
+      > REPORT T3 D
+      OK released FAR
+      > REPORT T3 E
+      OK
+      > REROUTE T3 E DCT G
+      OK A B C D E G
+      > REPORT T3 G
+      OK
+      > REWIND T3 E
+      OK
+      > NEXT EAST 0
+      NONE
+      > REWIND T3 D
+      OK
+      """)
+    how = each(Restart.all)
+    restart(how)
+    expect send("console", "NEXT EAST 0") == "REVISED T3 EAST ROUTE A B C D E G"
+    restart(how)
+    expect send("instructor", "REWIND T3") == "OK pending FAR"
+    expect send("console", "NEXT EAST 0") == "NONE"
+  })
+}
+
+test "a rewind leaves a DROPPED that's still true" {
+  with_three_sectors(() => play("""
+    > FILE T4 A J1 E
+    OK A B C D E
+    > REPORT T4 B
+    OK released EAST
+    > NEXT EAST 0
+    STRIP T4 EAST AFTER B ROUTE A B C D E
+    > REROUTE T4 B DCT W
+    OK A B W
+    > REWIND T4 A
+    OK
+    > NEXT EAST 0
+    DROPPED T4 EAST
+    """))
+}
+
 test "when a rewind and a replay race with consoles, the strip goes out exactly once" {
   with_flights(["EB1 C J1 D"], () => {
     expect report("EB1 C") == "OK released MID"

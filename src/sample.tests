@@ -52,7 +52,7 @@ pub const with_room_to_turn: List<Text> = [
   "AIRWAY J1 A B C D E",
 ]
 
-// J1 runs through all three, and W is off it in WEST.
+// J1 runs through all three. W is off it in WEST, and G in FAR.
 pub const with_three_sectors: List<Text> = [
   "SECTOR WEST 0,0 100,0 100,100 0,100",
   "SECTOR EAST 100,0 200,0 200,100 100,100",
@@ -62,6 +62,7 @@ pub const with_three_sectors: List<Text> = [
   "FIX C 140,50",
   "FIX D 180,50",
   "FIX E 260,50",
+  "FIX G 280,20",
   "FIX W 60,20",
   "AIRWAY J1 A B C D E",
 ]
