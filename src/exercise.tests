@@ -366,3 +366,52 @@ test "a replay agrees with the model, once strips have been taken" (
     expect_model_agrees([plan], steps)
   }
 }
+
+// ## What the sectors believe
+// This doesn't use the rules for notices. It only reads what the consoles are handed.
+
+fn number_of(fix: Name) -> Int { fix[1..].to_int() else panic("not a fix of this chart") }
+
+// Takes all that's waiting. Each sector then goes by the last route that it was given, if any.
+fn update_beliefs(edit exercise: Exercise, edit beliefs: Map<Int, List<Name>>) {
+  for band in 0..3 {
+    while exercise.hand_off("S{band}") is some(handoff) {
+      beliefs[band] = if handoff.notice == :dropped { [] } else { handoff.route }
+    }
+  }
+}
+
+// The flight goes on by some fixes, may turn, and goes back. The consoles may keep up or lag.
+data Replay { onward: FixNumber, turn: (Distance, Leg)?, back: FixNumber, is_heard_first: Bool }
+
+test "after a rewind, each sector that's still to be flown in goes by the current route" (
+  plan: Plan,
+  replays: [Replay; 6],
+) {
+  var exercise = banded_exercise(), beliefs = Map<Int, List<Name>>()
+  _ = exercise.file("P", model_flight(plan.departure, plan.legs).0)
+  for replay in replays {
+    for _ in 0..replay.onward {
+      filed = exercise.flights["P"]
+      _ = exercise.report("P", filed.route.get(filed.passed) else break)
+    }
+
+    update_beliefs(edit exercise, edit beliefs)
+    was = copy exercise.flights["P"]
+    if replay.turn is some((ahead, leg)) and was.route.get(was.passed + ahead - 1) is some(fix) {
+      _ = exercise.reroute("P", model_flight(number_of(fix), [leg]).0)
+    }
+
+    if replay.is_heard_first { update_beliefs(edit exercise, edit beliefs) }
+    target = was.route.get(was.passed - 2 - replay.back).map(fix => Target { fix })
+    _ = exercise.rewind("P", target)
+    now = copy exercise.flights["P"]
+    if now.passed == was.passed { continue }
+
+    update_beliefs(edit exercise, edit beliefs)
+    modeled = ModelFlight { route: now.route.map(number_of), last_reported: now.passed - 1 }
+    for band, believed in beliefs {
+      if modeled.has_yet_to_leave(band) { expect believed == now.route }
+    }
+  }
+}
