@@ -30,6 +30,8 @@ could then release the next sector's strip.
 12. Only a rewind moves a flight back.
 13. A console that closed its connection before a strip was released doesn't use it up, however far
     ahead it asked with a `NEXT` that waits.
+14. After a rewind moves a flight, each sector that it's still to fly in, and that has taken its
+    strip, has the current route or has it waiting.
 
 ## Other rules
 - A flight flies straight from fix to fix, so it may enter a sector where it has no fix.
@@ -52,7 +54,8 @@ could then release the next sector's strip.
   notice is about.
 - A notice is never taken back. It still goes out if the flight has since left the sector, and a
   later reroute that gives that sector no notice leaves it waiting.
-- A rewind gives no notice, leaves any that's waiting in its place, and doesn't undo a reroute.
+- A rewind doesn't undo a reroute.
+- A sector counts as having missed a reroute even if a later one put the route back as it was.
 - A lost strip is better than a repeated one, and consoles don't confirm strips. A strip is saved as
   sent before it's written to the console, so it's lost, and still listed as sent, if the
   connection, the server or the disk fails just then. The same goes for a console that has lost its

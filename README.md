@@ -8,10 +8,10 @@ flight enters that sector.
     tmp/main --listen 127.0.0.1:9000 --data data
 
 The data folder holds one exercise, which carries on after a restart or an upgrade, even if the
-server crashed. Its flights keep the strips that they have, and can be rerouted and rewound. A build
-from before rewinds can't read what this one saves, so copy the folder first if you may go back to
-one. Use a new folder for the next exercise. There's no sign-in, so listen only where every client
-is trusted.
+server crashed. Its flights keep the strips that they have, and can be rerouted and rewound. An
+earlier build can't read what this one saves, so copy the folder first if you may go back to one.
+Use a new folder for the next exercise. There's no sign-in, so listen only where every client is
+trusted.
 
 ## An example
 Connect with any line client, such as `nc 127.0.0.1 9000`, and type what follows each `>`.
@@ -133,6 +133,12 @@ the flight is, changes nothing. Otherwise:
   released again. Other waiting strips, and all notices, keep their places.
 - A strip that's taken stays listed as it was, and is never held or sent again. If its boundary fix
   is now ahead, a report can't skip that while the route still first crosses into the sector there.
+- A sector that has taken its strip gets `REVISED` if both of these are true. It's queued like any
+  notice, and the reply doesn't name it.
+  - Some of the route from the new last report onward, or of all of it if there's none, is inside
+    the sector, off its line.
+  - A reroute has changed the route since the sector last took the strip or a `REVISED`. Where an
+    earlier build's folder doesn't show that, it's taken as true.
 
 A **console** has to keep its connection open until `NEXT` is answered. If it hangs up, or just
 closes its sending side, it loses its place, gets no reply and takes no strip. Only `NEXT sector 0`
@@ -208,9 +214,12 @@ or out. Each rule below about a crossing or a notice relies on it.
 - One is accepted exactly when its flight is filed and has reached the place that's named, which is
   then its last report. Any other gets the error above. One that's refused, or that names the place
   where the flight is, changes nothing.
-- It never moves the flight forward, changes a route or another flight, or adds to a queue.
-- Exactly the strips described above become pending, and the answer names each once. No notice
-  changes.
+- It never moves the flight forward, or changes a route or another flight.
+- Exactly the strips described above become pending, and the answer names each once.
+- Exactly the sectors described above get `REVISED`. No other notice changes, and nothing else joins
+  a queue. So if the flight has moved, each sector that it's still to fly in, and that has taken its
+  strip, has been handed the current route or has it waiting. A rewind in an earlier build's log
+  gives no notice.
 - If it puts a taken strip's boundary fix ahead, that fix has to be reported again, as long as it's
   still the fix before the first crossing into that sector. If it isn't, as after some reroutes,
   that strip stops no report, even one that skips the fix before the new crossing.
@@ -242,6 +251,7 @@ adds about a second to a start if all 50,000 strips are waiting in ten queues.
   line, and that one that hung up before its turn takes nothing, however far ahead it asked.
 - That nothing confirmed is lost, and no strip or notice is sent twice, through crashes, power
   failures and a failing disk.
-- That an earlier build's flights keep their strips, from its snapshot or its log.
+- That an earlier build's exercise keeps its sectors, strips and queues, from its snapshot or its
+  log.
 - Which fixes, airways and sectors are refused, which lines are skipped, the listings, the log, the
   timeouts and the sizes of the quotas.

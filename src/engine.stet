@@ -18,11 +18,13 @@ pub type Command =
   | report_visit(callsign: Name, fix: Name, visit: Visit)
   | hand_off(sector: Name)
   | reroute(callsign: Name, tokens: List<Text>)
-  | rewind(callsign: Name, target: Target?)
+  | rewind_and_revise(callsign: Name, target: Target?)
   // Only earlier builds logged this. Its flight has to get the strips that it had then.
   | file_by_touch(callsign: Name, tokens: List<Text>)
+  // Only earlier builds logged this too. It has to leave the queues as it did then.
+  | rewind_silently(callsign: Name, target: Target?)
 
-pub Command is Bytes { file_by_touch as "file" }
+pub Command is Bytes { file_by_touch as "file", rewind_silently as "rewind" }
 
 // A rejected report is an Answer and not a Refusal, because it may hold a strip.
 pub type Answer =
@@ -111,7 +113,8 @@ fn apply(edit exercise: Exercise, command: Command) -> Answer {
     :report_visit(callsign, fix, visit) => :reported(exercise.report(callsign, fix, visit))
     :hand_off(sector) => :handed_off(exercise.hand_off(sector))
     :reroute(callsign, tokens) => :rerouted(exercise.reroute(callsign, tokens))
-    :rewind(callsign, target) => :rewound(exercise.rewind(callsign, target))
+    :rewind_and_revise(callsign, target) => :rewound(exercise.rewind(callsign, target))
+    :rewind_silently(callsign, target) => :rewound(exercise.rewind(callsign, target, :silent))
   }
 }
 

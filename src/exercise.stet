@@ -1,7 +1,7 @@
 // All that the server saves, and the ways to change it.
 import bytes { Bytes }
 import ./chart { Chart }
-import ./flight { EntryRule, Flight, Notice, Outcome, Status, Strip, Target, Visit }
+import ./flight { EntryRule, Flight, Notice, Outcome, RewindRule, Status, Strip, Target, Visit }
 import ./geometry { Point }
 import ./names { Name }
 import ./refusal { Refusal }
@@ -353,7 +353,12 @@ pub fn Exercise.reroute(edit self, callsign: Name, tokens: [Text]) -> Rerouted {
 }
 
 // Returns the sectors whose strips it made pending.
-pub fn Exercise.rewind(edit self, callsign: Name, target: Target?) -> List<Name> {
+pub fn Exercise.rewind(
+  edit self,
+  callsign: Name,
+  target: Target?,
+  rule: RewindRule = :revising,
+) -> List<Name> {
   claim if fails { identical(self, old self) }
   claim has_only_changed(old @flights, @flights, callsign)
 
@@ -364,10 +369,24 @@ pub fn Exercise.rewind(edit self, callsign: Name, target: Target?) -> List<Name>
       and @flights[callsign].has_same_strips((old @flights)[callsign])
   }
 
-  // No console is sent anything because of it.
+  // No console is sent anything because of it, except a REVISED about a strip that it has taken.
   claim if succeeds {
     every sector: Name {
-      if @flights[callsign].is_due(sector) { (old @flights)[callsign].is_due(sector) }
+      if @flights[callsign].is_due(sector) {
+        (old @flights)[callsign].is_due(sector)
+          or (rule is :revising and @flights[callsign].strips[sector].notice == :revised)
+      }
+    }
+  }
+
+  // If the flight has moved, no sector that it's still to fly in is left with an old route.
+  claim if succeeds
+      and rule is :revising
+      and @flights[callsign].passed < (old @flights)[callsign].passed {
+    every sector, strip in @flights[callsign].strips {
+      if @flights[callsign].needs_route(@chart, sector, @flights[callsign].passed) {
+        strip.notice == :revised
+      }
     }
   }
 
@@ -379,7 +398,7 @@ pub fn Exercise.rewind(edit self, callsign: Name, target: Target?) -> List<Name>
           and if passed == was.passed {
             identical(self, old self)
           } else {
-            identical(@flights[callsign], was.rewound(@chart, passed))
+            identical(@flights[callsign], was.rewound(@chart, passed, rule))
           }
       }
   } else {
@@ -407,7 +426,7 @@ pub fn Exercise.rewind(edit self, callsign: Name, target: Target?) -> List<Name>
   passed = was.passed_at(target)
   if passed == was.passed { return [] }
 
-  now = was.rewound(@chart, passed)
+  now = was.rewound(@chart, passed, rule)
   pending = now.pending_since(was)
   replace_flight(edit self, callsign, now)
   pending
@@ -547,8 +566,12 @@ pub fn Exercise.hand_off(edit self, sector: Name) -> Handoff? {
       and (strip.is_sent or strip.boundary_index < was.passed)
       and handoff.notice == strip.notice
       and strip.is_sent == (handoff.notice is not none)
-      and @flights[handoff.callsign].strips[sector]
-        == Strip { ..strip, is_sent: true, notice: none }
+      and @flights[handoff.callsign].strips[sector] == Strip {
+        ..strip,
+        is_sent: true,
+        notice: none,
+        has_current_route: handoff.notice != :dropped,
+      }
       and handoff.boundary_fix == was.listed_fix(strip)
       and handoff.route == was.route
   }

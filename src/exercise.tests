@@ -40,6 +40,7 @@ data ModelStrip {
   fix: Int,
   state: Text = "pending",
   is_taken: Bool = false,
+  reroutes_missed: Int = 0,  // since its sector last took the strip or a REVISED
 }
 
 data ModelFlight { route: List<Int>, strips: List<ModelStrip> = [], last_reported: Int = -1 }
@@ -135,6 +136,7 @@ fn Model.reroute(edit self, number: Int, turn: Int, fixes: [Int]) -> List<Int> {
   if now.route == was.route { return [] }
 
   now.strips = was.strips.filter(strip => strip.is_taken)
+  for edit taken in now.strips { taken.reroutes_missed += 1 }
   for taken in now.strips {
     if now.has_yet_to_leave(taken.band) {
       @notify(number, taken.band, "revised")
@@ -179,6 +181,13 @@ fn Model.rewind(edit self, number: Int, place: Int) -> List<Int> {
   }
 
   @unsent.retain(((other, band, _)) => other != number or not pending.has(band))
+  now = copy @flights[number]
+  for strip in now.strips {
+    if strip.reroutes_missed > 0 and now.has_yet_to_leave(strip.band) {
+      @notify(number, strip.band, "revised")
+    }
+  }
+
   pending
 }
 
@@ -283,7 +292,9 @@ fn hand_off_in_both(edit exercise: Exercise, edit model: Model, band: Int) {
       and taken.route == names_of(model.flights[number].route)
 
     for edit strip in model.flights[number].strips {
-      if strip.band == band { strip.is_taken = true }
+      if strip.band != band { continue }
+      strip.is_taken = true
+      if kind != "dropped" { strip.reroutes_missed = 0 }
     }
   } else {
     expect handoff is none

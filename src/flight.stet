@@ -9,7 +9,7 @@ import ./route { Diversion }
 
 pub type Status = pending | held | released
 
-// What a sector is told about a reroute, once it has taken the flight's strip.
+// What a sector is told about a changed route, once it has taken the flight's strip.
 pub type Notice = revised | dropped
 
 // A strip's boundary fix is the last fix before the flight crosses into its sector. This keeps its
@@ -22,6 +22,9 @@ pub data Strip {
   // A taken strip's boundary fix, if a rewind has put that ahead and the route no longer crosses
   // there. Its index then only orders the strips, and may be past the end of the route.
   former_fix: Name? = none,
+  // Whether the sector has taken the strip or a REVISED since the route last changed. Earlier
+  // builds didn't save this, so their strips are taken to be out of date.
+  has_current_route: Bool = false,
 }
 
 pub type Flight {
@@ -47,6 +50,11 @@ pub type Flight {
   // A sector only has a notice once it has taken its strip.
   claim every _, strip in @strips {
     if strip.notice is not none { strip.is_sent }
+  }
+
+  // One that has the current route has taken its strip, and has nothing more to be told.
+  claim every _, strip in @strips {
+    if strip.has_current_route { strip.is_sent and strip.notice is none }
   }
 
   // Nothing makes a sent strip unsent, so it can't be sent again.
@@ -199,7 +207,7 @@ pub fn Flight.send(edit self, sector: Name) -> Strip? {
   claim every other, was in old @strips {
     @strips.get(other)
       == if other == sector and result is not none {
-        Strip { ..was, is_sent: true, notice: none }
+        Strip { ..was, is_sent: true, notice: none, has_current_route: was.notice != :dropped }
       } else {
         was
       }
@@ -207,7 +215,8 @@ pub fn Flight.send(edit self, sector: Name) -> Strip? {
 
   if not @has_waiting(sector) { return none }
   was = @strips[sector]
-  @strips[sector] = Strip { ..was, is_sent: true, notice: none }
+  has_current_route = was.notice is none | some(:revised)
+  @strips[sector] = Strip { ..was, is_sent: true, notice: none, has_current_route }
   was
 }
 
@@ -229,7 +238,12 @@ pub fn Flight.rerouted(self, chart: Chart, diversion: Diversion) -> Flight {
   claim every sector, was in @strips {
     if was.is_sent {
       result.strips.get(sector) is some(now)
-        and now == Strip { ..was, notice: now.notice, former_fix: now.former_fix }
+        and now == Strip {
+          ..was,
+          notice: now.notice,
+          former_fix: now.former_fix,
+          has_current_route: false,
+        }
         and @is_right_notice(chart, sector, diversion.route, now.notice)
     }
   }
@@ -248,8 +262,14 @@ pub fn Flight.rerouted(self, chart: Chart, diversion: Diversion) -> Flight {
         and (strip.former_fix is not none or strip.boundary_index < diversion.route.size)
         and (strip.status is :held) == @keeps_hold(done, strip, diversion.turn_index)
         and strip.is_sent == @has_sent(done)
+        and not strip.has_current_route
         and if strip.is_sent {
-          strip == Strip { ..@strips[done], notice: strip.notice, former_fix: strip.former_fix }
+          strip == Strip {
+            ..@strips[done],
+            notice: strip.notice,
+            former_fix: strip.former_fix,
+            has_current_route: false,
+          }
             and (strip.former_fix else diversion.route.get(strip.boundary_index))
               == @listed_fix(@strips[done])
             and @is_right_notice(chart, done, diversion.route, strip.notice)
@@ -280,7 +300,12 @@ pub fn Flight.rerouted(self, chart: Chart, diversion: Diversion) -> Flight {
         @former_fix_on(taken, diversion.route, boundary.fix_before_crossing(points))
       }
 
-      strips[sector] = Strip { ..taken, notice: notice else taken.notice, former_fix }
+      strips[sector] = Strip {
+        ..taken,
+        notice: notice else taken.notice,
+        former_fix,
+        has_current_route: false,
+      }
     } else if boundary.fix_before_crossing(points) is some(boundary_index) {
       status = @status_after_reroute(sector, boundary_index, diversion.turn_index)
       strips[sector] = Strip { boundary_index, status }
@@ -678,9 +703,12 @@ pub fn Flight.passed_at(self, target: Target?) -> Size fails Refusal {
   latest + 1
 }
 
+// Whether a rewind gives notices. Only one that an earlier build logged is `silent`.
+pub type RewindRule = revising | silent
+
 // Returns this flight as if it had got no further than `passed`. Only what consoles have taken, and
 // the notices about that, aren't undone.
-pub fn Flight.rewound(self, chart: Chart, passed: Size) -> Flight {
+pub fn Flight.rewound(self, chart: Chart, passed: Size, rule: RewindRule) -> Flight {
   proved require passed <= @passed
   proved require every fix in @route { chart.fixes.has(fix) }
   proved require every sector, _ in @strips { chart.sectors.has(sector) }
@@ -699,20 +727,42 @@ pub fn Flight.rewound(self, chart: Chart, passed: Size) -> Flight {
       }
   }
 
+  // A sector is told the route if it's still to be flown in, and has missed a change to it.
+  claim every sector, was in @strips {
+    result.strips[sector].notice
+      == if rule is :revising and @needs_route(chart, sector, passed) {
+        :revised
+      } else {
+        was.notice
+      }
+  }
+
   points = positions(chart, @route)
+  ahead = points[max(passed - 1, 0)..]
   var strips = copy @strips
   for sector, edit strip in strips {
     invariant every done, was in @strips {
       strips.get(done) is some(now)
+        and now.notice
+          == (if not _rest.has(done) and rule is :revising and @needs_route(chart, done, passed) {
+            :revised
+          } else {
+            was.notice
+          })
         and if _rest.has(done) or was.boundary_index < passed {
-          now == was
+          now == Strip { ..was, notice: now.notice }
         } else if was.is_sent {
-          now == Strip { ..was, former_fix: now.former_fix }
+          now == Strip { ..was, notice: now.notice, former_fix: now.former_fix }
             and @listed_fix(now) == @listed_fix(was)
             and is_rightly_awaited(chart, done, @route, now)
         } else {
           now == Strip { ..was, status: :pending }
         }
+    }
+
+    is_out_of_date = strip.is_sent and not strip.has_current_route
+    if rule is :revising and is_out_of_date and chart.sectors[sector].has_part_of(ahead) {
+      strip.notice = :revised
     }
 
     if strip.boundary_index < passed { continue }
@@ -727,14 +777,24 @@ pub fn Flight.rewound(self, chart: Chart, passed: Size) -> Flight {
   Flight { route: @route, strips, passed }
 }
 
-// Whether the same sectors have strips, at the same places, with the same marks and notices.
+// Whether the sector has taken its strip but not the current route, some of which is inside it from
+// the last report onward, once the flight is back at `passed`.
+pub spec fn Flight.needs_route(self, chart: Chart, sector: Name, passed: Int) -> Bool {
+  @has_sent(sector)
+    and not @strips[sector].has_current_route
+    and chart.sectors[sector].has_part_of(
+      positions(chart, @route)[if passed == 0 { 0 } else { passed - 1 }..]
+    )
+}
+
+// Whether the same sectors have strips, at the same places, with the same marks.
 pub spec fn Flight.has_same_strips(self, earlier: Flight) -> Bool {
   (every sector, _ in @strips { earlier.strips.has(sector) })
     and every sector, was in earlier.strips {
       @strips.get(sector) is some(now)
         and now.boundary_index == was.boundary_index
         and now.is_sent == was.is_sent
-        and now.notice == was.notice
+        and now.has_current_route == was.has_current_route
     }
 }
 

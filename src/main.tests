@@ -1071,6 +1071,27 @@ test "a rewind leaves a DROPPED that's still true" {
     """))
 }
 
+test "a rewind's notice wakes a waiting console, or takes the place of one that's waiting" {
+  with_three_sectors(() => {
+    for callsign in ["T1", "T2"] {
+      expect file("{callsign} A J1 E DCT D") == "OK A B C D E D"
+      expect report("{callsign} B") == "OK released EAST"
+      expect send("east", "NEXT EAST").starts_with("STRIP {callsign} ")
+      expect report("{callsign} D\nREPORT {callsign} E") == "OK released FAR\nOK"
+    }
+
+    for callsign in ["T1", "T2"] {
+      expect send("instructor", "REROUTE {callsign} E DCT G") == "OK A B C D E G"
+    }
+
+    expect send("instructor", "REWIND T1 D") == "OK"
+    expect send("east", "NEXT EAST\nNEXT EAST\nNEXT EAST")
+      == "REVISED T1 EAST ROUTE A B C D E G\nDROPPED T2 EAST"
+    expect send("instructor", "REWIND T2 D") == "OK"
+    expect receive("east") == "REVISED T2 EAST ROUTE A B C D E G"
+  })
+}
+
 test "when a rewind and a replay race with consoles, the strip goes out exactly once" {
   with_flights(["EB1 C J1 D"], () => {
     expect report("EB1 C") == "OK released MID"
@@ -1179,7 +1200,11 @@ test "an earlier build's flight gets today's strips once a reroute changes its r
 test "an earlier build's flight can be rewound, and keeps the strips that it was given" {
   with_server(() => {
     kill()
-    for (name, contents) in each(killed, stopped) { write_file("data/{name}", contents) }
+    has_snapshot = each(false, true)
+    for (name, contents) in if has_snapshot { stopped } else { killed } {
+      write_file("data/{name}", contents)
+    }
+
     start([])
 
     play("""
@@ -1195,6 +1220,11 @@ test "an earlier build's flight can be rewound, and keeps the strips that it was
     restart(each(:after_kill, :after_shutdown))
     expect strips()
       == ["T2 EAST B released sent", "T3 EAST B pending", "T3 WEST C pending", "T4 EAST B pending"]
+
+    // Only the log shows that T2 was never rerouted.
+    if has_snapshot {
+      expect send("console", "NEXT EAST 0") == "REVISED T2 EAST ROUTE B L W C"
+    }
 
     expect report("T2 B") == "OK"
     expect send("console", "NEXT EAST 0") == "NONE"
@@ -1225,6 +1255,62 @@ test "a saved exercise's flights can be rewound, and its notice still goes out" 
       > NEXT EAST 0
       NONE
       """)
+  })
+}
+
+// The last build whose rewinds gave no notice wrote these, as a log and as a snapshot, after
+// sample.with_three_sectors and the lines below. It refused the first of them.
+//
+//     SECTOR LOOP 100,0 200,0 200,100 100,0
+//     FILE T1 A J1 E    FILE T2 A J1 E DCT D    REPORT T2 D    REROUTE T2 E DCT G
+//     REPORT T1 B       REPORT T2 B             REPORT T2 E    REWIND T2 B
+//     NEXT EAST 0       NEXT EAST 0
+const rewound_killed = embed "earlier_build/rewound_killed/"
+const rewound_stopped = embed "earlier_build/rewound_stopped/"
+
+fn with_saved_rewind(has_snapshot: Bool, scenario: fn()) {
+  with_server(() => {
+    kill()
+    for (name, contents) in if has_snapshot { rewound_stopped } else { rewound_killed } {
+      write_file("data/{name}", contents)
+    }
+
+    start([])
+    scenario()
+  })
+}
+
+test "an earlier build's rewind still gives no notice, and the next one does" {
+  with_saved_rewind(each(false, true), () => {
+    expect strips() == [
+      "T1 EAST B released sent",
+      "T1 FAR D pending",
+      "T2 EAST B released sent",
+      "T2 FAR D pending",
+    ]
+    play("""
+      > NEXT EAST 0
+      DROPPED T2 EAST
+      > REWIND T2 B
+      OK
+      > NEXT EAST 0
+      NONE
+      > REWIND T2 A
+      OK
+      > NEXT EAST 0
+      REVISED T2 EAST ROUTE A B C D E G
+      """)
+  })
+}
+
+test "an earlier build's flight is taken to have been rerouted, unless its log shows otherwise" {
+  has_snapshot = each(false, true)
+  with_saved_rewind(has_snapshot, () => {
+    expect send("east", "NEXT EAST 0") == "DROPPED T2 EAST"
+    expect send("instructor", "REWIND T1 A") == "OK"
+    expect send("east", "NEXT EAST 0")
+      == if has_snapshot { "REVISED T1 EAST ROUTE A B C D E" } else { "NONE" }
+    expect send("instructor", "REPORT T1 B\nREWIND T1\nNEXT EAST 0") == "OK\nOK\nNONE"
   })
 }
 

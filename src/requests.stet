@@ -32,12 +32,12 @@ pub fn parse(line: [u8]) -> Request {
     ["REPORT", callsign, fix] => :command(:report(parse_name(callsign), parse_name(fix)))
     ["REPORT", callsign, fix, visit] =>
       :command(:report_visit(parse_name(callsign), parse_name(fix), parse_visit(visit)))
-    ["REWIND", callsign] => :command(:rewind(parse_name(callsign), none))
+    ["REWIND", callsign] => :command(:rewind_and_revise(parse_name(callsign), none))
     ["REWIND", callsign, fix] =>
-      :command(:rewind(parse_name(callsign), Target { fix: parse_name(fix) }))
+      :command(:rewind_and_revise(parse_name(callsign), Target { fix: parse_name(fix) }))
     ["REWIND", callsign, fix, visit] => {
       target = Target { fix: parse_name(fix), visit: parse_visit(visit) }
-      :command(:rewind(parse_name(callsign), target))
+      :command(:rewind_and_revise(parse_name(callsign), target))
     }
     ["NEXT", sector] => :next_strip(parse_name(sector), forever)
     ["NEXT", sector, seconds] => :next_strip(parse_name(sector), parse_seconds(seconds))
