@@ -144,3 +144,42 @@ test "a console keeps its turn if more of its input arrives just as that comes" 
 
   expect received == ["first: STRIP EB1 MID AFTER C ROUTE C D"]
 }
+
+// ## Files that end in the middle of a line
+// These are here because only a scripted peer can close just its sending side.
+
+// Pipes in each file in turn, on a connection of its own. Returns all that each was sent, followed
+// by "closed" if the server then closed the connection.
+fn replies_to(files: [List<u8>]) -> List<Text> {
+  clients = List.filled_by(files.size, i => Client {
+    name: "{i}",
+    steps: [
+      Step { after_ms: 1000 * (i + 1), action: :dial(port) },
+      Step { action: :send(files[i]) },
+      Step { action: :shutdown },
+    ],
+  })
+
+  var replies = List.filled(files.size, Text(""))
+  _ = with_peers(
+    10s,
+    [],
+    clients,
+    (event, unread) => {
+      edit reply = replies[event.peer.to_int() else panic("not one of these clients")]
+      reply.add(unread.utf8_lossy())
+      unread.clear()
+      if event.kind is :ended { reply.add("closed") }
+      []
+    },
+    () => main.main(),
+  )
+
+  replies
+}
+
+test "a last line with no newline gets an error, and isn't carried out" {
+  files: List<Text> = ["FIX Z 1,1\nFIX Y 1,1", "FIX Y 1,1\n", "FIX V 1,1\n# end"]
+  expect replies_to(files.map(file => copy file.bytes))
+    == ["OK\nERR no-newline\nclosed", "OK\nclosed", "OK\nclosed"]
+}
