@@ -1,6 +1,6 @@
 // Plays a whole exercise against the server, with scripted consoles and position reports.
 import fake_net
-import system { FakeDisk, FakeEnv }
+import system { FakeDisk, FakeEnv, FakeLog }
 import test_peers { Client, Event, Step, with_peers }
 import ./main
 import ./sample
@@ -182,4 +182,21 @@ test "a last line with no newline gets an error, and isn't carried out" {
   files: List<Text> = ["FIX Z 1,1\nFIX Y 1,1", "FIX Y 1,1\n", "FIX V 1,1\n# end"]
   expect replies_to(files.map(file => copy file.bytes))
     == ["OK\nERR no-newline\nclosed", "OK\nclosed", "OK\nclosed"]
+}
+
+// Each request loads a fix, so sending the file again shows which of them were carried out.
+const whole_file = "FIX A 1,10\n\n  # Zürich\r\n \tFIX B 2,20\r\n  \r\n#\nFIX C 3,30 \n"
+
+test "wherever a file is cut, each request is either carried out whole or reported as cut"
+    with Log = FakeLog.new() {
+  sent = whole_file.bytes[..each(0..=whole_file.size)]
+  lines = sent.split('\n').list()
+  loaded = lines[..lines.size - 1].count(line => line.contains("FIX"))
+  is_cut = lines[lines.size - 1].contains("F")
+
+  expect replies_to([copy sent, copy whole_file.bytes]) == [
+    "{"OK\n".repeat(loaded)}{if is_cut { "ERR no-newline\n" } else { "" }}closed",
+    "{"ERR exists\n".repeat(loaded)}{"OK\n".repeat(3 - loaded)}closed",
+  ]
+  expect Log.lines.count(line => line.contains("line has no newline")) == if is_cut { 1 } else { 0 }
 }
