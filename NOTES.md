@@ -32,6 +32,7 @@ could then release the next sector's strip.
     ahead it asked with a `NEXT` that waits.
 14. After a rewind moves a flight, each sector that it's still to fly in, and that has taken its
     strip, has the current route or has it waiting.
+15. A line with no newline is never carried out.
 
 ## Other rules
 - A flight flies straight from fix to fix, so it may enter a sector where it has no fix.
@@ -63,4 +64,7 @@ could then release the next sector's strip.
 - There's no sign-in, so every client may use every command.
 - A connection that begins like an HTTP request is closed with no reply, since a web page may have
   sent it. That includes a first line such as `# see HTTP/1.1`.
-- A connection is closed after an hour of silence, unless it's a console that's waiting.
+- A connection is closed after an hour of silence, unless it's a console that's waiting. It's
+  closed with no reply if a line takes over 30 seconds to arrive.
+- A client that closes its sending side behind a `NEXT` that waits has hung up, so nothing after that
+  `NEXT` is answered, not even with `ERR no-newline`.

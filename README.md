@@ -49,6 +49,9 @@ A request is one line of words. A name has 1 to 16 capital letters, digits or hy
 A line that's blank, or whose first word begins with `#`, is skipped with no reply, so an exercise
 file can be piped in as it is. The limit on a line's length applies to those too.
 
+Every request has to end with a newline, even a file's last. If the sender closes its sending side
+in the middle of one, it may have been cut short, so it isn't carried out and gets `ERR no-newline`.
+
 | Request | What it does | Reply |
 |-|-|-|
 | `FIX name point` | Loads a fix | `OK` |
@@ -149,12 +152,13 @@ answered. With more, the server can't tell whether it's still there. So it answe
 `ERR too-far-ahead`, at once or when the console's turn comes, and takes nothing for that `NEXT`.
 `NEXT sector 0` has no such limit.
 
-Rejected routes and held strips are logged to standard error.
+Rejected routes, held strips and lines with no newline are logged to standard error.
 
 These **errors** change nothing: `ERR bad-arguments`, `exists`, `unknown-fix name`, `repeated-fix
 name`, `bad-boundary`, `flights-filed`, `unknown-flight`, `unknown-sector` and `over-quota`. After
-`ERR unknown-command`, `line-too-long`, `too-far-ahead`, `busy` or `down`, the server closes the
-connection. With `ERR down` or no reply, the request may or may not have taken effect.
+`ERR unknown-command`, `line-too-long`, `no-newline`, `too-far-ahead`, `busy` or `down`, the server
+closes the connection. With `ERR down` or no reply, the request may or may not have taken
+effect.
 
 The **quotas** are 10,000 fixes, 2,000 airways, 100 sectors of up to 200 corners, 5,000 flights and
 50,000 strips. An airway or a route may have 500 fixes, and a line 32 KiB. A server that's full
@@ -164,7 +168,8 @@ snapshot, so its log keeps growing.
 ## What's proved
 The proofs are about the rules of the exercise in memory. They don't cover passing a request to
 those rules, writing a reply or a listing, the connection or the disk. So "taken" and "sent" mean
-that a strip was handed off, and not that a console received it.
+that a strip was handed off, and not that a console received it. The one thing that's proved of the
+connection is that a request is only carried out if it was read as a whole line, with its newline.
 
 The geometry is only tested: whether a point or a route is inside a sector, and where a leg goes in
 or out. Each rule below about a crossing or a notice relies on it.
@@ -253,5 +258,6 @@ adds about a second to a start if all 50,000 strips are waiting in ten queues.
   failures and a failing disk.
 - That an earlier build's exercise keeps its sectors, strips and queues, from its snapshot or its
   log.
+- That a file that's cut at any byte has its whole requests carried out, and a cut one reported.
 - Which fixes, airways and sectors are refused, which lines are skipped, the listings, the log, the
   timeouts and the sizes of the quotas.

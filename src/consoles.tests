@@ -200,3 +200,14 @@ test "wherever a file is cut, each request is either carried out whole or report
   ]
   expect Log.lines.count(line => line.contains("line has no newline")) == if is_cut { 1 } else { 0 }
 }
+
+test "a cut line gets no reply on a connection that's closed for something before it" {
+  files: List<Text> = [
+    "POST / HTTP/1.1\r\n\r\nFIX A 0,0",
+    "HELLO\nFIX A 0,0",
+    "SECTOR S 0,0 9,0 9,9\nNEXT S\nFIX A 0,0",
+    "NEXT S 0\nFIX A 0,0",
+  ]
+  expect replies_to(files.map(file => copy file.bytes))
+    == ["closed", "ERR unknown-command\nclosed", "OK\nclosed", "NONE\nERR no-newline\nclosed"]
+}

@@ -23,9 +23,15 @@ pub const options: listener.Options = listener.Options {
 }
 
 pub fn handle_connection(edit connection: listener.Connection) {
+  // A line with no newline is never carried out.
+  claim before respond(_, request) { last listener.Connection.read_line returned request }
+
   loop {
     connection.mark_idle()  // A shutdown doesn't wait for a connection that is between requests.
-    line = connection.read_line(max_line_size)
+    line = connection.read_line(max_line_size) catch :closed {
+      return refuse_cut_line(edit connection)
+    }
+
     if requests.is_blank_or_comment(line) { continue }
     reply = respond(edit connection, line) catch e {
       match e {
@@ -47,6 +53,15 @@ pub fn handle_connection(edit connection: listener.Connection) {
     connection.send("{reply}\n")
     connection.flush()
   }
+}
+
+// The client has stopped sending. A line that it hadn't ended may have been cut short, and a cut
+// `REWIND T D` reads as `REWIND T`.
+fn refuse_cut_line(edit connection: listener.Connection) {
+  rest = connection.buffered()
+  if requests.is_blank_or_comment(rest) { fail listener.EndReason.closed }
+  logging.warn("line has no newline", [("line", "{rest.utf8_lossy()}")])
+  connection.send("ERR no-newline\n")
 }
 
 fn respond(edit connection: listener.Connection, line: [u8]) -> Text {
