@@ -920,10 +920,12 @@ test "after a rewind, a taken strip's fix can't be skipped, and doesn't release 
     STRIP T1 EAST AFTER B ROUTE A B C D E
     > REWIND T1 A
     OK
+    > REPORT T1 C
+    ERR skips-boundary taken EAST
     > REPORT T1 D
-    ERR skips-boundary
+    ERR skips-boundary taken EAST
     > REPORT T1 E
-    ERR skips-boundary held FAR
+    ERR skips-boundary held FAR taken EAST
     > STRIPS
     OK 2
     T1 EAST B released sent
@@ -990,7 +992,7 @@ test "after a rewind, a taken strip's fix may be skipped while the route doesn't
     > REROUTE T1 B DCT D
     OK A B D
     > REPORT T1 D
-    ERR skips-boundary
+    ERR skips-boundary taken EAST
     > REROUTE T1 B DCT W DCT D
     OK A B W D
     > REPORT T1 D
