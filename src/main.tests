@@ -1000,6 +1000,55 @@ test "after a rewind, a taken strip's fix may be skipped while the route doesn't
     """))
 }
 
+// This route's first crossings are into MID after C, EAST after F, and WEST after D on the way
+// back.
+const round_trip: List<Text> = ["A", "C", "F", "G", "D", "B"]
+const round_trip_strips: List<(Text, Int)> = [("MID", 1), ("EAST", 2), ("WEST", 4)]
+
+type TripPlace = Int where 0 <= it < 6
+
+test "whichever strips were taken, a report that skips fixes names and logs the sector of each" (
+  is_taken: [Bool; 3],
+  rewound_to: TripPlace?,
+) {
+  with_flights(["P {round_trip.join(" DCT ")}"], () => {
+    for fix in round_trip { expect report("P {fix}").starts_with("OK") }
+    for i, (sector, _) in round_trip_strips {
+      if is_taken[i] {
+        expect send("console", "NEXT {sector} 0").starts_with("STRIP ")
+      }
+    }
+
+    place = rewound_to.map(index => round_trip[index]) else ""
+    expect send("instructor", "REWIND P {place}").starts_with("OK")
+
+    // Going from the far end, the flight stays where it is until a report skips nothing.
+    last: Int = rewound_to else -1
+    for reported in reverse last + 1..round_trip.size {
+      since = checkpoint()
+      reply = report("P {round_trip[reported]}")
+      var held = "", taken = ""
+      for i, (sector, index) in round_trip_strips {
+        is_skipped = last < index < reported
+        if is_skipped and is_taken[i] { taken.add(" {sector}") }
+        if is_skipped and not is_taken[i] { held.add(" {sector}") }
+        fields = "flight=\"P\" sector=\"{sector}\" missing=\"{round_trip[index]}\""
+        expect since.was_logged("taken strip's fix skipped {fields}")
+          == (is_skipped and is_taken[i])
+      }
+
+      if held == "" and taken == "" {
+        expect reply.starts_with("OK")
+        break
+      }
+
+      expect reply
+        == "ERR skips-boundary{if held == "" { "" } else { " held{held}" }}"
+          + if taken == "" { "" } else { " taken{taken}" }
+    }
+  })
+}
+
 test "a rewind replaces a DROPPED if the flight is to fly through that sector again" {
   with_three_sectors(() => play("""
     > FILE T2 A J1 E DCT D
