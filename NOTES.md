@@ -1,11 +1,7 @@
 # Notes
 
 ## Open questions about the spec
-What should a rewind do about a strip that a console has taken, if its boundary fix is then ahead?
-As built, the rewind is accepted, and rules 2 and 3 keep the strip as it was, so a replay sends that
-sector nothing. Rule 4 still rejects a report that skips that fix, with a bare `ERR skips-boundary`,
-since the strip can't be held. Accepting such a report would be the other choice, but a stray one
-could then release the next sector's strip.
+None.
 
 ## Rules that must always hold
 1. No sector gets a flight's strip before the flight has reached the fix before the crossing, on its

@@ -93,10 +93,13 @@ A rejected **report** gets one of these:
 
 | Reply | Why | What it holds |
 |-|-|-|
-| `ERR skips-boundary [held sector…]` | It's beyond a boundary fix that wasn't reported | Each strip whose fix it skips, unless it's taken |
+| `ERR skips-boundary [held sector…] [taken sector…]` | It's beyond a boundary fix that wasn't reported | Each strip whose fix it skips, unless it's taken |
 | `ERR backwards [held sector…]` | It's before the last fix reported | The strips that were to be released next |
 | `ERR repeated` | It's the last fix reported | Nothing |
 | `ERR off-route` | The route doesn't have that fix, or that visit | Nothing |
+
+`taken` names each taken strip whose fix the report skips, which can only happen after a rewind. The
+flight goes on once that fix is reported. `STRIPS` and the log both give the fix.
 
 A **reroute** starts at its first fix: the first visit to that fix at or after the last one
 reported, or from the start if none was. The flight keeps its route up to and including that place,
@@ -152,7 +155,8 @@ answered. With more, the server can't tell whether it's still there. So it answe
 `ERR too-far-ahead`, at once or when the console's turn comes, and takes nothing for that `NEXT`.
 `NEXT sector 0` has no such limit.
 
-Rejected routes, held strips and lines with no newline are logged to standard error.
+These are logged to standard error: rejected routes, held strips, taken strips whose fix a report
+skips, and lines with no newline.
 
 These **errors** change nothing: `ERR bad-arguments`, `exists`, `unknown-fix name`, `repeated-fix
 name`, `bad-boundary`, `flights-filed`, `unknown-flight`, `unknown-sector` and `over-quota`. After
@@ -205,6 +209,8 @@ or out. Each rule below about a crossing or a notice relies on it.
   the table gives. No rejected report moves the flight or releases anything.
 - The answer names each strip that the report released or held, once. No other strip changes, in
   that flight or any other.
+- One that's rejected for skipping also names exactly the taken strips that it skips, each with its
+  fix. So it always names at least one sector.
 
 **Reroutes**
 - One is accepted exactly when its flight is filed, its first fix is ahead, its route is valid with

@@ -87,7 +87,7 @@ fn model_boundary(route: [Int], band: Int) -> Int? {
   none
 }
 
-// Returns "accepted", or the name of the fault.
+// Returns "accepted", or the name of the fault and then each taken strip that's the cause of it.
 fn ModelFlight.report(edit self, fix: Int, visit: Int?) -> Text {
   var visits = List.filled_by(@route.size, i => i).filter(i => @route[i] == fix)
   if visit is some(number) { visits = [visits.get(number - 1) else return "off_route"] }
@@ -105,10 +105,10 @@ fn ModelFlight.report(edit self, fix: Int, visit: Int?) -> Text {
   called_for = model_strips(@route).map(strip => (strip.band, strip.boundary, strip.fix))
   skipped = ahead
     .filter(strip => called_for.has((strip.band, strip.boundary, strip.fix)))
-    .map(strip => strip.boundary)
-    .filter(boundary => boundary < index)
-  @set_state(skipped, "held")
-  if not skipped.is_empty() { return "skips_boundary" }
+    .filter(strip => strip.boundary < index)
+  @set_state(skipped.map(strip => strip.boundary), "held")
+  taken = skipped.filter(strip => strip.is_taken).map(strip => " S{strip.band} F{strip.fix}")
+  if not skipped.is_empty() { return "skips_boundary{taken.join("")}" }
   @last_reported = index
   @set_state([index], "released")
   "accepted"
@@ -219,7 +219,8 @@ fn report_to_both(
   expected = model.flights[number].report(fix, visit)
   actual: Text = match exercise.report("P{number}", "F{fix}", visit) {
     :accepted(_) => "accepted"
-    :rejected(fault, _) => fault.name
+    :rejected(fault, _, taken) =>
+      "{fault.name}{taken.map((sector, missing) => " {sector} {missing}").join("")}"
   }
 
   expect actual == expected

@@ -387,8 +387,12 @@ pub table Fault  | code: Str {
   off_route      | "off-route"
 }
 
-// Each list has the sectors whose strips the report released or held.
-pub type Outcome = accepted(released: List<Name>) | rejected(fault: Fault, held: List<Name>)
+// Each list has the sectors whose strips the report released or held. A taken strip can't be held,
+// so `taken` has the sector and the boundary fix of each one that the report is rejected for
+// skipping.
+pub type Outcome =
+  | accepted(released: List<Name>)
+  | rejected(fault: Fault, held: List<Name>, taken: Map<Name, Name>)
 
 // Which of the times that the route has a fix, counting from 1.
 pub type Visit = Int where 1 <= it <= 500
@@ -427,6 +431,9 @@ pub fn Flight.report(edit self, fix: Name, visit: Visit? = none) -> Outcome {
     @passed == old @passed
   }
 
+  // A flight is never stuck with nothing to show why.
+  claim if result is :rejected(:skips_boundary, held, taken) { held.size + taken.size > 0 }
+
   // A report that names its visit never moves the flight to another one.
   claim if visit is some(number) and result is :accepted(_) {
     @route[..@passed].count_of(fix) == number
@@ -439,7 +446,7 @@ pub fn Flight.report(edit self, fix: Name, visit: Visit? = none) -> Outcome {
         if index >= old @passed {
           (old self).is_answer_ahead(index, result, @passed)
         } else if index == old @passed - 1 {
-          result == :rejected(:repeated, [])
+          result == :rejected(:repeated, [], Map())
         } else {
           (old self).is_answer_behind(result)
         }
@@ -447,7 +454,7 @@ pub fn Flight.report(edit self, fix: Name, visit: Visit? = none) -> Outcome {
     }
   }
 
-  claim if @route.count_of(fix) < (visit else 1) { result == :rejected(:off_route, []) }
+  claim if @route.count_of(fix) < (visit else 1) { result == :rejected(:off_route, [], Map()) }
 
   // With no visit, the next fix is always accepted. Failing that, a fix that the flight has passed
   // is taken for that earlier visit, and any other for its first.
@@ -458,7 +465,7 @@ pub fn Flight.report(edit self, fix: Name, visit: Visit? = none) -> Outcome {
 
   claim if visit is none and behind.has(fix) and not is_next {
     if behind.last() == fix {
-      result == :rejected(:repeated, [])
+      result == :rejected(:repeated, [], Map())
     } else {
       (old self).is_answer_behind(result)
     }
@@ -467,17 +474,20 @@ pub fn Flight.report(edit self, fix: Name, visit: Visit? = none) -> Outcome {
   place = if visit is some(number) { @locate_visit(fix, number) } else { @locate(fix) }
   match place {
     :ahead(index) => {
-      if @skips_boundary(index) { return :rejected(:skips_boundary, @hold_through(index - 1)) }
+      if @skips_boundary(index) {
+        taken = @taken_fixes_before(index)
+        return :rejected(:skips_boundary, @hold_through(index - 1), taken)
+      }
 
       :accepted(@advance_to(index))
     }
     :behind => {
-      boundary = @next_boundary() else return :rejected(:backwards, [])
-      :rejected(:backwards, @hold_through(boundary))
+      boundary = @next_boundary() else return :rejected(:backwards, [], Map())
+      :rejected(:backwards, @hold_through(boundary), Map())
     }
     // A client that lost its reply sends the same report again, so this holds nothing.
-    :here => :rejected(:repeated, [])
-    :nowhere => :rejected(:off_route, [])
+    :here => :rejected(:repeated, [], Map())
+    :nowhere => :rejected(:off_route, [], Map())
   }
 }
 
@@ -486,14 +496,27 @@ spec fn is_visit(route: [Name], index: Int, fix: Name, visit: Int) -> Bool {
 }
 
 // A fix that's further on is accepted unless it skips a boundary fix, and then exactly the strips
-// that it skips are held, apart from any that's taken.
+// that it skips are held, apart from any that's taken. Those are named with their fixes.
 spec fn Flight.is_answer_ahead(self, index: Int, outcome: Outcome, now_passed: Int) -> Bool {
   if every _, strip in @strips { not @is_skipped(strip, index) } {
     outcome is :accepted(_) and now_passed == index + 1
   } else {
-    outcome is :rejected(:skips_boundary, held) and every sector, strip in @strips {
-      held.has(sector) == (@is_skipped(strip, index) and not strip.is_sent)
-    }
+    outcome is :rejected(:skips_boundary, held, taken)
+      and @are_taken_fixes(taken, index)
+      and every sector, strip in @strips {
+        held.has(sector) == (@is_skipped(strip, index) and not strip.is_sent)
+      }
+  }
+}
+
+spec fn Flight.are_taken_fixes(self, taken: Map<Name, Name>, index: Int) -> Bool {
+  every sector: Name {
+    taken.get(sector)
+      == if @strips.get(sector) is some(strip) and strip.is_sent and @is_skipped(strip, index) {
+        @listed_fix(strip)
+      } else {
+        none
+      }
   }
 }
 
@@ -504,15 +527,17 @@ spec fn Flight.is_skipped(self, strip: Strip, index: Int) -> Bool {
 // A report that goes backwards is rejected, and holds exactly the strips that were next to be
 // released.
 spec fn Flight.is_answer_behind(self, outcome: Outcome) -> Bool {
-  outcome is :rejected(:backwards, held) and every sector, strip in @strips {
-    held.has(sector) == (strip.status is not :released and @is_due_first(strip))
-  }
+  outcome is :rejected(:backwards, held, taken)
+    and taken.is_empty()
+    and every sector, strip in @strips {
+      held.has(sector) == (strip.status is not :released and @is_due_first(strip))
+    }
 }
 
 pub spec fn named_sectors(outcome: Outcome) -> [Name] {
   match outcome {
     :accepted(released) => released
-    :rejected(_, held) => held
+    :rejected(_, held, _) => held
   }
 }
 
@@ -567,7 +592,23 @@ fn Flight.locate(self, fix: Name) -> Place {
 
 // After a rewind, even a taken strip's boundary fix may have to be reported again.
 fn Flight.skips_boundary(self, index: Size) -> Bool {
-  @strips.any((_, strip) => @passed <= strip.boundary_index < index and strip.former_fix is none)
+  @strips.any((_, strip) => @awaits_before(strip, index))
+}
+
+fn Flight.awaits_before(self, strip: Strip, index: Size) -> Bool {
+  @passed <= strip.boundary_index < index and strip.former_fix is none
+}
+
+// The boundary fixes that have to be reported before `index`, of the strips that are taken.
+fn Flight.taken_fixes_before(self, index: Size) -> Map<Name, Name> {
+  claim @are_taken_fixes(result, index)
+
+  var fixes = Map<Name, Name>()
+  for sector, strip in @strips {
+    if strip.is_sent and @awaits_before(strip, index) { fixes[sector] = @boundary_fix(strip) }
+  }
+
+  fixes
 }
 
 // Returns the index of the boundary fix that's next to release a strip.

@@ -1720,13 +1720,15 @@ fn sample_exercise() -> Exercise {
 }
 
 fn expect_same_report(edit exercise: Exercise, callsign: Name, fix: Name) {
-  (answer, label, sectors): (Text, Str, List<Name>) = match exercise.report(callsign, fix) {
-    :accepted(released) => ("OK", "released", released)
-    :rejected(fault, held) => ("ERR {fault.code}", "held", held)
+  expect report("{callsign} {fix}") == match exercise.report(callsign, fix) {
+    :accepted(released) => "OK{labeled("released", released)}"
+    :rejected(fault, held, taken) =>
+      "ERR {fault.code}{labeled("held", held)}{labeled("taken", taken.keys())}"
   }
+}
 
-  expect report("{callsign} {fix}")
-    == if sectors.is_empty() { answer } else { "{answer} {label} {sectors.join(" ")}" }
+fn labeled(label: Str, sectors: [Name]) -> Text {
+  if sectors.is_empty() { "" } else { " {label} {sectors.join(" ")}" }
 }
 
 fn expect_same_reroute(edit exercise: Exercise, callsign: Name, from: Name, to: Name) {

@@ -10,7 +10,8 @@ pub fn for_answer(answer: Answer) -> Text {
     :loaded => "OK"
     :filed(route) => "OK {route.join(" ")}"
     :reported(:accepted(released)) => "OK{list_sectors("released", released)}"
-    :reported(:rejected(fault, held)) => "ERR {fault.code}{list_sectors("held", held)}"
+    :reported(:rejected(fault, held, taken)) =>
+      "ERR {fault.code}{list_sectors("held", held)}{list_sectors("taken", taken.keys())}"
     :handed_off(handoff) => for_handoff(handoff)
     :rerouted(change) => "OK {change.route.join(" ")}{list_sectors("released", change.released)}"
     :rewound(pending) => "OK{list_sectors("pending", pending)}"

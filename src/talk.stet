@@ -94,13 +94,22 @@ fn execute_and_log(command: Command) -> Answer {
   }
 
   if command is :report(callsign, fix) | :report_visit(callsign, fix, _)
-      and answer is :reported(:rejected(fault, held)) {
+      and answer is :reported(:rejected(fault, held, taken)) {
     for sector in held {
       logging.warn("strip held", [
         ("flight", "{callsign}"),
         ("sector", "{sector}"),
         ("report", "{fix}"),
         ("fault", "{fault.code}"),
+      ])
+    }
+
+    for sector, missing in taken {
+      logging.warn("taken strip's fix skipped", [
+        ("flight", "{callsign}"),
+        ("sector", "{sector}"),
+        ("missing", "{missing}"),
+        ("report", "{fix}"),
       ])
     }
   }

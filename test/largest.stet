@@ -115,7 +115,13 @@ fn reroute_flights(edit instructor: Client) {
 // The first ten flights go back past every strip that was taken, and keep their notices. Each of
 // the others has one strip waiting and nine held, and is rewound while the queues are long.
 fn rewind_flights(edit instructor: Client) {
-  for row in 0..10 { instructor.ask("REWIND {name("P", row)}", "OK") }
+  for row in 0..10 {
+    instructor.ask("REWIND {name("P", row)}", "OK")
+    taken = List.filled_by(strips_per_flight, n => name("S", row * 10 + n)).join(" ")
+    request = "REPORT {name("P", row)} {name("F", row * route_size + 498)}"
+    instructor.ask(request, "ERR skips-boundary taken {taken}")
+  }
+
   for i in 11..flights {
     first = i % 10 * route_size
     instructor.ask("REPORT {name("P", i)} {name("F", first + 9)}", "OK released")
