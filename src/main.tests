@@ -76,6 +76,26 @@ test "a sector needs a boundary that encloses an area" {
   })
 }
 
+test "a sector's first corner may be given again at the end, but only once" {
+  with_server(() => play("""
+    > SECTOR EAST 100,0 200,0 200,100 100,100 100,0
+    OK
+    > SECTOR X 0,0 9,0 0,0
+    ERR bad-boundary
+    > SECTOR X 0,0 9,0 9,9 0,0 0,0
+    ERR bad-boundary
+    > FIX B 60,50
+    OK
+    > FIX C 140,50
+    OK
+    > FILE T B DCT C
+    OK B C
+    > STRIPS
+    OK 1
+    T EAST B pending
+    """))
+}
+
 test "a filed flight has a pending strip for each sector that it enters" {
   with_flights([], () => {
     expect send("author", "FILE EB1 A J1 H") == "OK A B C D E F G H"
