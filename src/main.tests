@@ -6,6 +6,8 @@ import server/scenarios {
 }
 import ./exercise { Exercise }
 import ./flight { Target }
+import ./geometry { Point }
+import ./grid { Spot }
 import ./names { Name }
 import ./refusal { Refusal }
 import ./requests
@@ -94,6 +96,46 @@ test "a sector's first corner may be given again at the end, but only once" {
     OK 1
     T EAST B pending
     """))
+}
+
+// Sends one sector as it is, and one with its first corner again at the end. Returns their reply.
+fn load_open_and_closed(name: Str, corners: [Point]) -> Text {
+  points = corners.map(corner => "{corner.x},{corner.y}")
+  reply = send("author", "SECTOR {name}-OPEN {points.join(" ")}")
+  expect send("author", "SECTOR {name}-CLOSED {points.join(" ")} {points[0]}") == reply
+  reply
+}
+
+test "a boundary that's written as a closed ring is the same as one that isn't" (
+  drawn: [Spot; 8],
+  stops: [Spot; 4],
+) {
+  with_server(() => {
+    // Most of these are refused, and most outlines aren't.
+    for size in 1..=4 {
+      corners = drawn[..size].map(spot => Point { x: spot.x, y: spot.y })
+      if size == 1 or corners[0] != corners[size - 1] {
+        _ = load_open_and_closed("S{size}", corners)
+      }
+    }
+
+    _ = load_open_and_closed("OUTLINE", grid.outline_from(drawn))
+    for i, stop in stops { expect send("author", "FIX F{i} {stop.x},{stop.y}") == "OK" }
+    expect file("P F0 DCT F1 DCT F2 DCT F3") == "OK F0 F1 F2 F3"
+    listed = strips()
+    expect listed
+        .filter(line => line.contains("-OPEN"))
+        .map(line => line.replace("-OPEN", "-CLOSED"))
+      == listed.filter(line => line.contains("-CLOSED"))
+  })
+}
+
+test "a closing corner doesn't count toward the limit on corners" {
+  with_server(() => {
+    curve = List.filled_by(201, i => Point { x: i, y: i * i })
+    expect load_open_and_closed("FULL", curve[..200]) == "OK"
+    expect load_open_and_closed("OVER", curve) == "ERR over-quota"
+  })
 }
 
 test "a filed flight has a pending strip for each sector that it enters" {
