@@ -56,7 +56,7 @@ in the middle of one, it may have been cut short, so it isn't carried out and ge
 |-|-|-|
 | `FIX name point` | Loads a fix | `OK` |
 | `AIRWAY name fix fix…` | Loads an airway, with its fixes in order | `OK` |
-| `SECTOR name point point point…` | Loads a sector's boundary, giving each corner once | `OK` |
+| `SECTOR name point point point…` | Loads a sector's boundary. The first corner may be given again at the end, and is then counted once | `OK` |
 | `FILE callsign route` | Files a flight | `OK` and every fix of the route |
 | `REROUTE callsign route` | Replaces the end of a flight's route | `OK` and every fix of the whole route, then `released sector…` if it released any strips |
 | `REPORT callsign fix [visit]` | Reports a position | `OK`, or `OK released sector…` |

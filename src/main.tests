@@ -1416,6 +1416,12 @@ test "an earlier build's rewind still gives no notice, and the next one does" {
   })
 }
 
+test "a closed ring that an earlier build refused isn't loaded by an upgrade" {
+  with_saved_rewind(each(false, true), () => {
+    expect send("console", "NEXT LOOP 0") == "ERR unknown-sector"
+  })
+}
+
 test "an earlier build's flight is taken to have been rerouted, unless its log shows otherwise" {
   has_snapshot = each(false, true)
   with_saved_rewind(has_snapshot, () => {

@@ -23,7 +23,7 @@ pub fn parse(line: [u8]) -> Request {
   match words[..] {
     ["FIX", name, position] => :command(:add_fix(parse_name(name), parse_point(position)))
     ["AIRWAY", name, ..] => :command(:add_airway(parse_name(name), words[2..].map(parse_name)))
-    ["SECTOR", name, ..] => :command(:add_sector(parse_name(name), words[2..].map(parse_point)))
+    ["SECTOR", name, ..] => :command(:add_sector(parse_name(name), parse_corners(words[2..])))
     // The route's tokens are checked as it's expanded, so that a bad one is given its position.
     ["FILE", callsign, ..] =>
       :command(:file_by_crossing(parse_name(callsign), words[2..].map(word => Text(word))))
@@ -62,6 +62,14 @@ fn parse_visit(word: Str) -> Visit {
 }
 
 fn parse_name(word: Str) -> Name { Name.of(word) else fail Refusal.bad_arguments }
+
+// Many map formats give the first corner again at the end. That's dropped here and not by the
+// engine, where it would load a sector that an earlier build had logged and refused.
+fn parse_corners(words: [Str]) -> List<Point> {
+  var corners = words.map(parse_point)
+  if corners.size > 1 and corners.last() == corners.first() { _ = corners.pop() }
+  corners
+}
 
 fn parse_point(word: Str) -> Point {
   (x, rest) = word.cut(',')
