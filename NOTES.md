@@ -62,5 +62,5 @@ None.
   sent it. That includes a first line such as `# see HTTP/1.1`.
 - A connection is closed after an hour of silence, unless it's a console that's waiting. It's
   closed with no reply if a line takes over 30 seconds to arrive.
-- A client that closes its sending side behind a `NEXT` that waits has hung up, so nothing after that
-  `NEXT` is answered, not even with `ERR no-newline`.
+- A client that closes its sending side behind a `NEXT` that waits has hung up, so nothing after
+  that `NEXT` is answered, not even with `ERR no-newline`.

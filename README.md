@@ -151,9 +151,9 @@ closes its sending side, it loses its place, gets no reply and takes no strip. O
 is served regardless, so use that in a piped script.
 
 A console may send up to **32 KiB ahead**, counting every byte behind a `NEXT` that isn't yet
-answered. With more, the server can't tell whether it's still there. So it answers
-`ERR too-far-ahead`, at once or when the console's turn comes, and takes nothing for that `NEXT`.
-`NEXT sector 0` has no such limit.
+answered. With more, the server can't tell whether it's still there, so it answers
+`ERR too-far-ahead` and takes nothing for that `NEXT`. If the excess arrives while the console
+waits, that answer comes at its turn for a strip or a notice. `NEXT sector 0` has no such limit.
 
 These are logged to standard error: rejected routes, held strips, taken strips whose fix a report
 skips, and lines with no newline.
@@ -161,8 +161,7 @@ skips, and lines with no newline.
 These **errors** change nothing: `ERR bad-arguments`, `exists`, `unknown-fix name`, `repeated-fix
 name`, `bad-boundary`, `flights-filed`, `unknown-flight`, `unknown-sector` and `over-quota`. After
 `ERR unknown-command`, `line-too-long`, `no-newline`, `too-far-ahead`, `busy` or `down`, the server
-closes the connection. With `ERR down` or no reply, the request may or may not have taken
-effect.
+closes the connection. With `ERR down` or no reply, the request may or may not have taken effect.
 
 The **quotas** are 10,000 fixes, 2,000 airways, 100 sectors of up to 200 corners, 5,000 flights and
 50,000 strips. An airway or a route may have 500 fixes, and a line 32 KiB. A server that's full
