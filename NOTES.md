@@ -4,31 +4,28 @@
 None.
 
 ## Rules that must always hold
-1. No sector gets a flight's strip before the flight has reached the fix before the crossing, on its
-   route as it then stands. It has reached a fix once it has reported that one or a later one, until
-   a rewind takes it back before that fix.
-2. No sector gets the same flight's strip twice, even after a reroute, a rewind or a crash.
-3. Each sector that a flight gets inside by a crossing has one strip, at the fix before the first
-   crossing, and no other sector has one. It's released as soon as that fix is reported in order, or
-   at once if a reroute puts it at a fix that the flight has reached. But a strip that a console has
-   taken stays as it was, and a flight that an earlier build filed keeps the strips that it was
-   given until a reroute changes its route.
+1. A flight has one strip for each sector that it crosses into, at the fix before the first
+   crossing, and no other. But a strip that a console has taken stays as it was, and a flight that
+   an earlier build filed keeps the strips that it was given until a reroute changes its route.
+2. A strip is released as soon as the flight has reached that fix, on its route as it then stands,
+   and no sector gets it before then. A flight has reached a fix once a report of that one or a
+   later one is accepted, until a rewind takes it back before that fix.
+3. No sector gets the same flight's strip twice, even after a reroute, a rewind or a crash.
 4. A report that goes backwards or skips a boundary fix is rejected and holds the strip, unless a
    console has taken it. It never moves the flight or releases anything.
-5. An airway leg has exactly the airway's fixes from its entry to its exit, in order. A route that
+5. A report that names its visit is never taken for another visit.
+6. An airway leg has exactly the airway's fixes from its entry to its exit, in order. A route that
    names a fix that isn't on its airway is rejected with the position of that token.
-6. Whatever the server has confirmed is still there after a crash or a restart.
-7. A report that names its visit is never taken for another visit.
-8. Only a reroute changes a route or moves a strip. Only a reroute or a rewind takes one back.
-9. A reroute never changes what a flight has flown or how far it has reported.
-10. No sector gets a notice about a flight whose strip it hasn't taken.
-11. A rewind never moves a flight forward, and never changes a route or another flight.
-12. Only a rewind moves a flight back.
-13. A console that closed its connection before a strip was released doesn't use it up, however far
+7. Only a reroute changes a route or moves a strip, and it never changes what the flight has flown
+   or how far it has reported. Only a rewind moves a flight back, and it never moves one forward or
+   changes another flight. Nothing but these two takes a strip back.
+8. No sector gets a notice about a flight whose strip it hasn't taken.
+9. After a rewind moves a flight, each sector that it's still to fly in, and that has taken its
+   strip, has the current route or has it waiting.
+10. A console that closed its connection before a strip was released doesn't use it up, however far
     ahead it asked with a `NEXT` that waits.
-14. After a rewind moves a flight, each sector that it's still to fly in, and that has taken its
-    strip, has the current route or has it waiting.
-15. A line with no newline is never carried out.
+11. A line with no newline is never carried out.
+12. Whatever the server has confirmed is still there after a crash or a restart.
 
 ## Other rules
 - A flight flies straight from fix to fix, so it may enter a sector where it has no fix.
@@ -44,14 +41,12 @@ None.
 - A held strip stays held until its boundary fix is reported in order, which releases it, until
   a reroute moves that fix or replaces the part of the route that has it, or until a rewind moves
   the flight.
-- A rejected report never takes back a strip that's already released.
 - A released strip waits until a console takes it or a reroute or a rewind takes it back. A sector's
   strips and notices go out in the order that they joined its queue. If a sector has several
   consoles, only the one that has waited longest gets each, even if another took the strip that a
   notice is about.
 - A notice is never taken back. It still goes out if the flight has since left the sector, and a
   later reroute that gives that sector no notice leaves it waiting.
-- A rewind doesn't undo a reroute.
 - A sector counts as having missed a reroute even if a later one put the route back as it was.
 - A lost strip is better than a repeated one, and consoles don't confirm strips. A strip is saved as
   sent before it's written to the console, so it's lost, and still listed as sent, if the
