@@ -12,41 +12,11 @@ import ./names { Name }
 import ./refusal { Refusal }
 import ./requests
 import ./sample
+import ./scenes/server {
+  Restart, file, play, receive, report, restart, send, strips, with_exercise, with_server,
+}
 
 with scenarios
-
-fn with_server(scenario: fn()) {
-  scenarios.run(main, settings: ["--listen", "127.0.0.1:8090", "--data", "data"], scenario)
-}
-
-// Sends a request on the named connection, which stays open. Returns the reply, which is empty if
-// none came within five seconds.
-fn send(connection: Str, request: Str) -> Text {
-  write_bytes(connection, "{request}\n", 5s).bytes().utf8_lossy().trim_end()
-}
-
-// Starts the server with the sample airspace, and files these flights.
-fn with_flights(flights: [Str], scenario: fn()) {
-  with_server(() => {
-    expect send("author", sample.airspace.join("\n")).lines().all(line => line == "OK")
-    for flight in flights { expect send("author", "FILE {flight}").starts_with("OK ") }
-    scenario()
-  })
-}
-
-// Returns the lines of an instructor's listing.
-fn strips(status: Str = "") -> List<Text> {
-  reply = send("instructor", "STRIPS {status}")
-  lines = reply.lines()
-  expect lines.first() == "OK {lines.size - 1}"
-  lines[1..].map(line => Text(line))
-}
-
-fn receive(connection: Str) -> Text {
-  write_bytes(connection, "", 1s).bytes().utf8_lossy().trim_end()
-}
-
-fn report(words: Str) -> Text { send("simulator", "REPORT {words}") }
 
 test "a fix is kept through a power failure, and can't be moved" {
   with_server(() => {
@@ -139,7 +109,7 @@ test "a closing corner doesn't count toward the limit on corners" {
 }
 
 test "a filed flight has a pending strip for each sector that it enters" {
-  with_flights([], () => {
+  with_exercise(sample.airspace, () => {
     expect send("author", "FILE EB1 A J1 H") == "OK A B C D E F G H"
     expect send("author", "FILE WB1 G J1 E") == "OK G F E"
     expect send("author", "FILE LOCAL A J1 C") == "OK A B C"
@@ -152,14 +122,14 @@ test "a filed flight has a pending strip for each sector that it enters" {
 }
 
 test "a sector gets one strip, whether the flight passes no fix in it or enters it twice" {
-  with_flights(["OVER A DCT H", "BACK B J1 D J1 C DCT E"], () => {
+  with_exercise(sample.airspace, ["OVER A DCT H", "BACK B J1 D J1 C DCT E"], () => {
     expect strips()
       == ["OVER MID A pending", "OVER EAST A pending", "BACK MID C pending", "BACK WEST D pending"]
   })
 }
 
 test "a rejected route is logged, and files nothing" {
-  with_flights([], () => {
+  with_exercise(sample.airspace, () => {
     expect send("author", "FIX Z 0,500") == "OK"
     since = checkpoint()
     expect send("author", "FILE EB1 A J1 D J1 Z") == "ERR route not-on-airway 5"
@@ -170,13 +140,13 @@ test "a rejected route is logged, and files nothing" {
 }
 
 test "a sector can't be added once a flight is filed" {
-  with_flights(["EB1 A J1 H"], () => {
+  with_exercise(sample.airspace, ["EB1 A J1 H"], () => {
     expect send("author", "SECTOR LATE 20,0 40,0 30,100") == "ERR flights-filed"
   })
 }
 
 test "a strip is released by its boundary fix, and other fixes may go unreported" {
-  with_flights(["EB1 A J1 H"], () => {
+  with_exercise(sample.airspace, ["EB1 A J1 H"], () => {
     expect report("EB1 B") == "OK"
     expect strips("released").is_empty()
     expect report("EB1 C") == "OK released MID"
@@ -187,7 +157,7 @@ test "a strip is released by its boundary fix, and other fixes may go unreported
 }
 
 test "skipping a boundary fix holds its strip until that fix is reported" {
-  with_flights(["EB1 A J1 H"], () => {
+  with_exercise(sample.airspace, ["EB1 A J1 H"], () => {
     since = checkpoint()
     expect report("EB1 D") == "ERR skips-boundary held MID"
     expect since.was_logged(
@@ -206,7 +176,7 @@ test "skipping a boundary fix holds its strip until that fix is reported" {
 }
 
 test "going backwards holds the next strip, and doesn't take back a released one" {
-  with_flights(["EB1 A J1 H"], () => {
+  with_exercise(sample.airspace, ["EB1 A J1 H"], () => {
     expect report("EB1 B") == "OK"
     expect report("EB1 A") == "ERR backwards held MID"
     expect report("EB1 C") == "OK released MID"
@@ -218,7 +188,7 @@ test "going backwards holds the next strip, and doesn't take back a released one
 }
 
 test "a repeated report, or one that's off the route, holds nothing" {
-  with_flights(["EB1 B J1 D"], () => {
+  with_exercise(sample.airspace, ["EB1 B J1 D"], () => {
     expect report("EB1 B") == "OK"
     expect report("EB1 B") == "ERR repeated"
     expect report(each("EB1 H", "EB1 NOWHERE")) == "ERR off-route"
@@ -228,7 +198,7 @@ test "a repeated report, or one that's off the route, holds nothing" {
 }
 
 test "a stale report isn't taken for a later visit to the same fix" {
-  with_flights(["LOOP A J1 C DCT A DCT E"], () => {
+  with_exercise(sample.airspace, ["LOOP A J1 C DCT A DCT E"], () => {
     expect report("LOOP A") == "OK"
     expect report("LOOP B") == "OK"
     expect report("LOOP A") == "ERR backwards held MID"
@@ -238,7 +208,7 @@ test "a stale report isn't taken for a later visit to the same fix" {
 }
 
 test "a sector gets its released strips once each, in the order of their release" {
-  with_flights(["EB1 B J1 E", "WB1 G J1 F"], () => {
+  with_exercise(sample.airspace, ["EB1 B J1 E", "WB1 G J1 F"], () => {
     expect report("EB1 D") == "ERR skips-boundary held MID"
     expect send("mid", "NEXT MID 0") == "NONE"
     expect report("WB1 G") == "OK released MID"
@@ -256,7 +226,7 @@ test "a sector gets its released strips once each, in the order of their release
 }
 
 test "a console waits for as long as it takes, and gets its strip at the release" {
-  with_flights(["EB1 B J1 E"], () => {
+  with_exercise(sample.airspace, ["EB1 B J1 E"], () => {
     expect send("mid", "STRIPS held\nNEXT MID") == "OK 0"
     expect send("east", "NEXT EAST") == ""
     wait(2h)
@@ -271,14 +241,14 @@ test "a console waits for as long as it takes, and gets its strip at the release
 }
 
 test "a console that doesn't wait still gets a strip whose release was just confirmed" {
-  with_flights(["EB1 C J1 D"], () => {
+  with_exercise(sample.airspace, ["EB1 C J1 D"], () => {
     reply = simulate(only: [], () => send("mid", "REPORT EB1 C\nNEXT MID 0"))
     expect reply == "OK released MID\nSTRIP EB1 MID AFTER C ROUTE C D"
   })
 }
 
 test "a wait with a time limit ends with no strip" {
-  with_flights([], () => {
+  with_exercise(sample.airspace, () => {
     expect send("mid", "NEXT MID 8") == ""
     wait(2500ms)
     expect receive("mid") == "NONE"
@@ -287,7 +257,7 @@ test "a wait with a time limit ends with no strip" {
 }
 
 test "a sector's consoles are served in line, and one that has left takes nothing" {
-  with_flights(["EB1 C J1 D", "EB2 C J1 D", "EB3 C J1 D"], () => {
+  with_exercise(sample.airspace, ["EB1 C J1 D", "EB2 C J1 D", "EB3 C J1 D"], () => {
     for console in ["gone", "first", "second"] { expect send(console, "NEXT MID") == "" }
     close("gone")
     simulate(only: [], () => {
@@ -301,7 +271,7 @@ test "a sector's consoles are served in line, and one that has left takes nothin
 }
 
 test "when consoles and reports race, each strip goes to exactly one console" {
-  with_flights(["EB1 C J1 D", "EB2 C J1 D"], () => {
+  with_exercise(sample.airspace, ["EB1 C J1 D", "EB2 C J1 D"], () => {
     requests = [
       "NEXT MID 3", "REPORT EB1 C", "NEXT MID 3", "REPORT EB1 C", "REPORT EB2 C", "NEXT MID 3",
     ]
@@ -414,7 +384,7 @@ test "a shutdown doesn't wait for an idle client" {
 }
 
 test "a shutdown ends a console's wait" {
-  with_flights([], () => {
+  with_exercise(sample.airspace, () => {
     expect send("mid", "NEXT MID") == ""
     since = checkpoint()
     send_sigterm()
@@ -424,17 +394,8 @@ test "a shutdown ends a console's wait" {
 
 // ## Flights on a boundary line
 
-fn with_fixes_on_a_line(scenario: fn()) {
-  with_server(() => {
-    for line in sample.with_fixes_on_a_line { expect send("author", line) == "OK" }
-    scenario()
-  })
-}
-
-fn file(words: Str) -> Text { send("author", "FILE {words}") }
-
 test "a flight that departs on the line gives a strip to the sector that it flies into" {
-  with_fixes_on_a_line(() => {
+  with_exercise(sample.fixes_on_a_line, () => {
     expect file("T1 L J1 D") == "OK L C D"
     expect send("east", "NEXT EAST 0") == "NONE"
     expect report("T1 L") == "OK released EAST"
@@ -443,7 +404,7 @@ test "a flight that departs on the line gives a strip to the sector that it flie
 }
 
 test "a flight that touches the line and turns back has neither left nor entered" {
-  with_fixes_on_a_line(() => {
+  with_exercise(sample.fixes_on_a_line, () => {
     expect file("T2 B DCT L DCT W DCT C") == "OK B L W C"
     expect strips("pending") == ["T2 EAST W pending"]
     expect report("T2 B") == "OK"
@@ -452,7 +413,7 @@ test "a flight that touches the line and turns back has neither left nor entered
 }
 
 test "a flight crosses where it leaves the line for the inside" {
-  with_fixes_on_a_line(() => {
+  with_exercise(sample.fixes_on_a_line, () => {
     expect file("T3 A J1 D") == "OK A B L C D"
     expect file("T4 A J1 L") == "OK A B L"
     expect file("T5 B DCT L DCT M DCT C") == "OK B L M C"
@@ -462,7 +423,7 @@ test "a flight crosses where it leaves the line for the inside" {
 }
 
 test "a crossing where two fixes share a point has its strip before both" {
-  with_fixes_on_a_line(() => {
+  with_exercise(sample.fixes_on_a_line, () => {
     expect send("author", "FIX L2 100,50") == "OK"
     expect file("THROUGH B DCT L DCT L2 DCT C") == "OK B L L2 C"
     expect file("DEPARTS L DCT L2 DCT C") == "OK L L2 C"
@@ -473,7 +434,7 @@ test "a crossing where two fixes share a point has its strip before both" {
 // ## Return visits
 
 test "a report that names its visit is judged at that place on the way home" {
-  with_fixes_on_a_line(() => {
+  with_exercise(sample.fixes_on_a_line, () => {
     expect file("T3 A J1 D") == "OK A B L C D"
     expect file("T7 A J1 D J1 A") == "OK A B L C D C L B A"
     expect report("T7 B") == "OK released EAST"
@@ -495,7 +456,7 @@ test "a report that names its visit is judged at that place on the way home" {
 }
 
 test "an old report that names its visit releases nothing when it's sent again" {
-  with_fixes_on_a_line(() => {
+  with_exercise(sample.fixes_on_a_line, () => {
     expect file("T8 B DCT A DCT B DCT C") == "OK B A B C"
     expect report("T8 B 1") == "OK"
     expect report("T8 A") == "OK"
@@ -505,7 +466,7 @@ test "an old report that names its visit releases nothing when it's sent again" 
 }
 
 test "an instructor is shown a flight's route, and the visit that it last reported" {
-  with_fixes_on_a_line(() => {
+  with_exercise(sample.fixes_on_a_line, () => {
     expect send("instructor", "FLIGHT T8") == "ERR unknown-flight"
     expect file("T8 B DCT A DCT B DCT C") == "OK B A B C"
     expect send("instructor", "FLIGHT T8") == "OK ROUTE B A B C"
@@ -535,7 +496,7 @@ test "a report that names its visit is judged as if no other visit had that fix"
   route.dedup()
   if route.size < 2 { route.push(:east) }
 
-  with_fixes_on_a_line(() => {
+  with_exercise(sample.fixes_on_a_line, () => {
     var twin_route = List<Text>()
     for i, stop in route {
       twin_route.push("{stop.fix}-{route[..i + 1].count(passed => passed == stop)}")
@@ -551,21 +512,6 @@ test "a report that names its visit is judged as if no other visit had that fix"
 }
 
 // ## Reroutes
-
-fn with_room_to_turn(scenario: fn()) {
-  with_server(() => {
-    for line in sample.with_room_to_turn { expect send("author", line) == "OK" }
-    scenario()
-  })
-}
-
-// Sends each line that begins with "> ", and expects the lines below it as its reply.
-fn play(transcript: Str) {
-  for step in transcript.trim_prefix("> ").split_text("\n> ") {
-    (request, reply) = step.cut('\n')
-    expect "{request}\n{send("instructor", request)}" == "{request}\n{reply else ""}"
-  }
-}
 
 fn reroute_from_a_fix_ahead() {
   play("""
@@ -723,7 +669,7 @@ fn reroute_before_a_restart(how: Restart) {
 }
 
 test "an exercise's reroutes redo its strips, and tell the sectors that have taken theirs" {
-  with_room_to_turn(() => {
+  with_exercise(sample.room_to_turn, () => {
     reroute_from_a_fix_ahead()
     reroute_with_strips_waiting()
     reroute_away_and_back()
@@ -736,7 +682,7 @@ test "an exercise's reroutes redo its strips, and tell the sectors that have tak
 }
 
 test "a notice outlasts a reroute that gives none, and carries the route as it is when taken" {
-  with_room_to_turn(() => play("""
+  with_exercise(sample.room_to_turn, () => play("""
     > FILE T1 B DCT C
     OK B C
     > REPORT T1 B
@@ -761,7 +707,7 @@ test "a notice outlasts a reroute that gives none, and carries the route as it i
 }
 
 test "a hold ends if its boundary fix is replaced, even by the same fix" {
-  with_room_to_turn(() => play("""
+  with_exercise(sample.room_to_turn, () => play("""
     > FILE T1 A J1 E
     OK A B C D E
     > REPORT T1 C
@@ -782,7 +728,7 @@ test "a hold ends if its boundary fix is replaced, even by the same fix" {
 }
 
 test "when a reroute races with consoles, a strip is either taken back or followed by a notice" {
-  with_flights(["EB1 C J1 D"], () => {
+  with_exercise(sample.airspace, ["EB1 C J1 D"], () => {
     expect report("EB1 C") == "OK released MID"
     requests = ["NEXT MID 3", "REROUTE EB1 C J1 A", "NEXT MID 3"]
     replies = simulate(only: [], () => tasks.map_index(3, i => send("client-{i}", requests[i])))
@@ -796,7 +742,7 @@ test "when a reroute races with consoles, a strip is either taken back or follow
 }
 
 test "a console whose strip is taken back before its turn goes on waiting, and is still first" {
-  with_flights(["EB1 C J1 D"], () => {
+  with_exercise(sample.airspace, ["EB1 C J1 D"], () => {
     for console in ["first", "second"] { expect send(console, "NEXT MID") == "" }
     set_disk_fault(:slow(1s))
     expect write_bytes("simulator", "REPORT EB1 C\n", 100ms).bytes() == ""
@@ -812,7 +758,7 @@ test "a console whose strip is taken back before its turn goes on waiting, and i
 }
 
 test "a rejected reroute is logged, and changes nothing" {
-  with_room_to_turn(() => {
+  with_exercise(sample.room_to_turn, () => {
     expect file("T1 A J1 E") == "OK A B C D E"
     expect report("T1 B") == "OK released EAST"
     since = checkpoint()
@@ -827,13 +773,6 @@ test "a rejected reroute is logged, and changes nothing" {
 }
 
 // ## Rewinds
-
-fn with_three_sectors(scenario: fn()) {
-  with_server(() => {
-    for line in sample.with_three_sectors { expect send("author", line) == "OK" }
-    scenario()
-  })
-}
 
 fn rewind_a_report_that_came_too_soon() {
   play("""
@@ -962,7 +901,7 @@ fn rewind_before_a_restart(how: Restart) {
 }
 
 test "an exercise's rewinds undo its reports, its holds and the strips that are waiting" {
-  with_three_sectors(() => {
+  with_exercise(sample.three_sectors, () => {
     rewind_a_report_that_came_too_soon()
     rewind_to_an_unreported_fix()
     rewind_with_strips_waiting()
@@ -973,7 +912,7 @@ test "an exercise's rewinds undo its reports, its holds and the strips that are 
 }
 
 test "after a rewind, a taken strip's fix can't be skipped, and doesn't release it again" {
-  with_three_sectors(() => play("""
+  with_exercise(sample.three_sectors, () => play("""
     > FILE T1 A J1 E
     OK A B C D E
     > REPORT T1 B
@@ -1000,7 +939,7 @@ test "after a rewind, a taken strip's fix can't be skipped, and doesn't release 
 }
 
 test "a taken strip stays listed as it was when a rewind lets a reroute remove its fix" {
-  with_three_sectors(() => {
+  with_exercise(sample.three_sectors, () => {
     play("""
       > FILE T1 A J1 E
       OK A B C D E
@@ -1036,7 +975,7 @@ test "a taken strip stays listed as it was when a rewind lets a reroute remove i
 }
 
 test "after a rewind, a taken strip's fix may be skipped while the route doesn't cross there" {
-  with_three_sectors(() => play("""
+  with_exercise(sample.three_sectors, () => play("""
     > FILE T1 A J1 C
     OK A B C
     > REPORT T1 B
@@ -1073,7 +1012,7 @@ test "whichever strips were taken, a report that skips fixes names and logs the 
   is_taken: [Bool; 3],
   rewound_to: TripPlace?,
 ) {
-  with_flights(["P {round_trip.join(" DCT ")}"], () => {
+  with_exercise(sample.airspace, ["P {round_trip.join(" DCT ")}"], () => {
     for fix in round_trip { expect report("P {fix}").starts_with("OK") }
     for i, (sector, _) in round_trip_strips {
       if is_taken[i] {
@@ -1112,7 +1051,7 @@ test "whichever strips were taken, a report that skips fixes names and logs the 
 }
 
 test "a rewind replaces a DROPPED if the flight is to fly through that sector again" {
-  with_three_sectors(() => play("""
+  with_exercise(sample.three_sectors, () => play("""
     > FILE T2 A J1 E DCT D
     OK A B C D E D
     > REPORT T2 B
@@ -1135,7 +1074,7 @@ test "a rewind replaces a DROPPED if the flight is to fly through that sector ag
 }
 
 test "a sector that missed a reroute is told once, when a rewind puts the flight back in it" {
-  with_three_sectors(() => {
+  with_exercise(sample.three_sectors, () => {
     play("""
       > FILE T3 A J1 E
       OK A B C D E
@@ -1168,7 +1107,7 @@ test "a sector that missed a reroute is told once, when a rewind puts the flight
 }
 
 test "a rewind leaves a DROPPED that's still true" {
-  with_three_sectors(() => play("""
+  with_exercise(sample.three_sectors, () => play("""
     > FILE T4 A J1 E
     OK A B C D E
     > REPORT T4 B
@@ -1185,7 +1124,7 @@ test "a rewind leaves a DROPPED that's still true" {
 }
 
 test "a rewind's notice wakes a waiting console, or takes the place of one that's waiting" {
-  with_three_sectors(() => {
+  with_exercise(sample.three_sectors, () => {
     for callsign in ["T1", "T2"] {
       expect file("{callsign} A J1 E DCT D") == "OK A B C D E D"
       expect report("{callsign} B") == "OK released EAST"
@@ -1206,7 +1145,7 @@ test "a rewind's notice wakes a waiting console, or takes the place of one that'
 }
 
 test "when a rewind and a replay race with consoles, the strip goes out exactly once" {
-  with_flights(["EB1 C J1 D"], () => {
+  with_exercise(sample.airspace, ["EB1 C J1 D"], () => {
     expect report("EB1 C") == "OK released MID"
     requests = ["NEXT MID 3", "REWIND EB1\nREPORT EB1 C", "NEXT MID 3"]
     replies = simulate(only: [], () => tasks.map_index(3, i => send("client-{i}", requests[i])))
@@ -1217,7 +1156,7 @@ test "when a rewind and a replay race with consoles, the strip goes out exactly 
 }
 
 test "a console whose strip is rewound before its turn waits for it to be released again" {
-  with_flights(["EB1 C J1 D"], () => {
+  with_exercise(sample.airspace, ["EB1 C J1 D"], () => {
     for console in ["first", "second"] { expect send(console, "NEXT MID") == "" }
     set_disk_fault(:slow(1s))
     expect write_bytes("simulator", "REPORT EB1 C\n", 100ms).bytes() == ""
@@ -1235,7 +1174,7 @@ test "a console whose strip is rewound before its turn waits for it to be releas
 // ## An earlier build's exercise
 // The last build for which the line was part of a sector wrote these folders. One has just its log,
 // without the zeros that pad it, and the other has a snapshot. It had loaded
-// sample.with_fixes_on_a_line, and then been sent these lines:
+// sample.fixes_on_a_line, and then been sent these lines:
 //
 //     FILE T1 L J1 D                 REPORT T2 B
 //     FILE T2 B DCT L DCT W DCT C    REPORT T3 B
@@ -1344,7 +1283,7 @@ test "an earlier build's flight can be rewound, and keeps the strips that it was
   })
 }
 
-// The last build without rewinds wrote this snapshot, after sample.with_three_sectors and:
+// The last build without rewinds wrote this snapshot, after sample.three_sectors and:
 //
 //     FILE T1 A J1 E    REPORT T1 B    REROUTE T1 B DCT W    REPORT T2 E
 //     FILE T2 A J1 E    NEXT EAST 0    REPORT T2 B
@@ -1372,7 +1311,7 @@ test "a saved exercise's flights can be rewound, and its notice still goes out" 
 }
 
 // The last build whose rewinds gave no notice wrote these, as a log and as a snapshot, after
-// sample.with_three_sectors and the lines below. It refused the first of them.
+// sample.three_sectors and the lines below. It refused the first of them.
 //
 //     SECTOR LOOP 100,0 200,0 200,100 100,0
 //     FILE T1 A J1 E    FILE T2 A J1 E DCT D    REPORT T2 D    REROUTE T2 E DCT G
@@ -1437,7 +1376,7 @@ test "an earlier build's flight is taken to have been rerouted, unless its log s
 // Each of these runs many times, with a crash, a power loss or a bad disk at each step in turn.
 
 test "whatever fails, a strip isn't sent twice or early, and one that's lost is listed as sent" {
-  with_flights(["EB1 C J1 G"], () => {
+  with_exercise(sample.airspace, ["EB1 C J1 G"], () => {
     (reported, first_try) =
       simulate(() => tasks.all(() => report("EB1 C"), () => send("mid", "NEXT MID 2")))
     _ = send("probe", "FIX Z 0,0")  // A write after a failed sync mustn't build on unsaved bytes.
@@ -1456,7 +1395,7 @@ test "whatever fails, a strip isn't sent twice or early, and one that's lost is 
 }
 
 test "whatever fails, a reroute is kept whole or not at all, and its notice isn't sent twice" {
-  with_flights(["EB1 C J1 G"], () => {
+  with_exercise(sample.airspace, ["EB1 C J1 G"], () => {
     expect report("EB1 C") == "OK released MID"
     expect send("mid", "NEXT MID").starts_with("STRIP EB1 ")
     (rerouted, first_try) = simulate(
@@ -1480,7 +1419,7 @@ test "whatever fails, a reroute is kept whole or not at all, and its notice isn'
 }
 
 test "whatever fails, a rewind is kept whole or not at all, and a replay repeats no strip" {
-  with_flights(["EB1 C J1 G"], () => {
+  with_exercise(sample.airspace, ["EB1 C J1 G"], () => {
     expect report("EB1 C") == "OK released MID"
     expect report("EB1 G") == "ERR skips-boundary held EAST"
     (rewound, first_try) =
@@ -1506,7 +1445,7 @@ test "whatever fails, a rewind is kept whole or not at all, and a replay repeats
 }
 
 test "whatever fails, a console isn't left waiting for a strip that's released" {
-  with_flights(["EB1 C J1 D"], () => {
+  with_exercise(sample.airspace, ["EB1 C J1 D"], () => {
     expect send("mid", "NEXT MID") == ""
     _ = simulate(() => report("EB1 C"))
     reply = write_bytes("mid", "", 60s)
@@ -1517,7 +1456,7 @@ test "whatever fails, a console isn't left waiting for a strip that's released" 
 }
 
 test "whatever fails, a confirmed flight and a confirmed hold are kept" {
-  with_flights([], () => {
+  with_exercise(sample.airspace, () => {
     (filed, reported) = simulate(() => (send("author", "FILE EB1 C J1 D"), report("EB1 D")))
     power_loss()
     start([])
@@ -1530,7 +1469,7 @@ test "whatever fails, a confirmed flight and a confirmed hold are kept" {
 }
 
 test "a console that can't be served while the disk is full doesn't use up the strip" {
-  with_flights(["EB1 C J1 D"], () => {
+  with_exercise(sample.airspace, ["EB1 C J1 D"], () => {
     expect report("EB1 C") == "OK released MID"
     set_disk_fault(:full)
     expect send("mid", "NEXT MID") == "ERR down"
@@ -1541,7 +1480,7 @@ test "a console that can't be served while the disk is full doesn't use up the s
 }
 
 test "a console that waits through a disk failure gets its strip afterwards" {
-  with_flights(["EB1 C J1 D"], () => {
+  with_exercise(sample.airspace, ["EB1 C J1 D"], () => {
     expect send("mid", "NEXT MID") == ""
     set_disk_fault(:full)
     expect report("EB1 C") == "ERR down"
@@ -1554,7 +1493,7 @@ test "a console that waits through a disk failure gets its strip afterwards" {
 }
 
 test "a report that's only saved once the disk recovers still wakes the console" {
-  with_flights(["EB1 C J1 D"], () => {
+  with_exercise(sample.airspace, ["EB1 C J1 D"], () => {
     expect send("mid", "NEXT MID") == ""
     set_disk_fault(:error)
     expect report("EB1 C") == "ERR down"
@@ -1566,7 +1505,7 @@ test "a report that's only saved once the disk recovers still wakes the console"
 }
 
 test "a strip isn't kept back by the requests that follow it" {
-  with_flights(["EB1 C J1 D", "EB2 C J1 D"], () => {
+  with_exercise(sample.airspace, ["EB1 C J1 D", "EB2 C J1 D"], () => {
     expect report("EB1 C") == "OK released MID"
     set_disk_fault(:slow(1s))
     expect send("mid", "NEXT MID\nREPORT EB2 C") == "STRIP EB1 MID AFTER C ROUTE C D"
@@ -1574,7 +1513,7 @@ test "a strip isn't kept back by the requests that follow it" {
 }
 
 test "a report that's saved after its client has left still wakes the console" {
-  with_flights(["EB1 C J1 D"], () => {
+  with_exercise(sample.airspace, ["EB1 C J1 D"], () => {
     expect send("mid", "NEXT MID") == ""
     set_disk_fault(:slow(1s))
     expect write_bytes("simulator", "REPORT EB1 C\n", 100ms).bytes() == ""
@@ -1585,7 +1524,7 @@ test "a report that's saved after its client has left still wakes the console" {
 }
 
 test "a console that hangs up while its strip's release is being saved doesn't use it up" {
-  with_flights(["EB1 C J1 D"], () => {
+  with_exercise(sample.airspace, ["EB1 C J1 D"], () => {
     set_disk_fault(:slow(1s))
     expect write_bytes("simulator", "REPORT EB1 C\n", 100ms).bytes() == ""
     expect write_bytes("gone", "NEXT MID\n", 100ms).bytes() == ""
@@ -1597,7 +1536,7 @@ test "a console that hangs up while its strip's release is being saved doesn't u
 }
 
 test "a console that hangs up while its poll waits in line takes nothing with its next request" {
-  with_flights(["EB1 C DCT G"], () => {
+  with_exercise(sample.airspace, ["EB1 C DCT G"], () => {
     set_disk_fault(:slow(1s))
     expect write_bytes("simulator", "REPORT EB1 C\n", 100ms).bytes() == ""
     expect write_bytes("mid", "NEXT MID 0\n", 100ms).bytes() == ""
@@ -1609,7 +1548,7 @@ test "a console that hangs up while its poll waits in line takes nothing with it
 }
 
 test "every kind of state comes back from the snapshot that a shutdown takes" {
-  with_flights(["EB1 A J1 H", "WB1 H J1 A"], () => {
+  with_exercise(sample.airspace, ["EB1 A J1 H", "WB1 H J1 A"], () => {
     _ = report("EB1 C\nREPORT WB1 G\nREPORT EB1 A")
     expect send("mid", "NEXT MID").starts_with("STRIP EB1 ")
 
@@ -1653,7 +1592,7 @@ test "whichever consoles hang up on a busy server, its strips go to those that a
   due_early: DueEarly,
 ) {
   flights = 4
-  with_flights(["P0 C J1 D", "P1 C J1 D", "P2 C J1 D", "P3 C J1 D"], () => {
+  with_exercise(sample.airspace, ["P0 C J1 D", "P1 C J1 D", "P2 C J1 D", "P3 C J1 D"], () => {
     var received = List.filled(visits.size, List<Text>())
     for i in 0..due_early { expect report("P{i} C") == "OK released MID" }
     for i, visit in visits {
@@ -1708,7 +1647,7 @@ fn ask_ahead(console: Str, request: Str, size: Int, timing: Timing) -> Text {
 }
 
 test "a console may send 32 KiB behind a NEXT, and keeps its place in line" {
-  with_flights(["EB1 C J1 D"], () => {
+  with_exercise(sample.airspace, ["EB1 C J1 D"], () => {
     expect ask_ahead("first", "NEXT MID", each(20, 32 << 10), each(Timing.all)) == ""
     expect send("second", "NEXT MID") == ""
     expect report("EB1 C") == "OK released MID"
@@ -1717,7 +1656,7 @@ test "a console may send 32 KiB behind a NEXT, and keeps its place in line" {
 }
 
 test "a console that sends any more is refused, and the strip goes to the next in line" {
-  with_flights(["EB1 C J1 D"], () => {
+  with_exercise(sample.airspace, ["EB1 C J1 D"], () => {
     timing = each(Timing.all)
     early = ask_ahead("first", each("NEXT MID", "NEXT MID 9000"), (32 << 10) + 1, timing)
     if timing is :at_once { expect early == "ERR too-far-ahead\n" }
@@ -1733,7 +1672,7 @@ test "a console that sends any more is refused, and the strip goes to the next i
 }
 
 test "a strip that's ready goes to a console that's too far ahead only if it asks not to wait" {
-  with_flights(["EB1 C J1 D"], () => {
+  with_exercise(sample.airspace, ["EB1 C J1 D"], () => {
     expect report("EB1 C") == "OK released MID"
     reply = write_bytes("waits", "NEXT MID\n{lines_ahead((32 << 10) + 1)}", 1s)
     expect reply.bytes() == "ERR too-far-ahead\n" and reply.is_closed()
@@ -1743,7 +1682,7 @@ test "a strip that's ready goes to a console that's too far ahead only if it ask
 }
 
 test "what a console sends while it waits is still carried out if its time runs out" {
-  with_flights([], () => {
+  with_exercise(sample.airspace, () => {
     expect ask_ahead("mid", "NEXT MID 10", 32 << 10, :as_it_waits) == ""
     wait(5s)
     expect receive("mid") == "NONE\nOK 0"
@@ -1756,7 +1695,6 @@ test "what a console sends while it waits is still carried out if its time runs 
 type FlightNumber = Int where 0 <= it < 3
 type FixNumber = Int where 0 <= it < 4
 type SectorNumber = Int where 0 <= it < 3
-type Restart = after_kill | after_power_loss | after_shutdown
 
 type Action =
   | report(FlightNumber, FixNumber)
@@ -1841,25 +1779,11 @@ fn expect_same_handoff(edit exercise: Exercise, sector: Name) -> Bool {
   true
 }
 
-fn restart(how: Restart) {
-  match how {
-    :after_kill => kill()
-    :after_power_loss => power_loss()
-    :after_shutdown => send_sigterm()
-  }
-
-  start([])
-  for connection in ["simulator", "console", "instructor"] {
-    expect receive(connection) == ""  // This also opens one that's unused, so it can be closed.
-    close(connection)
-  }
-}
-
 test "through any restarts, the server answers as an exercise in memory does" (
   actions: [Action; 16],
 ) {
   set_time_limit(120s)
-  with_flights([], () => {
+  with_exercise(sample.airspace, () => {
     var exercise = sample_exercise()
     for number, route in routes {
       expect send("author", "FILE P{number} {route}").starts_with("OK ")

@@ -18,7 +18,7 @@ pub const airspace: List<Text> = [
 ]
 
 // Here L and M are on the line between the sectors, and a leg from P to C meets WEST's corner.
-pub const with_fixes_on_a_line: List<Text> = [
+pub const fixes_on_a_line: List<Text> = [
   "SECTOR WEST 0,0 100,0 100,100 0,100",
   "SECTOR EAST 100,0 200,0 200,100 100,100",
   "FIX A 20,50",
@@ -34,7 +34,7 @@ pub const with_fixes_on_a_line: List<Text> = [
 
 // NORTH lies along the top of WEST and EAST, and FAR is beyond EAST. L is on the line between WEST
 // and EAST.
-pub const with_room_to_turn: List<Text> = [
+pub const room_to_turn: List<Text> = [
   "SECTOR WEST 0,0 100,0 100,100 0,100",
   "SECTOR EAST 100,0 200,0 200,100 100,100",
   "SECTOR NORTH 0,100 200,100 200,200 0,200",
@@ -53,7 +53,7 @@ pub const with_room_to_turn: List<Text> = [
 ]
 
 // J1 runs through all three. W is off it in WEST, and G in FAR.
-pub const with_three_sectors: List<Text> = [
+pub const three_sectors: List<Text> = [
   "SECTOR WEST 0,0 100,0 100,100 0,100",
   "SECTOR EAST 100,0 200,0 200,100 100,100",
   "SECTOR FAR 200,0 300,0 300,100 200,100",
