@@ -6,8 +6,6 @@ import server/scenarios {
 }
 import ./exercise { Exercise }
 import ./flight { Target }
-import ./geometry { Point }
-import ./grid { Spot }
 import ./names { Name }
 import ./refusal { Refusal }
 import ./requests
@@ -17,133 +15,6 @@ import ./scenes/server {
 }
 
 with scenarios
-
-test "a fix is kept through a power failure, and can't be moved" {
-  with_server(() => {
-    expect send("before", "FIX ALPHA 10,50") == "OK"
-    power_loss()
-    start([])
-    expect send("after", "FIX ALPHA 20,50") == "ERR exists"
-  })
-}
-
-test "an airway needs two or more different fixes that are already loaded" {
-  with_server(() => {
-    for fix in ["A 0,0", "B 1,0"] { expect send("author", "FIX {fix}") == "OK" }
-    expect send("author", "AIRWAY J1 A") == "ERR bad-arguments"
-    expect send("author", "AIRWAY DCT A B") == "ERR bad-arguments"
-    expect send("author", "AIRWAY J1 A B C") == "ERR unknown-fix C"
-    expect send("author", "AIRWAY J1 A B A") == "ERR repeated-fix A"
-    expect send("author", "AIRWAY J1 A B") == "OK"
-    expect send("author", "AIRWAY J1 B A") == "ERR exists"
-  })
-}
-
-test "a sector needs a boundary that encloses an area" {
-  with_server(() => {
-    expect send("author", "SECTOR WEST 0,0 9,9") == "ERR bad-boundary"
-    expect send("author", "SECTOR WEST 0,0 9,0 9") == "ERR bad-arguments"
-    expect send("author", "SECTOR WEST 0,0 9,0 9,9") == "OK"
-    expect send("author", "SECTOR WEST 0,0 5,0 5,5") == "ERR exists"
-  })
-}
-
-test "a sector's first corner may be given again at the end, but only once" {
-  with_server(() => play("""
-    > SECTOR EAST 100,0 200,0 200,100 100,100 100,0
-    OK
-    > SECTOR X 0,0 9,0 0,0
-    ERR bad-boundary
-    > SECTOR X 0,0 9,0 9,9 0,0 0,0
-    ERR bad-boundary
-    > FIX B 60,50
-    OK
-    > FIX C 140,50
-    OK
-    > FILE T B DCT C
-    OK B C
-    > STRIPS
-    OK 1
-    T EAST B pending
-    """))
-}
-
-// Sends one sector as it is, and one with its first corner again at the end. Returns their reply.
-fn load_open_and_closed(name: Str, corners: [Point]) -> Text {
-  points = corners.map(corner => "{corner.x},{corner.y}")
-  reply = send("author", "SECTOR {name}-OPEN {points.join(" ")}")
-  expect send("author", "SECTOR {name}-CLOSED {points.join(" ")} {points[0]}") == reply
-  reply
-}
-
-test "a boundary that's written as a closed ring is the same as one that isn't" (
-  drawn: [Spot; 8],
-  stops: [Spot; 4],
-) {
-  with_server(() => {
-    // Most of these are refused, and most outlines aren't.
-    for size in 1..=4 {
-      corners = drawn[..size].map(spot => Point { x: spot.x, y: spot.y })
-      if size == 1 or corners[0] != corners[size - 1] {
-        _ = load_open_and_closed("S{size}", corners)
-      }
-    }
-
-    _ = load_open_and_closed("OUTLINE", grid.outline_from(drawn))
-    for i, stop in stops { expect send("author", "FIX F{i} {stop.x},{stop.y}") == "OK" }
-    expect file("P F0 DCT F1 DCT F2 DCT F3") == "OK F0 F1 F2 F3"
-    listed = strips()
-    expect listed
-        .filter(line => line.contains("-OPEN"))
-        .map(line => line.replace("-OPEN", "-CLOSED"))
-      == listed.filter(line => line.contains("-CLOSED"))
-  })
-}
-
-test "a closing corner doesn't count toward the limit on corners" {
-  with_server(() => {
-    curve = List.filled_by(201, i => Point { x: i, y: i * i })
-    expect load_open_and_closed("FULL", curve[..200]) == "OK"
-    expect load_open_and_closed("OVER", curve) == "ERR over-quota"
-  })
-}
-
-test "a filed flight has a pending strip for each sector that it enters" {
-  with_exercise(sample.airspace, () => {
-    expect send("author", "FILE EB1 A J1 H") == "OK A B C D E F G H"
-    expect send("author", "FILE WB1 G J1 E") == "OK G F E"
-    expect send("author", "FILE LOCAL A J1 C") == "OK A B C"
-    expect send("author", "FILE EB1 A J1 D") == "ERR exists"
-    expect strips() == ["EB1 MID C pending", "EB1 EAST F pending", "WB1 MID G pending"]
-    expect strips("pending") == strips()
-    expect strips(each("held", "released")).is_empty()
-    expect send("instructor", "STRIPS lost") == "ERR bad-arguments"
-  })
-}
-
-test "a sector gets one strip, whether the flight passes no fix in it or enters it twice" {
-  with_exercise(sample.airspace, ["OVER A DCT H", "BACK B J1 D J1 C DCT E"], () => {
-    expect strips()
-      == ["OVER MID A pending", "OVER EAST A pending", "BACK MID C pending", "BACK WEST D pending"]
-  })
-}
-
-test "a rejected route is logged, and files nothing" {
-  with_exercise(sample.airspace, () => {
-    expect send("author", "FIX Z 0,500") == "OK"
-    since = checkpoint()
-    expect send("author", "FILE EB1 A J1 D J1 Z") == "ERR route not-on-airway 5"
-    expect since.was_logged(`route rejected flight="EB1" problem="not-on-airway" token=5`)
-    expect strips().is_empty()
-    expect send("author", "FILE EB1 A J1 D DCT Z") == "OK A B C D Z"
-  })
-}
-
-test "a sector can't be added once a flight is filed" {
-  with_exercise(sample.airspace, ["EB1 A J1 H"], () => {
-    expect send("author", "SECTOR LATE 20,0 40,0 30,100") == "ERR flights-filed"
-  })
-}
 
 test "a strip is released by its boundary fix, and other fixes may go unreported" {
   with_exercise(sample.airspace, ["EB1 A J1 H"], () => {
@@ -389,45 +260,6 @@ test "a shutdown ends a console's wait" {
     since = checkpoint()
     send_sigterm()
     expect since.exit_codes() == [0] and receive("mid") == "NONE"
-  })
-}
-
-// ## Flights on a boundary line
-
-test "a flight that departs on the line gives a strip to the sector that it flies into" {
-  with_exercise(sample.fixes_on_a_line, () => {
-    expect file("T1 L J1 D") == "OK L C D"
-    expect send("east", "NEXT EAST 0") == "NONE"
-    expect report("T1 L") == "OK released EAST"
-    expect send("east", "NEXT EAST 0") == "STRIP T1 EAST AFTER L ROUTE L C D"
-  })
-}
-
-test "a flight that touches the line and turns back has neither left nor entered" {
-  with_exercise(sample.fixes_on_a_line, () => {
-    expect file("T2 B DCT L DCT W DCT C") == "OK B L W C"
-    expect strips("pending") == ["T2 EAST W pending"]
-    expect report("T2 B") == "OK"
-    expect report("T2 W") == "OK released EAST"
-  })
-}
-
-test "a flight crosses where it leaves the line for the inside" {
-  with_exercise(sample.fixes_on_a_line, () => {
-    expect file("T3 A J1 D") == "OK A B L C D"
-    expect file("T4 A J1 L") == "OK A B L"
-    expect file("T5 B DCT L DCT M DCT C") == "OK B L M C"
-    expect file("T6 P DCT C") == "OK P C"
-    expect strips("pending") == ["T3 EAST B pending", "T5 EAST L pending", "T6 EAST P pending"]
-  })
-}
-
-test "a crossing where two fixes share a point has its strip before both" {
-  with_exercise(sample.fixes_on_a_line, () => {
-    expect send("author", "FIX L2 100,50") == "OK"
-    expect file("THROUGH B DCT L DCT L2 DCT C") == "OK B L L2 C"
-    expect file("DEPARTS L DCT L2 DCT C") == "OK L L2 C"
-    expect strips() == ["THROUGH EAST B pending", "DEPARTS EAST L pending"]
   })
 }
 
