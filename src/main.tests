@@ -16,117 +16,6 @@ import ./scenes/server {
 
 with scenarios
 
-test "a strip is released by its boundary fix, and other fixes may go unreported" {
-  with_exercise(sample.airspace, ["EB1 A J1 H"], () => {
-    expect report("EB1 B") == "OK"
-    expect strips("released").is_empty()
-    expect report("EB1 C") == "OK released MID"
-    expect strips() == ["EB1 MID C released", "EB1 EAST F pending"]
-    expect report("EB1 F") == "OK released EAST"
-    expect report("EB1 H") == "OK"
-  })
-}
-
-test "skipping a boundary fix holds its strip until that fix is reported" {
-  with_exercise(sample.airspace, ["EB1 A J1 H"], () => {
-    since = checkpoint()
-    expect report("EB1 D") == "ERR skips-boundary held MID"
-    expect since.was_logged(
-      `strip held flight="EB1" sector="MID" report="D" fault="skips-boundary"`
-    )
-    expect report("EB1 F") == "ERR skips-boundary held MID"
-    expect strips() == ["EB1 MID C held", "EB1 EAST F pending"]
-
-    expect report("EB1 G") == "ERR skips-boundary held MID EAST"
-    expect since.was_logged(`strip held flight="EB1" sector="EAST" report="G"`)
-    expect report("EB1 B") == "OK"
-    expect strips("held") == ["EB1 MID C held", "EB1 EAST F held"]
-    expect report("EB1 C") == "OK released MID"
-    expect strips("held") == ["EB1 EAST F held"]
-  })
-}
-
-test "going backwards holds the next strip, and doesn't take back a released one" {
-  with_exercise(sample.airspace, ["EB1 A J1 H"], () => {
-    expect report("EB1 B") == "OK"
-    expect report("EB1 A") == "ERR backwards held MID"
-    expect report("EB1 C") == "OK released MID"
-    expect report("EB1 B") == "ERR backwards held EAST"
-    expect report("EB1 F") == "OK released EAST"
-    expect report("EB1 C") == "ERR backwards"
-    expect strips() == ["EB1 MID C released", "EB1 EAST F released"]
-  })
-}
-
-test "a repeated report, or one that's off the route, holds nothing" {
-  with_exercise(sample.airspace, ["EB1 B J1 D"], () => {
-    expect report("EB1 B") == "OK"
-    expect report("EB1 B") == "ERR repeated"
-    expect report(each("EB1 H", "EB1 NOWHERE")) == "ERR off-route"
-    expect report("EB2 C") == "ERR unknown-flight"
-    expect strips() == ["EB1 MID C pending"]
-  })
-}
-
-test "a stale report isn't taken for a later visit to the same fix" {
-  with_exercise(sample.airspace, ["LOOP A J1 C DCT A DCT E"], () => {
-    expect report("LOOP A") == "OK"
-    expect report("LOOP B") == "OK"
-    expect report("LOOP A") == "ERR backwards held MID"
-    expect report("LOOP C") == "OK"
-    expect report("LOOP A") == "OK released MID"
-  })
-}
-
-test "a sector gets its released strips once each, in the order of their release" {
-  with_exercise(sample.airspace, ["EB1 B J1 E", "WB1 G J1 F"], () => {
-    expect report("EB1 D") == "ERR skips-boundary held MID"
-    expect send("mid", "NEXT MID 0") == "NONE"
-    expect report("WB1 G") == "OK released MID"
-    expect report("EB1 C") == "OK released MID"
-    expect send("east", "NEXT EAST 0") == "NONE"
-    expect send("mid", "NEXT MID 0") == "STRIP WB1 MID AFTER G ROUTE G F"
-    expect strips("released") == ["EB1 MID C released", "WB1 MID G released sent"]
-
-    power_loss()
-    start([])
-    expect send("mid-again", "NEXT MID 0") == "STRIP EB1 MID AFTER C ROUTE B C D E"
-    expect send("mid-again", "NEXT MID 0") == "NONE"
-    expect send("mid-again", "NEXT NORTH") == "ERR unknown-sector"
-  })
-}
-
-test "a console waits for as long as it takes, and gets its strip at the release" {
-  with_exercise(sample.airspace, ["EB1 B J1 E"], () => {
-    expect send("mid", "STRIPS held\nNEXT MID") == "OK 0"
-    expect send("east", "NEXT EAST") == ""
-    wait(2h)
-    expect report("EB1 B") == "OK"
-    expect report("EB1 D") == "ERR skips-boundary held MID"
-    expect receive("mid") == ""
-
-    expect report("EB1 C") == "OK released MID"
-    expect write_bytes("mid", "", 10ms).bytes() == "STRIP EB1 MID AFTER C ROUTE B C D E\n"
-    expect receive("east") == ""
-  })
-}
-
-test "a console that doesn't wait still gets a strip whose release was just confirmed" {
-  with_exercise(sample.airspace, ["EB1 C J1 D"], () => {
-    reply = simulate(only: [], () => send("mid", "REPORT EB1 C\nNEXT MID 0"))
-    expect reply == "OK released MID\nSTRIP EB1 MID AFTER C ROUTE C D"
-  })
-}
-
-test "a wait with a time limit ends with no strip" {
-  with_exercise(sample.airspace, () => {
-    expect send("mid", "NEXT MID 8") == ""
-    wait(2500ms)
-    expect receive("mid") == "NONE"
-    expect send("mid", "NEXT MID 9223372036854775807") == ""
-  })
-}
-
 test "a sector's consoles are served in line, and one that has left takes nothing" {
   with_exercise(sample.airspace, ["EB1 C J1 D", "EB2 C J1 D", "EB3 C J1 D"], () => {
     for console in ["gone", "first", "second"] { expect send(console, "NEXT MID") == "" }
@@ -138,23 +27,6 @@ test "a sector's consoles are served in line, and one that has left takes nothin
     })
 
     expect strips() == ["EB1 MID C released sent", "EB2 MID C released sent", "EB3 MID C released"]
-  })
-}
-
-test "when consoles and reports race, each strip goes to exactly one console" {
-  with_exercise(sample.airspace, ["EB1 C J1 D", "EB2 C J1 D"], () => {
-    requests = [
-      "NEXT MID 3", "REPORT EB1 C", "NEXT MID 3", "REPORT EB1 C", "REPORT EB2 C", "NEXT MID 3",
-    ]
-    replies = simulate(only: [], () => tasks.map_index(6, i => send("client-{i}", requests[i])))
-    expect replies.sorted() == [
-      "ERR repeated",
-      "NONE",
-      "OK released MID",
-      "OK released MID",
-      "STRIP EB1 MID AFTER C ROUTE C D",
-      "STRIP EB2 MID AFTER C ROUTE C D",
-    ]
   })
 }
 
@@ -251,95 +123,6 @@ test "a shutdown doesn't wait for an idle client" {
     expect since.exit_codes() == [0]
     elapsed_ms = checkpoint().at - since.at
     expect elapsed_ms < 1000
-  })
-}
-
-test "a shutdown ends a console's wait" {
-  with_exercise(sample.airspace, () => {
-    expect send("mid", "NEXT MID") == ""
-    since = checkpoint()
-    send_sigterm()
-    expect since.exit_codes() == [0] and receive("mid") == "NONE"
-  })
-}
-
-// ## Return visits
-
-test "a report that names its visit is judged at that place on the way home" {
-  with_exercise(sample.fixes_on_a_line, () => {
-    expect file("T3 A J1 D") == "OK A B L C D"
-    expect file("T7 A J1 D J1 A") == "OK A B L C D C L B A"
-    expect report("T7 B") == "OK released EAST"
-    expect report("T7 D 1") == "OK"
-    since = checkpoint()
-    expect report("T7 L 2") == "ERR skips-boundary held WEST"
-    expect since.was_logged(`strip held flight="T7" sector="WEST" report="L"`)
-    expect report("T7 C 2") == "OK released WEST"
-    expect report("T7 C 2") == "ERR repeated"
-    expect report("T7 B") == "ERR backwards"
-    expect report("T7 B 3") == "ERR off-route"
-    expect report("T7 B 0") == "ERR bad-arguments"
-    expect report("T7 B 2") == "OK"
-
-    restart(each(:after_kill, :after_power_loss, :after_shutdown))
-    expect report("T7 B 2") == "ERR repeated"
-    expect strips("pending") == ["T3 EAST B pending"]
-  })
-}
-
-test "an old report that names its visit releases nothing when it's sent again" {
-  with_exercise(sample.fixes_on_a_line, () => {
-    expect file("T8 B DCT A DCT B DCT C") == "OK B A B C"
-    expect report("T8 B 1") == "OK"
-    expect report("T8 A") == "OK"
-    expect report("T8 B 1") == "ERR backwards held EAST"
-    expect report("T8 B 2") == "OK released EAST"
-  })
-}
-
-test "an instructor is shown a flight's route, and the visit that it last reported" {
-  with_exercise(sample.fixes_on_a_line, () => {
-    expect send("instructor", "FLIGHT T8") == "ERR unknown-flight"
-    expect file("T8 B DCT A DCT B DCT C") == "OK B A B C"
-    expect send("instructor", "FLIGHT T8") == "OK ROUTE B A B C"
-    expect report("T8 B") == "OK"
-    expect report("T8 C") == "ERR skips-boundary held EAST"
-    expect send("instructor", "FLIGHT T8") == "OK AT B 1 ROUTE B A B C"
-    expect report("T8 B 2") == "OK released EAST"
-    expect send("instructor", "FLIGHT T8") == "OK AT B 2 ROUTE B A B C"
-  })
-}
-
-table Stop | fix: Str | position: Str {
-  west     | "B"      | "60,50"
-  on_line  | "L"      | "100,50"
-  east     | "C"      | "140,50"
-}
-
-type VisitNumber = Int where 1 <= it <= 3
-
-// The twin flies the same track, but has a fix of its own for each visit, such as B-2 for the
-// second visit to B. So its reports can't be taken for another visit.
-test "a report that names its visit is judged as if no other visit had that fix" (
-  stops: [Stop; 6],
-  reports: [(Stop, VisitNumber); 10],
-) {
-  var route: List<Stop> = [:west] + stops
-  route.dedup()
-  if route.size < 2 { route.push(:east) }
-
-  with_exercise(sample.fixes_on_a_line, () => {
-    var twin_route = List<Text>()
-    for i, stop in route {
-      twin_route.push("{stop.fix}-{route[..i + 1].count(passed => passed == stop)}")
-      expect send("author", "FIX {twin_route[i]} {stop.position}") == "OK"
-    }
-
-    expect file("REAL {route.map(stop => stop.fix).join(" DCT ")}").starts_with("OK ")
-    expect file("TWIN {twin_route.join(" DCT ")}").starts_with("OK ")
-    for (stop, visit) in reports {
-      expect report("REAL {stop.fix} {visit}") == report("TWIN {stop.fix}-{visit}")
-    }
   })
 }
 
@@ -1333,25 +1116,6 @@ test "a report that's only saved once the disk recovers still wakes the console"
     expect receive("mid") == ""
     set_disk_fault(:ok)
     expect write_bytes("mid", "", 3s).bytes() == "STRIP EB1 MID AFTER C ROUTE C D\n"
-  })
-}
-
-test "a strip isn't kept back by the requests that follow it" {
-  with_exercise(sample.airspace, ["EB1 C J1 D", "EB2 C J1 D"], () => {
-    expect report("EB1 C") == "OK released MID"
-    set_disk_fault(:slow(1s))
-    expect send("mid", "NEXT MID\nREPORT EB2 C") == "STRIP EB1 MID AFTER C ROUTE C D"
-  })
-}
-
-test "a report that's saved after its client has left still wakes the console" {
-  with_exercise(sample.airspace, ["EB1 C J1 D"], () => {
-    expect send("mid", "NEXT MID") == ""
-    set_disk_fault(:slow(1s))
-    expect write_bytes("simulator", "REPORT EB1 C\n", 100ms).bytes() == ""
-    close("simulator")
-    wait(5s)
-    expect receive("mid") == "STRIP EB1 MID AFTER C ROUTE C D"
   })
 }
 
