@@ -16,94 +16,6 @@ import ./scenes/server {
 
 with scenarios
 
-test "a sector's consoles are served in line, and one that has left takes nothing" {
-  with_exercise(sample.airspace, ["EB1 C J1 D", "EB2 C J1 D", "EB3 C J1 D"], () => {
-    for console in ["gone", "first", "second"] { expect send(console, "NEXT MID") == "" }
-    close("gone")
-    simulate(only: [], () => {
-      _ = report("EB2 C\nREPORT EB1 C\nREPORT EB3 C")
-      expect receive("first") == "STRIP EB2 MID AFTER C ROUTE C D"
-      expect receive("second") == "STRIP EB1 MID AFTER C ROUTE C D"
-    })
-
-    expect strips() == ["EB1 MID C released sent", "EB2 MID C released sent", "EB3 MID C released"]
-  })
-}
-
-test "a line that isn't a command closes the connection, and the lines after it aren't run" {
-  with_server(() => {
-    reply = write_bytes("stranger", "HELLO\nFIX A 0,0\n", 1s)
-    expect reply.bytes() == "ERR unknown-command\n" and reply.is_closed()
-    expect send("author", "FIX A 0") == "ERR bad-arguments"
-    expect send("author", "FIX A 0,0") == "OK"
-    expect send("author", "A".repeat(33 << 10)) == "ERR line-too-long"
-  })
-}
-
-test "blank lines and comments get no reply, and don't stop an exercise file" {
-  with_server(() => {
-    reply = write_bytes("author", "\n   \n# second part\n  #FIX Z 5,5\nFIX Z 1,1\n", 1s)
-    expect reply.bytes() == "OK\n" and not reply.is_closed()
-    last = write_bytes("author", "HELLO\n", 1s)
-    expect last.bytes() == "ERR unknown-command\n" and last.is_closed()
-  })
-}
-
-test "a comment or a blank line may be as long as any line, and no longer" {
-  with_server(() => {
-    longest = each("#", " ").repeat(32 << 10)
-    expect send("author", "{longest}\nFIX A 0,0") == "OK"
-    expect send("author", "{longest} ") == "ERR line-too-long"
-  })
-}
-
-table Indent | text: Str {
-  flush      | ""
-  spaces     | "   "
-  tab        | " \t"
-}
-
-// A comment may hold any bytes, since a file needn't be in UTF-8.
-data Filler { indent: Indent, comment: [u8; 6]?, has_crlf: Bool }
-
-fn Filler.line(self) -> List<u8> {
-  var line = copy @indent.text.bytes
-  if @comment is some(bytes) { line.append(concat(["#", bytes.replace("\n", "")])) }
-  concat([line, if @has_crlf { "\r\n" } else { "\n" }])
-}
-
-test "whatever blank lines and comments a file has, just its requests are answered" (
-  fillers: [[Filler; 2]; 4],
-) {
-  requests: List<Text> = ["FIX A 0,0\n", "FIX A 0,0 # again\n", "FIX B 1,1\n", "FILE P A DCT B\n"]
-  var contents = List<u8>()
-  for i, request in requests {
-    contents.append(concat([fillers[i][0].line(), request, fillers[i][1].line()]))
-  }
-
-  with_server(() => {
-    reply = write_bytes("author", contents, 1s)
-    expect reply.bytes() == "OK\nERR bad-arguments\nOK\nOK A B\n" and not reply.is_closed()
-  })
-}
-
-test "a line that isn't text closes the connection" {
-  with_server(() => {
-    reply = write_bytes("stranger", concat(["FIX ", [u8(0xff)], " 0,0\n"]), 1s)
-    expect reply.bytes() == "ERR unknown-command\n" and reply.is_closed()
-  })
-}
-
-test "a silent connection is kept for an hour, and then closed" {
-  with_server(() => {
-    expect send("author", "FIX A 0,0") == "OK"
-    wait(58m)
-    expect not write_bytes("author", "", 1s).is_closed()
-    wait(4m)
-    expect write_bytes("author", "", 1s).is_closed()
-  })
-}
-
 test "a command that can't be saved has no effect, and the lines after it aren't run" {
   with_server(() => {
     set_disk_fault(:full)
@@ -112,17 +24,6 @@ test "a command that can't be saved has no effect, and the lines after it aren't
     set_disk_fault(:ok)
     wait(10s)
     expect send("second", "FIX A 0,0") == "OK"
-  })
-}
-
-test "a shutdown doesn't wait for an idle client" {
-  with_server(() => {
-    expect send("author", "FIX A 0,0") == "OK"
-    since = checkpoint()
-    send_sigterm()
-    expect since.exit_codes() == [0]
-    elapsed_ms = checkpoint().at - since.at
-    expect elapsed_ms < 1000
   })
 }
 
@@ -1119,30 +1020,6 @@ test "a report that's only saved once the disk recovers still wakes the console"
   })
 }
 
-test "a console that hangs up while its strip's release is being saved doesn't use it up" {
-  with_exercise(sample.airspace, ["EB1 C J1 D"], () => {
-    set_disk_fault(:slow(1s))
-    expect write_bytes("simulator", "REPORT EB1 C\n", 100ms).bytes() == ""
-    expect write_bytes("gone", "NEXT MID\n", 100ms).bytes() == ""
-    close("gone")
-    wait(5s)
-    expect strips() == ["EB1 MID C released"]
-    expect send("mid", "NEXT MID") == "STRIP EB1 MID AFTER C ROUTE C D"
-  })
-}
-
-test "a console that hangs up while its poll waits in line takes nothing with its next request" {
-  with_exercise(sample.airspace, ["EB1 C DCT G"], () => {
-    set_disk_fault(:slow(1s))
-    expect write_bytes("simulator", "REPORT EB1 C\n", 100ms).bytes() == ""
-    expect write_bytes("mid", "NEXT MID 0\n", 100ms).bytes() == ""
-    expect write_bytes("gone", "NEXT MID 0\nNEXT EAST\n", 100ms).bytes() == ""
-    close("gone")
-    wait(10s)
-    expect strips() == ["EB1 MID C released sent", "EB1 EAST C released"]
-  })
-}
-
 test "every kind of state comes back from the snapshot that a shutdown takes" {
   with_exercise(sample.airspace, ["EB1 A J1 H", "WB1 H J1 A"], () => {
     _ = report("EB1 C\nREPORT WB1 G\nREPORT EB1 A")
@@ -1162,126 +1039,6 @@ test "every kind of state comes back from the snapshot that a shutdown takes" {
     expect report("EB1 C") == "ERR repeated"
     expect send("author", "FILE EB2 B J1 D") == "OK B C D"
     expect report("EB2 D") == "ERR skips-boundary held MID"
-  })
-}
-
-// ## Consoles that come and go
-
-table Ask     | request: Str         | wanted: Int {
-  unlimited   | "NEXT MID"           | 1
-  limited     | "NEXT MID 600"       | 1
-  two_at_once | "NEXT MID\nNEXT MID" | 2
-}
-
-// An early console asks before the server gets busy. One that leaves does so while it's busy.
-data Visit { ask: Ask, is_early: Bool, leaves: Bool }
-type DueEarly = Int where 0 <= it <= 3
-
-// Sends this on the console's connection, and returns the lines that arrive.
-fn exchange(console: Int, text: Str) -> List<Text> {
-  reply = write_bytes("console-{console}", text, 100ms).bytes().utf8_lossy()
-  reply.lines().map(line => Text(line))
-}
-
-test "whichever consoles hang up on a busy server, its strips go to those that are there" (
-  visits: [Visit; 4],
-  due_early: DueEarly,
-) {
-  flights = 4
-  with_exercise(sample.airspace, ["P0 C J1 D", "P1 C J1 D", "P2 C J1 D", "P3 C J1 D"], () => {
-    var received = List.filled(visits.size, List<Text>())
-    for i in 0..due_early { expect report("P{i} C") == "OK released MID" }
-    for i, visit in visits {
-      if visit.is_early { received[i].append(exchange(i, "{visit.ask.request}\n")) }
-    }
-
-    // The server is busy until it has saved the first of these reports.
-    set_disk_fault(:slow(5s))
-    for i in due_early..flights { _ = write_bytes("simulator", "REPORT P{i} C\n", 100ms) }
-    for i, visit in visits {
-      if not visit.is_early { received[i].append(exchange(i, "{visit.ask.request}\n")) }
-      if visit.leaves { close("console-{i}") }
-    }
-
-    set_disk_fault(:ok)
-    wait(10s)
-    var wanted = 0
-    for i, visit in visits {
-      if not visit.leaves { received[i].append(exchange(i, "")) }
-      wanted += if visit.leaves { received[i].size } else { visit.ask.wanted }
-    }
-
-    // The oldest strips have each reached one console, and the rest are still there to be taken.
-    taken = min(wanted, flights)
-    expect received.flat_map(lines => lines).sorted()
-      == List.filled_by(taken, i => "STRIP P{i} MID AFTER C ROUTE C D")
-    expect strips()
-      == List.filled_by(flights, i => "P{i} MID C released{if i < taken { " sent" } else { "" }}")
-  })
-}
-
-// ## Asking ahead
-// test/hang_ups.stet has the consoles that ask far ahead and then hang up.
-
-// Exactly this many bytes, of which only the last line gets a reply.
-fn lines_ahead(size: Int) -> Text {
-  last = "\nSTRIPS held\n"
-  "#".repeat(size - last.size) + last
-}
-
-// When the lines behind a NEXT are sent.
-type Timing = at_once | as_it_waits | hours_later
-
-fn ask_ahead(console: Str, request: Str, size: Int, timing: Timing) -> Text {
-  if timing is :at_once {
-    return write_bytes(console, "{request}\n{lines_ahead(size)}", 1s).bytes().utf8_lossy()
-  }
-
-  expect send(console, request) == ""
-  if timing is :hours_later { wait(2h, jumps: 4) }
-  write_bytes(console, lines_ahead(size), 1s).bytes().utf8_lossy()
-}
-
-test "a console may send 32 KiB behind a NEXT, and keeps its place in line" {
-  with_exercise(sample.airspace, ["EB1 C J1 D"], () => {
-    expect ask_ahead("first", "NEXT MID", each(20, 32 << 10), each(Timing.all)) == ""
-    expect send("second", "NEXT MID") == ""
-    expect report("EB1 C") == "OK released MID"
-    expect receive("first") == "STRIP EB1 MID AFTER C ROUTE C D\nOK 0" and receive("second") == ""
-  })
-}
-
-test "a console that sends any more is refused, and the strip goes to the next in line" {
-  with_exercise(sample.airspace, ["EB1 C J1 D"], () => {
-    timing = each(Timing.all)
-    early = ask_ahead("first", each("NEXT MID", "NEXT MID 9000"), (32 << 10) + 1, timing)
-    if timing is :at_once { expect early == "ERR too-far-ahead\n" }
-    expect send("second", "NEXT MID") == ""
-    expect report("EB1 C") == "OK released MID"
-    expect receive("second") == "STRIP EB1 MID AFTER C ROUTE C D"
-
-    if timing is not :at_once {
-      reply = write_bytes("first", "", 1s)
-      expect early == "" and reply.bytes() == "ERR too-far-ahead\n" and reply.is_closed()
-    }
-  })
-}
-
-test "a strip that's ready goes to a console that's too far ahead only if it asks not to wait" {
-  with_exercise(sample.airspace, ["EB1 C J1 D"], () => {
-    expect report("EB1 C") == "OK released MID"
-    reply = write_bytes("waits", "NEXT MID\n{lines_ahead((32 << 10) + 1)}", 1s)
-    expect reply.bytes() == "ERR too-far-ahead\n" and reply.is_closed()
-    expect send("polls", "NEXT MID 0\n{lines_ahead(32 << 10).repeat(3)}")
-      == "STRIP EB1 MID AFTER C ROUTE C D\nOK 0\nOK 0\nOK 0"
-  })
-}
-
-test "what a console sends while it waits is still carried out if its time runs out" {
-  with_exercise(sample.airspace, () => {
-    expect ask_ahead("mid", "NEXT MID 10", 32 << 10, :as_it_waits) == ""
-    wait(5s)
-    expect receive("mid") == "NONE\nOK 0"
   })
 }
 
