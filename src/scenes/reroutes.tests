@@ -1,0 +1,266 @@
+// Reroutes, and the notices that they give.
+import tasks
+import server/scenarios { checkpoint, set_disk_fault, wait, write_bytes }
+import ../sample
+import ./server { Restart, file, play, receive, report, restart, send, strips, with_exercise }
+
+with scenarios
+
+fn reroute_from_a_fix_ahead() {
+  play("""
+    > FILE T1 A J1 E
+    OK A B C D E
+    > FLIGHT T1
+    OK ROUTE A B C D E
+    > REPORT T1 A
+    OK
+    > REROUTE T1 B DCT N DCT Q DCT D
+    OK A B N Q D
+    > STRIPS
+    OK 2
+    T1 NORTH B pending
+    T1 EAST Q pending
+    > REPORT T1 C
+    ERR off-route
+    > FLIGHT T1
+    OK AT A 1 ROUTE A B N Q D
+    """)
+}
+
+fn reroute_with_strips_waiting() {
+  play("""
+    > FILE T2 A J1 E
+    OK A B C D E
+    > FILE T3 A J1 E
+    OK A B C D E
+    > FILE T4 A J1 E
+    OK A B C D E
+    > REPORT T2 B
+    OK released EAST
+    > REPORT T3 B
+    OK released EAST
+    > REPORT T4 B
+    OK released EAST
+    > REROUTE T2 B DCT N DCT Q DCT D
+    OK A B N Q D released NORTH
+    > REROUTE T3 B DCT E
+    OK A B E released FAR
+    > NEXT EAST 0
+    STRIP T3 EAST AFTER B ROUTE A B E
+    > NEXT EAST 0
+    STRIP T4 EAST AFTER B ROUTE A B C D E
+    > NEXT EAST 0
+    NONE
+    > REPORT T2 Q
+    OK released EAST
+    > NEXT EAST 0
+    STRIP T2 EAST AFTER Q ROUTE A B N Q D
+    """)
+}
+
+fn reroute_away_and_back() {
+  play("""
+    > REROUTE T4 B DCT N
+    OK A B N released NORTH
+    > NEXT EAST 0
+    DROPPED T4 EAST
+    > REROUTE T4 N DCT C
+    OK A B N C
+    > NEXT EAST 0
+    REVISED T4 EAST ROUTE A B N C
+    > REROUTE T4 N DCT C
+    OK A B N C
+    > REPORT T4 C
+    OK
+    > NEXT EAST 0
+    NONE
+    """)
+}
+
+fn reroute_with_a_notice_waiting() {
+  play("""
+    > NEXT FAR 0
+    STRIP T3 FAR AFTER B ROUTE A B E
+    > REROUTE T3 B DCT W
+    OK A B W
+    > REROUTE T4 C DCT D
+    OK A B N C D
+    > REROUTE T3 W DCT E
+    OK A B W E
+    > NEXT EAST 0
+    REVISED T3 EAST ROUTE A B W E
+    > NEXT EAST 0
+    REVISED T4 EAST ROUTE A B N C D
+    > REPORT T3 E
+    OK
+    > REROUTE T3 E DCT G
+    OK A B W E G
+    > NEXT EAST 0
+    NONE
+    > NEXT FAR 0
+    REVISED T3 FAR ROUTE A B W E G
+    > NEXT FAR 0
+    NONE
+    """)
+}
+
+fn reroute_with_strips_held() {
+  play("""
+    > FILE T5 A J1 E
+    OK A B C D E
+    > REPORT T5 E
+    ERR skips-boundary held EAST FAR
+    > REROUTE T5 C DCT G
+    OK A B C G
+    > STRIPS held
+    OK 1
+    T5 EAST B held
+    > STRIPS pending
+    OK 3
+    T1 NORTH B pending
+    T1 EAST Q pending
+    T5 FAR C pending
+    """)
+}
+
+fn reroute_from_the_line() {
+  play("""
+    > FILE T6 A DCT B DCT L DCT W DCT B
+    OK A B L W B
+    > REPORT T6 L
+    OK
+    > REROUTE T9 A DCT B
+    ERR unknown-flight
+    > REROUTE T6 A J1 E
+    ERR route not-ahead 1
+    > REROUTE T6 L DCT C J1 N
+    ERR route not-on-airway 5
+    > REROUTE T6 L
+    ERR route missing-token 2
+    > REROUTE T6 B DCT A
+    OK A B L W B A
+    > REROUTE T6 L DCT C
+    OK A B L C released EAST
+    > NEXT EAST 0
+    STRIP T6 EAST AFTER B ROUTE A B L C
+    """)
+}
+
+fn reroute_with_a_console_waiting() {
+  expect send("east", "NEXT EAST") == ""
+  expect write_bytes("instructor", "REROUTE T6 C DCT D\n", 10ms).bytes() == "OK A B L C D\n"
+  expect write_bytes("east", "", 10ms).bytes() == "REVISED T6 EAST ROUTE A B L C D\n"
+}
+
+fn reroute_before_a_restart(how: Restart) {
+  expect send("instructor", "REROUTE T6 L DCT W") == "OK A B L W"
+  restart(how)
+  expect send("instructor", "FLIGHT T6") == "OK AT L 1 ROUTE A B L W"
+  expect send("console", "NEXT EAST 0") == "DROPPED T6 EAST"
+  restart(how)
+  expect send("console", "NEXT EAST 0") == "NONE"
+}
+
+test "an exercise's reroutes redo its strips, and tell the sectors that have taken theirs" {
+  with_exercise(sample.room_to_turn, () => {
+    reroute_from_a_fix_ahead()
+    reroute_with_strips_waiting()
+    reroute_away_and_back()
+    reroute_with_a_notice_waiting()
+    reroute_with_strips_held()
+    reroute_from_the_line()
+    reroute_with_a_console_waiting()
+    reroute_before_a_restart(each(Restart.all))
+  })
+}
+
+test "a notice outlasts a reroute that gives none, and carries the route as it is when taken" {
+  with_exercise(sample.room_to_turn, () => play("""
+    > FILE T1 B DCT C
+    OK B C
+    > REPORT T1 B
+    OK released EAST
+    > NEXT EAST 0
+    STRIP T1 EAST AFTER B ROUTE B C
+    > REROUTE T1 C DCT E
+    OK B C E
+    > REPORT T1 C
+    OK released FAR
+    > REPORT T1 E
+    OK
+    > REROUTE T1 E DCT G
+    OK B C E G
+    > STRIPS
+    OK 2
+    T1 EAST B released sent
+    T1 FAR C released
+    > NEXT EAST 0
+    REVISED T1 EAST ROUTE B C E G
+    """))
+}
+
+test "a hold ends if its boundary fix is replaced, even by the same fix" {
+  with_exercise(sample.room_to_turn, () => play("""
+    > FILE T1 A J1 E
+    OK A B C D E
+    > REPORT T1 C
+    ERR skips-boundary held EAST
+    > REROUTE T1 A DCT B J1 E
+    OK A B C D E
+    > REROUTE T1 B J1 D
+    OK A B C D
+    > STRIPS
+    OK 1
+    T1 EAST B held
+    > REROUTE T1 A J1 C
+    OK A B C
+    > STRIPS
+    OK 1
+    T1 EAST B pending
+    """))
+}
+
+test "when a reroute races with consoles, a strip is either taken back or followed by a notice" {
+  with_exercise(sample.airspace, ["EB1 C J1 D"], () => {
+    expect report("EB1 C") == "OK released MID"
+    requests = ["NEXT MID 3", "REROUTE EB1 C J1 A", "NEXT MID 3"]
+    replies = simulate(only: [], () => tasks.map_index(3, i => send("client-{i}", requests[i])))
+    if strips().is_empty() {
+      expect replies == ["NONE", "OK C B A", "NONE"]
+    } else {
+      expect strips() == ["EB1 MID C released sent"]
+      expect replies.sorted() == ["DROPPED EB1 MID", "OK C B A", "STRIP EB1 MID AFTER C ROUTE C D"]
+    }
+  })
+}
+
+test "a console whose strip is taken back before its turn goes on waiting, and is still first" {
+  with_exercise(sample.airspace, ["EB1 C J1 D"], () => {
+    for console in ["first", "second"] { expect send(console, "NEXT MID") == "" }
+    set_disk_fault(:slow(1s))
+    expect write_bytes("simulator", "REPORT EB1 C\n", 100ms).bytes() == ""
+    expect write_bytes("instructor", "REROUTE EB1 C J1 A\n", 100ms).bytes() == ""
+    wait(5s)
+    set_disk_fault(:ok)
+    expect receive("simulator") == "OK released MID" and receive("instructor") == "OK C B A"
+    expect receive("first") == ""
+
+    expect send("instructor", "REROUTE EB1 C J1 E") == "OK C D E released MID"
+    expect receive("first") == "STRIP EB1 MID AFTER C ROUTE C D E" and receive("second") == ""
+  })
+}
+
+test "a rejected reroute is logged, and changes nothing" {
+  with_exercise(sample.room_to_turn, () => {
+    expect file("T1 A J1 E") == "OK A B C D E"
+    expect report("T1 B") == "OK released EAST"
+    since = checkpoint()
+    expect send("instructor", "REROUTE T1 A DCT N") == "ERR route not-ahead 1"
+    expect since.was_logged(`route rejected flight="T1" problem="not-ahead" token=1`)
+    expect send("instructor", "REROUTE T1 B DCT N J1 C") == "ERR route not-on-airway 3"
+    expect since.was_logged(`route rejected flight="T1" problem="not-on-airway" token=3`)
+    expect send("instructor", "REROUTE T9") == "ERR unknown-flight"
+    expect send("instructor", "FLIGHT T1") == "OK AT B 1 ROUTE A B C D E"
+    expect strips() == ["T1 EAST B released", "T1 FAR D pending"]
+  })
+}
