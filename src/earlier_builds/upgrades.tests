@@ -1,27 +1,32 @@
-// These tests run the real main on a simulated network, disk and clock.
+// Starts this build on the folders that earlier ones wrote. A `log` was left by a kill, and is kept
+// without the zeros that pad it. A `snapshot` was left by a shutdown.
 import server/scenarios { kill, start, write_file }
-import ./scenes/server { file, play, report, restart, send, strips, with_server }
+import ../scenes/server { file, play, report, restart, send, strips, with_server }
 
 with scenarios
 
-// ## An earlier build's exercise
-// The last build for which the line was part of a sector wrote these folders. One has just its log,
-// without the zeros that pad it, and the other has a snapshot. It had loaded
-// sample.fixes_on_a_line, and then been sent these lines:
+fn with_saved(folder: [(Str, [u8])], scenario: fn()) {
+  with_server(() => {
+    kill()
+    for (name, contents) in folder { write_file("data/{name}", contents) }
+    start([])
+    scenario()
+  })
+}
+
+// ## Before crossings
+// The last build for which the line was part of a sector wrote these, after sample.fixes_on_a_line
+// and these lines:
 //
 //     FILE T1 L J1 D                 REPORT T2 B
 //     FILE T2 B DCT L DCT W DCT C    REPORT T3 B
 //     FILE T3 A J1 D J1 A            NEXT EAST 0
 //     FILE T4 A J1 L                 REPORT T4 L
-const killed = embed "earlier_build/killed/"
-const stopped = embed "earlier_build/stopped/"
+const log_before_crossings = embed "before_crossings/log/"
+const snapshot_before_crossings = embed "before_crossings/snapshot/"
 
 test "an earlier build's exercise carries on, and its flights keep their strips" {
-  with_server(() => {
-    kill()
-    for (name, contents) in each(killed, stopped) { write_file("data/{name}", contents) }
-    start([])
-
+  with_saved(each(log_before_crossings, snapshot_before_crossings), () => {
     kept: List<Text> = [
       "T2 EAST B released sent",
       "T3 EAST B released",
@@ -42,11 +47,7 @@ test "an earlier build's exercise carries on, and its flights keep their strips"
 }
 
 test "an earlier build's flight gets today's strips once a reroute changes its route" {
-  with_server(() => {
-    kill()
-    for (name, contents) in each(killed, stopped) { write_file("data/{name}", contents) }
-    start([])
-
+  with_saved(each(log_before_crossings, snapshot_before_crossings), () => {
     play("""
       > REROUTE T4 B J1 L
       OK A B L
@@ -83,15 +84,8 @@ test "an earlier build's flight gets today's strips once a reroute changes its r
 }
 
 test "an earlier build's flight can be rewound, and keeps the strips that it was given" {
-  with_server(() => {
-    kill()
-    has_snapshot = each(false, true)
-    for (name, contents) in if has_snapshot { stopped } else { killed } {
-      write_file("data/{name}", contents)
-    }
-
-    start([])
-
+  has_snapshot = each(false, true)
+  with_saved(if has_snapshot { snapshot_before_crossings } else { log_before_crossings }, () => {
     play("""
       > REWIND T2
       OK
@@ -116,18 +110,15 @@ test "an earlier build's flight can be rewound, and keeps the strips that it was
   })
 }
 
+// ## Before rewinds
 // The last build without rewinds wrote this snapshot, after sample.three_sectors and:
 //
 //     FILE T1 A J1 E    REPORT T1 B    REROUTE T1 B DCT W    REPORT T2 E
 //     FILE T2 A J1 E    NEXT EAST 0    REPORT T2 B
-const with_a_notice = embed "earlier_build/rerouted/"
+const snapshot_before_rewinds = embed "before_rewinds/snapshot/"
 
 test "a saved exercise's flights can be rewound, and its notice still goes out" {
-  with_server(() => {
-    kill()
-    for (name, contents) in with_a_notice { write_file("data/{name}", contents) }
-    start([])
-
+  with_saved(snapshot_before_rewinds, () => {
     play("""
       > REWIND T1
       OK
@@ -143,30 +134,19 @@ test "a saved exercise's flights can be rewound, and its notice still goes out" 
   })
 }
 
-// The last build whose rewinds gave no notice wrote these, as a log and as a snapshot, after
-// sample.three_sectors and the lines below. It refused the first of them.
+// ## Before a rewind gave notices
+// The last build whose rewinds gave no notice wrote these, after sample.three_sectors and the lines
+// below. It refused the first of them.
 //
 //     SECTOR LOOP 100,0 200,0 200,100 100,0
 //     FILE T1 A J1 E    FILE T2 A J1 E DCT D    REPORT T2 D    REROUTE T2 E DCT G
 //     REPORT T1 B       REPORT T2 B             REPORT T2 E    REWIND T2 B
 //     NEXT EAST 0       NEXT EAST 0
-const rewound_killed = embed "earlier_build/rewound_killed/"
-const rewound_stopped = embed "earlier_build/rewound_stopped/"
-
-fn with_saved_rewind(has_snapshot: Bool, scenario: fn()) {
-  with_server(() => {
-    kill()
-    for (name, contents) in if has_snapshot { rewound_stopped } else { rewound_killed } {
-      write_file("data/{name}", contents)
-    }
-
-    start([])
-    scenario()
-  })
-}
+const log_before_rewind_notices = embed "before_rewind_notices/log/"
+const snapshot_before_rewind_notices = embed "before_rewind_notices/snapshot/"
 
 test "an earlier build's rewind still gives no notice, and the next one does" {
-  with_saved_rewind(each(false, true), () => {
+  with_saved(each(log_before_rewind_notices, snapshot_before_rewind_notices), () => {
     expect strips() == [
       "T1 EAST B released sent",
       "T1 FAR D pending",
@@ -189,14 +169,15 @@ test "an earlier build's rewind still gives no notice, and the next one does" {
 }
 
 test "a closed ring that an earlier build refused isn't loaded by an upgrade" {
-  with_saved_rewind(each(false, true), () => {
+  with_saved(each(log_before_rewind_notices, snapshot_before_rewind_notices), () => {
     expect send("console", "NEXT LOOP 0") == "ERR unknown-sector"
   })
 }
 
 test "an earlier build's flight is taken to have been rerouted, unless its log shows otherwise" {
   has_snapshot = each(false, true)
-  with_saved_rewind(has_snapshot, () => {
+  folder = if has_snapshot { snapshot_before_rewind_notices } else { log_before_rewind_notices }
+  with_saved(folder, () => {
     expect send("east", "NEXT EAST 0") == "DROPPED T2 EAST"
     expect send("instructor", "REWIND T1 A") == "OK"
     expect send("east", "NEXT EAST 0")
