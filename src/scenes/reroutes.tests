@@ -6,8 +6,10 @@ import ./server { Restart, file, play, receive, report, restart, send, strips, w
 
 with scenarios
 
-fn reroute_from_a_fix_ahead() {
-  play("""
+// ## Routes and strips
+
+test "a reroute from a fix that's ahead replaces the rest of the route, and its strips" {
+  with_exercise(sample.room_to_turn, () => play("""
     > FILE T1 A J1 E
     OK A B C D E
     > FLIGHT T1
@@ -24,11 +26,11 @@ fn reroute_from_a_fix_ahead() {
     ERR off-route
     > FLIGHT T1
     OK AT A 1 ROUTE A B N Q D
-    """)
+    """))
 }
 
-fn reroute_with_strips_waiting() {
-  play("""
+test "a waiting strip keeps its place through a reroute, unless its fix is now ahead" {
+  with_exercise(sample.room_to_turn, () => play("""
     > FILE T2 A J1 E
     OK A B C D E
     > FILE T3 A J1 E
@@ -55,57 +57,13 @@ fn reroute_with_strips_waiting() {
     OK released EAST
     > NEXT EAST 0
     STRIP T2 EAST AFTER Q ROUTE A B N Q D
-    """)
+    """))
 }
 
-fn reroute_away_and_back() {
-  play("""
-    > REROUTE T4 B DCT N
-    OK A B N released NORTH
-    > NEXT EAST 0
-    DROPPED T4 EAST
-    > REROUTE T4 N DCT C
-    OK A B N C
-    > NEXT EAST 0
-    REVISED T4 EAST ROUTE A B N C
-    > REROUTE T4 N DCT C
-    OK A B N C
-    > REPORT T4 C
-    OK
-    > NEXT EAST 0
-    NONE
-    """)
-}
-
-fn reroute_with_a_notice_waiting() {
-  play("""
-    > NEXT FAR 0
-    STRIP T3 FAR AFTER B ROUTE A B E
-    > REROUTE T3 B DCT W
-    OK A B W
-    > REROUTE T4 C DCT D
-    OK A B N C D
-    > REROUTE T3 W DCT E
-    OK A B W E
-    > NEXT EAST 0
-    REVISED T3 EAST ROUTE A B W E
-    > NEXT EAST 0
-    REVISED T4 EAST ROUTE A B N C D
-    > REPORT T3 E
-    OK
-    > REROUTE T3 E DCT G
-    OK A B W E G
-    > NEXT EAST 0
-    NONE
-    > NEXT FAR 0
-    REVISED T3 FAR ROUTE A B W E G
-    > NEXT FAR 0
-    NONE
-    """)
-}
-
-fn reroute_with_strips_held() {
-  play("""
+test "a hold outlasts a reroute only if its boundary fix stays where it was" {
+  with_exercise(sample.room_to_turn, () => play("""
+    > FILE T1 A DCT B DCT N DCT Q DCT D
+    OK A B N Q D
     > FILE T5 A J1 E
     OK A B C D E
     > REPORT T5 E
@@ -120,11 +78,32 @@ fn reroute_with_strips_held() {
     T1 NORTH B pending
     T1 EAST Q pending
     T5 FAR C pending
-    """)
+    """))
 }
 
-fn reroute_from_the_line() {
-  play("""
+test "a hold ends if its boundary fix is replaced, even by the same fix" {
+  with_exercise(sample.room_to_turn, () => play("""
+    > FILE T1 A J1 E
+    OK A B C D E
+    > REPORT T1 C
+    ERR skips-boundary held EAST
+    > REROUTE T1 A DCT B J1 E
+    OK A B C D E
+    > REROUTE T1 B J1 D
+    OK A B C D
+    > STRIPS
+    OK 1
+    T1 EAST B held
+    > REROUTE T1 A J1 C
+    OK A B C
+    > STRIPS
+    OK 1
+    T1 EAST B pending
+    """))
+}
+
+test "a reroute has to start ahead, and one from the line releases the strip at once" {
+  with_exercise(sample.room_to_turn, () => play("""
     > FILE T6 A DCT B DCT L DCT W DCT B
     OK A B L W B
     > REPORT T6 L
@@ -143,35 +122,92 @@ fn reroute_from_the_line() {
     OK A B L C released EAST
     > NEXT EAST 0
     STRIP T6 EAST AFTER B ROUTE A B L C
-    """)
+    """))
 }
 
-fn reroute_with_a_console_waiting() {
-  expect send("east", "NEXT EAST") == ""
-  expect write_bytes("instructor", "REROUTE T6 C DCT D\n", 10ms).bytes() == "OK A B L C D\n"
-  expect write_bytes("east", "", 10ms).bytes() == "REVISED T6 EAST ROUTE A B L C D\n"
-}
-
-fn reroute_before_a_restart(how: Restart) {
-  expect send("instructor", "REROUTE T6 L DCT W") == "OK A B L W"
-  restart(how)
-  expect send("instructor", "FLIGHT T6") == "OK AT L 1 ROUTE A B L W"
-  expect send("console", "NEXT EAST 0") == "DROPPED T6 EAST"
-  restart(how)
-  expect send("console", "NEXT EAST 0") == "NONE"
-}
-
-test "an exercise's reroutes redo its strips, and tell the sectors that have taken theirs" {
+test "a rejected reroute is logged, and changes nothing" {
   with_exercise(sample.room_to_turn, () => {
-    reroute_from_a_fix_ahead()
-    reroute_with_strips_waiting()
-    reroute_away_and_back()
-    reroute_with_a_notice_waiting()
-    reroute_with_strips_held()
-    reroute_from_the_line()
-    reroute_with_a_console_waiting()
-    reroute_before_a_restart(each(Restart.all))
+    expect file("T1 A J1 E") == "OK A B C D E"
+    expect report("T1 B") == "OK released EAST"
+    since = checkpoint()
+    expect send("instructor", "REROUTE T1 A DCT N") == "ERR route not-ahead 1"
+    expect since.was_logged(`route rejected flight="T1" problem="not-ahead" token=1`)
+    expect send("instructor", "REROUTE T1 B DCT N J1 C") == "ERR route not-on-airway 3"
+    expect since.was_logged(`route rejected flight="T1" problem="not-on-airway" token=3`)
+    expect send("instructor", "REROUTE T9") == "ERR unknown-flight"
+    expect send("instructor", "FLIGHT T1") == "OK AT B 1 ROUTE A B C D E"
+    expect strips() == ["T1 EAST B released", "T1 FAR D pending"]
   })
+}
+
+// ## Notices
+
+test "a sector that has taken its strip is told when the flight turns away and back" {
+  with_exercise(sample.room_to_turn, () => play("""
+    > FILE T4 A J1 E
+    OK A B C D E
+    > REPORT T4 B
+    OK released EAST
+    > NEXT EAST 0
+    STRIP T4 EAST AFTER B ROUTE A B C D E
+    > REROUTE T4 B DCT N
+    OK A B N released NORTH
+    > NEXT EAST 0
+    DROPPED T4 EAST
+    > REROUTE T4 N DCT C
+    OK A B N C
+    > NEXT EAST 0
+    REVISED T4 EAST ROUTE A B N C
+    > REROUTE T4 N DCT C
+    OK A B N C
+    > REPORT T4 C
+    OK
+    > NEXT EAST 0
+    NONE
+    """))
+}
+
+test "a new notice takes the place of one that's waiting, and a sector that's left gets none" {
+  with_exercise(sample.room_to_turn, () => play("""
+    > FILE T3 A J1 E
+    OK A B C D E
+    > REPORT T3 B
+    OK released EAST
+    > NEXT EAST 0
+    STRIP T3 EAST AFTER B ROUTE A B C D E
+    > REROUTE T3 B DCT E
+    OK A B E released FAR
+    > NEXT EAST 0
+    REVISED T3 EAST ROUTE A B E
+    > FILE T4 A J1 E
+    OK A B C D E
+    > REPORT T4 B
+    OK released EAST
+    > NEXT EAST 0
+    STRIP T4 EAST AFTER B ROUTE A B C D E
+    > NEXT FAR 0
+    STRIP T3 FAR AFTER B ROUTE A B E
+    > REROUTE T3 B DCT W
+    OK A B W
+    > REROUTE T4 B DCT N DCT C DCT D
+    OK A B N C D released NORTH
+    > REROUTE T3 W DCT E
+    OK A B W E
+    > NEXT EAST 0
+    REVISED T3 EAST ROUTE A B W E
+    > NEXT EAST 0
+    REVISED T4 EAST ROUTE A B N C D
+    > REPORT T3 E
+    OK
+    > REROUTE T3 E DCT G
+    OK A B W E G
+    > NEXT EAST 0
+    NONE
+    > NEXT FAR 0
+    REVISED T3 FAR ROUTE A B W E G
+    > NEXT FAR 0
+    NONE
+    """))
 }
 
 test "a notice outlasts a reroute that gives none, and carries the route as it is when taken" {
@@ -199,25 +235,33 @@ test "a notice outlasts a reroute that gives none, and carries the route as it i
     """))
 }
 
-test "a hold ends if its boundary fix is replaced, even by the same fix" {
-  with_exercise(sample.room_to_turn, () => play("""
-    > FILE T1 A J1 E
-    OK A B C D E
-    > REPORT T1 C
-    ERR skips-boundary held EAST
-    > REROUTE T1 A DCT B J1 E
-    OK A B C D E
-    > REROUTE T1 B J1 D
-    OK A B C D
-    > STRIPS
-    OK 1
-    T1 EAST B held
-    > REROUTE T1 A J1 C
-    OK A B C
-    > STRIPS
-    OK 1
-    T1 EAST B pending
-    """))
+test "a reroute's notice wakes a waiting console at once" {
+  with_exercise(sample.room_to_turn, ["T6 A DCT B DCT L DCT C"], () => {
+    expect report("T6 B") == "OK released EAST" and report("T6 L") == "OK"
+    expect send("east", "NEXT EAST") == "STRIP T6 EAST AFTER B ROUTE A B L C"
+    expect send("east", "NEXT EAST") == ""
+    expect write_bytes("instructor", "REROUTE T6 C DCT D\n", 10ms).bytes() == "OK A B L C D\n"
+    expect write_bytes("east", "", 10ms).bytes() == "REVISED T6 EAST ROUTE A B L C D\n"
+  })
+}
+
+// ## Restarts and races
+
+test "a reroute is kept through a restart, and its notice goes out once" {
+  how = each(Restart.all)
+  with_exercise(sample.room_to_turn, ["T6 A DCT B DCT L DCT C"], () => {
+    expect report("T6 B") == "OK released EAST" and report("T6 L") == "OK"
+    expect send("console", "NEXT EAST 0") == "STRIP T6 EAST AFTER B ROUTE A B L C"
+    expect send("instructor", "REROUTE T6 C DCT D") == "OK A B L C D"
+    expect send("console", "NEXT EAST 0") == "REVISED T6 EAST ROUTE A B L C D"
+
+    expect send("instructor", "REROUTE T6 L DCT W") == "OK A B L W"
+    restart(how)
+    expect send("instructor", "FLIGHT T6") == "OK AT L 1 ROUTE A B L W"
+    expect send("console", "NEXT EAST 0") == "DROPPED T6 EAST"
+    restart(how)
+    expect send("console", "NEXT EAST 0") == "NONE"
+  })
 }
 
 test "when a reroute races with consoles, a strip is either taken back or followed by a notice" {
@@ -247,20 +291,5 @@ test "a console whose strip is taken back before its turn goes on waiting, and i
 
     expect send("instructor", "REROUTE EB1 C J1 E") == "OK C D E released MID"
     expect receive("first") == "STRIP EB1 MID AFTER C ROUTE C D E" and receive("second") == ""
-  })
-}
-
-test "a rejected reroute is logged, and changes nothing" {
-  with_exercise(sample.room_to_turn, () => {
-    expect file("T1 A J1 E") == "OK A B C D E"
-    expect report("T1 B") == "OK released EAST"
-    since = checkpoint()
-    expect send("instructor", "REROUTE T1 A DCT N") == "ERR route not-ahead 1"
-    expect since.was_logged(`route rejected flight="T1" problem="not-ahead" token=1`)
-    expect send("instructor", "REROUTE T1 B DCT N J1 C") == "ERR route not-on-airway 3"
-    expect since.was_logged(`route rejected flight="T1" problem="not-on-airway" token=3`)
-    expect send("instructor", "REROUTE T9") == "ERR unknown-flight"
-    expect send("instructor", "FLIGHT T1") == "OK AT B 1 ROUTE A B C D E"
-    expect strips() == ["T1 EAST B released", "T1 FAR D pending"]
   })
 }

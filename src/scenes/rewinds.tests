@@ -6,8 +6,10 @@ import ./server { Restart, file, play, receive, report, restart, send, strips, w
 
 with scenarios
 
-fn rewind_a_report_that_came_too_soon() {
-  play("""
+// ## Strips that aren't taken
+
+test "a rewind takes back a strip that was released too soon, until its fix is reported again" {
+  with_exercise(sample.three_sectors, () => play("""
     > FILE T1 A J1 E
     OK A B C D E
     > REPORT T1 A
@@ -24,11 +26,17 @@ fn rewind_a_report_that_came_too_soon() {
     OK released EAST
     > NEXT EAST 0
     STRIP T1 EAST AFTER B ROUTE A B C D E
-    """)
+    """))
 }
 
-fn rewind_to_an_unreported_fix() {
-  play("""
+test "a rewind may name a fix that wasn't reported, and one that doesn't move keeps a hold" {
+  with_exercise(sample.three_sectors, () => play("""
+    > FILE T1 A J1 E
+    OK A B C D E
+    > REPORT T1 B
+    OK released EAST
+    > NEXT EAST 0
+    STRIP T1 EAST AFTER B ROUTE A B C D E
     > REPORT T1 D
     OK released FAR
     > REWIND T1 C
@@ -40,11 +48,11 @@ fn rewind_to_an_unreported_fix() {
     > STRIPS held
     OK 1
     T1 FAR D held
-    """)
+    """))
 }
 
-fn rewind_with_strips_waiting() {
-  play("""
+test "a waiting strip keeps its place through a rewind, unless its fix is now ahead" {
+  with_exercise(sample.three_sectors, () => play("""
     > FILE T2 A J1 E
     OK A B C D E
     > FILE T3 A J1 E
@@ -73,11 +81,11 @@ fn rewind_with_strips_waiting() {
     STRIP T4 EAST AFTER B ROUTE A B C D E
     > NEXT EAST 0
     STRIP T3 EAST AFTER B ROUTE A B C D E
-    """)
+    """))
 }
 
-fn rewind_with_a_strip_held() {
-  play("""
+test "a rewind ends a hold, and lets a reroute start further back" {
+  with_exercise(sample.three_sectors, () => play("""
     > FILE T5 A J1 E
     OK A B C D E
     > REPORT T5 B
@@ -90,11 +98,11 @@ fn rewind_with_a_strip_held() {
     OK pending EAST FAR
     > REROUTE T5 A DCT W
     OK A W
-    """)
+    """))
 }
 
-fn rewind_to_a_visit() {
-  play("""
+test "a rewind goes to the visit that it names, or else the latest that's been reached" {
+  with_exercise(sample.three_sectors, () => play("""
     > FILE T6 A DCT B DCT W DCT B DCT A
     OK A B W B A
     > REWIND T6
@@ -121,27 +129,10 @@ fn rewind_to_a_visit() {
     OK
     > FLIGHT T6
     OK AT B 1 ROUTE A B W B A
-    """)
+    """))
 }
 
-fn rewind_before_a_restart(how: Restart) {
-  expect report("T2 D") == "OK released FAR"
-  expect send("instructor", "REWIND T2 C") == "OK pending FAR"
-  restart(how)
-  expect send("instructor", "FLIGHT T2") == "OK AT C 1 ROUTE A B C D E"
-  expect send("console", "NEXT FAR 0") == "NONE"
-}
-
-test "an exercise's rewinds undo its reports, its holds and the strips that are waiting" {
-  with_exercise(sample.three_sectors, () => {
-    rewind_a_report_that_came_too_soon()
-    rewind_to_an_unreported_fix()
-    rewind_with_strips_waiting()
-    rewind_with_a_strip_held()
-    rewind_to_a_visit()
-    rewind_before_a_restart(each(Restart.all))
-  })
-}
+// ## Strips that are taken
 
 test "after a rewind, a taken strip's fix can't be skipped, and doesn't release it again" {
   with_exercise(sample.three_sectors, () => play("""
@@ -282,6 +273,8 @@ test "whichever strips were taken, a report that skips fixes names and logs the 
   })
 }
 
+// ## Notices
+
 test "a rewind replaces a DROPPED if the flight is to fly through that sector again" {
   with_exercise(sample.three_sectors, () => play("""
     > FILE T2 A J1 E DCT D
@@ -373,6 +366,21 @@ test "a rewind's notice wakes a waiting console, or takes the place of one that'
       == "REVISED T1 EAST ROUTE A B C D E G\nDROPPED T2 EAST"
     expect send("instructor", "REWIND T2 D") == "OK"
     expect receive("east") == "REVISED T2 EAST ROUTE A B C D E G"
+  })
+}
+
+// ## Restarts and races
+
+test "a rewind is kept through a restart" {
+  with_exercise(sample.three_sectors, ["T1 A J1 E", "T2 A J1 E"], () => {
+    expect report("T1 E") == "ERR skips-boundary held EAST FAR"
+    expect report("T2 B") == "OK released EAST"
+    expect send("console", "NEXT EAST 0") == "STRIP T2 EAST AFTER B ROUTE A B C D E"
+    expect report("T2 D") == "OK released FAR"
+    expect send("instructor", "REWIND T2 C") == "OK pending FAR"
+    restart(each(Restart.all))
+    expect send("instructor", "FLIGHT T2") == "OK AT C 1 ROUTE A B C D E"
+    expect send("console", "NEXT FAR 0") == "NONE"
   })
 }
 
