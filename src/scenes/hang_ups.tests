@@ -4,11 +4,10 @@
 // that ask far ahead and then hang up are in test/hang_ups.stet, which uses real sockets.
 import server/scenarios { close, set_disk_fault, wait, write_bytes }
 import ../sample
+import ./peers { heard_by, piped, scripted }
 import ./server { receive, report, send, strips, with_exercise }
 
-with scenarios
-
-test "a sector's consoles are served in line, and one that has left takes nothing" {
+test "a sector's consoles are served in line, and one that has left takes nothing" with scenarios {
   with_exercise(sample.airspace, ["EB1 C J1 D", "EB2 C J1 D", "EB3 C J1 D"], () => {
     for console in ["gone", "first", "second"] { expect send(console, "NEXT MID") == "" }
     close("gone")
@@ -22,7 +21,8 @@ test "a sector's consoles are served in line, and one that has left takes nothin
   })
 }
 
-test "a console that hangs up while its strip's release is being saved doesn't use it up" {
+test "a console that hangs up while its strip's release is being saved doesn't use it up"
+    with scenarios {
   with_exercise(sample.airspace, ["EB1 C J1 D"], () => {
     set_disk_fault(:slow(1s))
     expect write_bytes("simulator", "REPORT EB1 C\n", 100ms).bytes() == ""
@@ -34,7 +34,8 @@ test "a console that hangs up while its strip's release is being saved doesn't u
   })
 }
 
-test "a console that hangs up while its poll waits in line takes nothing with its next request" {
+test "a console that hangs up while its poll waits in line takes nothing with its next request"
+    with scenarios {
   with_exercise(sample.airspace, ["EB1 C DCT G"], () => {
     set_disk_fault(:slow(1s))
     expect write_bytes("simulator", "REPORT EB1 C\n", 100ms).bytes() == ""
@@ -44,6 +45,19 @@ test "a console that hangs up while its poll waits in line takes nothing with it
     wait(10s)
     expect strips() == ["EB1 MID C released sent", "EB1 EAST C released"]
   })
+}
+
+test "a client that has closed its sending side takes a strip only if it asks not to wait"
+    with peers {
+  clients = [
+    scripted("author", [(1, sample.airspace.join("\n")), (2, "FILE EB1 C J1 D\nREPORT EB1 C")]),
+    piped("waits", 3, "NEXT MID\n"),
+    piped("polls", 4, "NEXT MID 0\n"),
+  ]
+
+  heard = peers.run(clients)
+  expect heard_by("waits", heard) == "closed"
+  expect heard_by("polls", heard) == "STRIP EB1 MID AFTER C ROUTE C D\nclosed"
 }
 
 // ## Any mix of consoles
@@ -67,7 +81,7 @@ fn exchange(console: Int, text: Str) -> List<Text> {
 test "whichever consoles hang up on a busy server, its strips go to those that are there" (
   visits: [Visit; 4],
   due_early: DueEarly,
-) {
+) with scenarios {
   flights = 4
   with_exercise(sample.airspace, ["P0 C J1 D", "P1 C J1 D", "P2 C J1 D", "P3 C J1 D"], () => {
     var received = List.filled(visits.size, List<Text>())
@@ -122,7 +136,7 @@ fn ask_ahead(console: Str, request: Str, size: Int, timing: Timing) -> Text {
   write_bytes(console, lines_ahead(size), 1s).bytes().utf8_lossy()
 }
 
-test "a console may send 32 KiB behind a NEXT, and keeps its place in line" {
+test "a console may send 32 KiB behind a NEXT, and keeps its place in line" with scenarios {
   with_exercise(sample.airspace, ["EB1 C J1 D"], () => {
     expect ask_ahead("first", "NEXT MID", each(20, 32 << 10), each(Timing.all)) == ""
     expect send("second", "NEXT MID") == ""
@@ -131,7 +145,8 @@ test "a console may send 32 KiB behind a NEXT, and keeps its place in line" {
   })
 }
 
-test "a console that sends any more is refused, and the strip goes to the next in line" {
+test "a console that sends any more is refused, and the strip goes to the next in line"
+    with scenarios {
   with_exercise(sample.airspace, ["EB1 C J1 D"], () => {
     timing = each(Timing.all)
     early = ask_ahead("first", each("NEXT MID", "NEXT MID 9000"), (32 << 10) + 1, timing)
@@ -147,7 +162,8 @@ test "a console that sends any more is refused, and the strip goes to the next i
   })
 }
 
-test "a strip that's ready goes to a console that's too far ahead only if it asks not to wait" {
+test "a strip that's ready goes to a console that's too far ahead only if it asks not to wait"
+    with scenarios {
   with_exercise(sample.airspace, ["EB1 C J1 D"], () => {
     expect report("EB1 C") == "OK released MID"
     reply = write_bytes("waits", "NEXT MID\n{lines_ahead((32 << 10) + 1)}", 1s)
@@ -157,10 +173,34 @@ test "a strip that's ready goes to a console that's too far ahead only if it ask
   })
 }
 
-test "what a console sends while it waits is still carried out if its time runs out" {
+test "what a console sends while it waits is still carried out if its time runs out"
+    with scenarios {
   with_exercise(sample.airspace, () => {
     expect ask_ahead("mid", "NEXT MID 10", 32 << 10, :as_it_waits) == ""
     wait(5s)
     expect receive("mid") == "NONE\nOK 0"
   })
+}
+
+test "a console keeps its turn if more of its input arrives just as that comes" with peers {
+  clients = [
+    scripted("author", [(1, sample.airspace.join("\n")), (2, "FILE EB1 C J1 D")]),
+    scripted("first", [(3, "NEXT MID")]),
+    scripted("second", [(4, "NEXT MID")]),
+    scripted("instructor", [(5, "STRIPS held")]),
+    scripted("simulator", [(6, "REPORT EB1 C")]),
+  ]
+
+  (all, _) = peers.run_with_answers(10s, clients, heard => {
+    // No script can hit that moment. So the line's last look finds nothing, and the next does.
+    if heard.client == "instructor" {
+      Net.peek.answer_next(:quiet)
+      Net.peek.answer_next(:has_input)
+    }
+
+    []
+  })
+
+  expect heard_by("first", all) == "STRIP EB1 MID AFTER C ROUTE C D\n"
+  expect heard_by("second", all) == ""
 }
