@@ -21,6 +21,25 @@ test "a line that isn't text closes the connection" {
   })
 }
 
+test "a file that begins with a byte order mark loads nothing" {
+  with_server(() => {
+    lines = "FIX Y 1,1\nFIX Z 1,1\n"
+    reply = write_bytes("marked", concat([[u8(0xef), 0xbb, 0xbf], lines]), 1s)
+    expect reply.bytes() == "ERR unknown-command\n" and reply.is_closed()
+    expect write_bytes("plain", lines, 1s).bytes() == "OK\nOK\n"
+  })
+}
+
+test "a line that takes over 30 seconds to arrive closes the connection, with no reply" {
+  with_server(() => {
+    expect send("author", "FIX A 0,0") == "OK"
+    expect not write_bytes("author", "FIX B", 20s).is_closed()
+    expect not write_bytes("author", " 0,0", 8s).is_closed()
+    reply = write_bytes("author", "", 4s)
+    expect reply.bytes() == "" and reply.is_closed()
+  })
+}
+
 test "a silent connection is kept for an hour, and then closed" {
   with_server(() => {
     expect send("author", "FIX A 0,0") == "OK"

@@ -1,7 +1,7 @@
 // Position reports, and the strips that they release or hold.
 import server/scenarios { checkpoint }
 import ../sample
-import ./server { file, report, restart, send, strips, with_exercise }
+import ./server { file, play, report, restart, send, strips, with_exercise }
 
 with scenarios
 
@@ -55,6 +55,19 @@ test "a repeated report, or one that's off the route, holds nothing" {
     expect report("EB2 C") == "ERR unknown-flight"
     expect strips() == ["EB1 MID C pending"]
   })
+}
+
+test "strips that share a boundary fix change together, in the order their sectors were loaded" {
+  with_exercise(sample.three_sectors, () => play("""
+    > FILE T1 G DCT E DCT A
+    OK G E A
+    > REPORT T1 A
+    ERR skips-boundary held WEST EAST
+    > REPORT T1 E
+    OK released WEST EAST
+    > REWIND T1 G
+    OK pending WEST EAST
+    """))
 }
 
 // ## Return visits

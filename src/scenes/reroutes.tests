@@ -125,6 +125,42 @@ test "a reroute has to start ahead, and one from the line releases the strip at 
     """))
 }
 
+test "a fix and an airway that are loaded after a flight is filed can be used to reroute it" {
+  with_exercise(sample.three_sectors, () => play("""
+    > FILE T2 A J1 B
+    OK A B
+    > FIX V 140,20
+    OK
+    > AIRWAY J2 V W B
+    OK
+    > REROUTE T2 B J2 V
+    OK A B W V
+    > REPORT T2 W
+    OK released EAST
+    > NEXT EAST 0
+    STRIP T2 EAST AFTER W ROUTE A B W V
+    """))
+}
+
+test "the sector that a flight departed in has a strip only while a reroute brings it back" {
+  with_exercise(sample.three_sectors, () => play("""
+    > FILE T3 D J1 E
+    OK D E
+    > REPORT T3 D
+    OK released FAR
+    > REPORT T3 E
+    OK
+    > REROUTE T3 E DCT C
+    OK D E C released EAST
+    > REROUTE T3 E DCT G
+    OK D E G
+    > NEXT EAST 0
+    NONE
+    > NEXT FAR 0
+    STRIP T3 FAR AFTER D ROUTE D E G
+    """))
+}
+
 test "a rejected reroute is logged, and changes nothing" {
   with_exercise(sample.room_to_turn, () => {
     expect file("T1 A J1 E") == "OK A B C D E"
@@ -242,6 +278,20 @@ test "a reroute's notice wakes a waiting console at once" {
     expect send("east", "NEXT EAST") == ""
     expect write_bytes("instructor", "REROUTE T6 C DCT D\n", 10ms).bytes() == "OK A B L C D\n"
     expect write_bytes("east", "", 10ms).bytes() == "REVISED T6 EAST ROUTE A B L C D\n"
+  })
+}
+
+test "a notice goes to the console that has waited longest, whichever took the strip" {
+  with_exercise(sample.three_sectors, ["T5 B J1 C"], () => {
+    expect report("T5 B") == "OK released EAST"
+    expect send("first", "NEXT EAST") == "STRIP T5 EAST AFTER B ROUTE B C"
+    for console in ["second", "first"] {
+      expect write_bytes(console, "NEXT EAST 3\n", 100ms).bytes() == ""
+    }
+
+    expect send("instructor", "REROUTE T5 B DCT W") == "OK B W"
+    wait(3s)
+    expect receive("second") == "DROPPED T5 EAST" and receive("first") == "NONE"
   })
 }
 

@@ -331,6 +331,31 @@ test "a sector that missed a reroute is told once, when a rewind puts the flight
   })
 }
 
+test "a sector has missed a reroute even if a later one put the route back as it was" {
+  with_exercise(sample.three_sectors, () => play("""
+    > FILE T4 B J1 E DCT G
+    OK B C D E G
+    > REPORT T4 B
+    OK released EAST
+    > NEXT EAST 0
+    STRIP T4 EAST AFTER B ROUTE B C D E G
+    > REPORT T4 D
+    OK released FAR
+    > REPORT T4 E
+    OK
+    > REROUTE T4 G DCT E
+    OK B C D E G E
+    > REROUTE T4 E DCT G
+    OK B C D E G
+    > NEXT EAST 0
+    NONE
+    > REWIND T4 C
+    OK pending FAR
+    > NEXT EAST 0
+    REVISED T4 EAST ROUTE B C D E G
+    """))
+}
+
 test "a rewind leaves a DROPPED that's still true" {
   with_exercise(sample.three_sectors, () => play("""
     > FILE T4 A J1 E
