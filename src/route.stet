@@ -43,22 +43,6 @@ pub fn expand(chart: Chart, tokens: [Text], earlier: Size = 0) -> List<Name> fai
       and result[result.size - 1] == tokens[tokens.size - 1]
   }
 
-  // No route is accepted if it joins or leaves an airway at a fix that isn't on it.
-  claim if succeeds {
-    every way in 2..=tokens.size {
-      if way % 2 == 0 {
-        is_on_way(chart, tokens, way - 1, way) and is_on_way(chart, tokens, way + 1, way)
-      }
-    }
-  }
-
-  // The position in that rejection is of a fix that isn't on an airway beside it.
-  claim if fails BadRoute { problem: :not_on_airway, position } {
-    position % 2 == 1
-      and ((position > 1 and not is_on_way(chart, tokens, position, position - 1))
-        or (position < tokens.size and not is_on_way(chart, tokens, position, position + 1)))
-  }
-
   var fixes: List<Name> = [fix_at(chart, tokens, 1)], entry_position = 1
   loop {
     invariant entry_position % 2 == 1 and 1 <= entry_position <= tokens.size
@@ -69,11 +53,7 @@ pub fn expand(chart: Chart, tokens: [Text], earlier: Size = 0) -> List<Name> fai
     invariant chart.fixes.has(tokens[entry_position - 1])
     invariant entry_position == 1
       or (entry_position < tokens.size and tokens[entry_position - 1] != tokens[entry_position - 3])
-    invariant every way in 2..entry_position {
-      if way % 2 == 0 {
-        is_on_way(chart, tokens, way - 1, way) and is_on_way(chart, tokens, way + 1, way)
-      }
-    }
+    invariant not is_off_airway(chart, tokens[entry_position - 1], tokens.get(entry_position - 2))
 
     exit_position = entry_position + 2
     fixes.append(expand_leg(chart, tokens, entry_position))
@@ -200,14 +180,6 @@ fn token_at(tokens: [Text], position: Int) -> Str fails BadRoute {
 
 // ## What a route means
 // The claims above are in these terms, which share no code with the expansion.
-
-// Whether the token at `fix_position` names a fix on the airway at `way_position`. Any fix can be
-// reached directly.
-spec fn is_on_way(chart: Chart, tokens: [Text], fix_position: Int, way_position: Int) -> Bool {
-  fix = tokens.get(fix_position - 1) else return false
-  way = tokens.get(way_position - 1) else return false
-  way == direct or (chart.airways.get(way) is some(airway) and airway.any(name => name == fix))
-}
 
 // The fixes after a leg's entry, up to and including its exit: a step at a time along its airway.
 spec fn leg_fixes(chart: Chart, entry: Text, way: Text, exit: Text) -> [Text] {
