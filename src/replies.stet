@@ -5,6 +5,12 @@ import ./flight { Flight }
 import ./names { Name }
 import ./refusal { Refusal }
 
+// These are about the connection or the server, and each is the last that its client gets.
+pub const busy = "ERR busy"
+pub const down = "ERR down"
+pub const line_too_long = "ERR line-too-long"
+pub const no_newline = "ERR no-newline"
+
 pub fn for_answer(answer: Answer) -> Text {
   match answer {
     :loaded => "OK"

@@ -44,7 +44,7 @@ pub fn handle_connection(edit connection: listener.Connection) {
         // Later lines may depend on this one, as a report depends on the one before it.
         error.Error(failure) => {
           logging.error("can't serve a request", [("error", "{failure}")])
-          return connection.send("ERR down\n")
+          return connection.send("{replies.down}\n")
         }
       }
     }
@@ -61,7 +61,7 @@ fn refuse_cut_line(edit connection: listener.Connection) {
   rest = connection.buffered()
   if requests.is_blank_or_comment(rest) { fail listener.EndReason.closed }
   logging.warn("line has no newline", [("line", "{rest.utf8_lossy()}")])
-  connection.send("ERR no-newline\n")
+  connection.send("{replies.no_newline}\n")
 }
 
 fn respond(edit connection: listener.Connection, line: [u8]) -> Text {
@@ -120,8 +120,8 @@ fn execute_and_log(command: Command) -> Answer {
 // The listener calls this whenever a connection ends, unless handle_connection returned normally.
 pub fn send_goodbye(socket: net.Conn, reason: listener.EndReason) {
   match reason {
-    :full => _ = Net.write(socket, "ERR busy\n")
-    :too_long => _ = Net.write(socket, "ERR line-too-long\n")
+    :full => _ = Net.write(socket, "{replies.busy}\n")
+    :too_long => _ = Net.write(socket, "{replies.line_too_long}\n")
     :draining | :idle | :stopped(_) | :closed | :aborted => {}
   }
 }
