@@ -15,7 +15,6 @@ import ./names { Name }
 import ./refusal { Refusal }
 
 const retry_delay = 1s
-const max_bytes_ahead = 32 << 10  // how much may follow a NEXT that waits
 
 pub shared port Consoles = WaitingRoom { update, answer_waiter }
 
@@ -63,9 +62,6 @@ pub fn follow_engine() {
   }
 }
 
-// What a console's turn comes to. It's in doubt, and takes nothing, if the console may have left.
-type Attempt = taken(Handoff) | failed(error.Error) | in_doubt
-
 // Returns none if the time runs out or the server is stopping.
 pub fn next_strip(
   edit connection: listener.Connection,
@@ -80,40 +76,80 @@ pub fn next_strip(
   // On a busy server the console may have left by now, and the line wouldn't notice if a strip is
   // ready. A client that has only closed its sending side looks the same, so it can ask with 0s.
   must_stay = timeout > 0s
-  if must_stay { check_console(edit connection) }
+  if must_stay { check_still_there(edit connection) }
 
-  (socket, deadline) = (connection.socket, Clock.monotonic() + timeout)
+  deadline = Clock.monotonic() + timeout
   loop {
-    attempt = try waiters.wait_in_queue(
-      edit connection,
-      [sector],
-      max(deadline - Clock.monotonic(), 0s),
-      waiters.WaitOptions { read_ahead_bytes: max_bytes_ahead },
-      query => Consoles.answer_waiter(sector, query),
-      _ => if must_stay and has_unread_input(socket) { :in_doubt } else { try_to_take(sector) },
-    )
+    attempt = match try wait_for_turn(edit connection, sector, deadline, must_stay) {
+      :tried(made) => made
+      :put_off => {
+        // The line reads all that arrives until it gets to the limit. So either the unread input
+        // is over the limit, or it has only just arrived and the console was there a moment ago.
+        // This mustn't wait to read it, or the next console would go first.
+        least_unread = 1
+        check_bytes_ahead(connection.buffered_size() + least_unread)
+        try_to_take(sector) else continue
+      }
+    }
 
     match attempt {
       :taken(handoff) => return handoff
       :failed(failure) => fail failure
-      :in_doubt => {
-        // The line reads until it gets to the limit. Short of that, the input has only just
-        // arrived. This mustn't wait to read it, or the next console would go first.
-        if connection.buffered_size() >= max_bytes_ahead { fail Refusal.too_far_ahead }
-        if engine.hand_off(sector) is some(handoff) { return handoff }
-      }
     }
   }
 }
 
-// TCP holds a close back behind unread input, so a console that has any may have left.
+// At its turn a console tries to take a strip. If it has to stay and has unread input, that's put
+// off until it's out of the line, since only then can its connection be looked at.
+type Turn = tried(Attempt) | put_off
+
+fn wait_for_turn(
+  edit connection: listener.Connection,
+  sector: Name,
+  deadline: MonotonicTime,
+  must_stay: Bool,
+) -> Turn? {
+  socket = connection.socket
+  waiters.wait_in_queue(
+    edit connection,
+    [sector],
+    max(deadline - Clock.monotonic(), 0s),
+    waiters.WaitOptions { read_ahead_bytes: max_bytes_ahead },
+    query => Consoles.answer_waiter(sector, query),
+    _ => {
+      if must_stay and has_unread_input(socket) { return Turn.put_off }
+      Turn.tried(try try_to_take(sector))
+    },
+  )
+}
+
+// A failure is a value here, because the line would otherwise try again.
+type Attempt = taken(Handoff) | failed(error.Error)
+
+// Returns none if the sector's queue is empty after all.
+fn try_to_take(sector: Name) -> Attempt? {
+  handoff = engine.hand_off(sector) catch failure { return :failed(failure) }
+  :taken(try handoff)
+}
+
+// ## Hang-ups
+// A console that has hung up mustn't use up a strip. TCP holds a close back behind unread input, so
+// a console is only known to be there once all that it sent has been read. The server keeps what it
+// reads, which is why there's a limit on how much may follow a NEXT.
+
+const max_bytes_ahead = 32 << 10
+
+fn check_bytes_ahead(size: Int) {
+  if size > max_bytes_ahead { fail Refusal.too_far_ahead }
+}
+
 fn has_unread_input(socket: net.ConnId) -> Bool { Net.peek(socket) is not :quiet }
 
 // Reads all that the console has sent, and fails if it has hung up or has sent too much.
-fn check_console(edit connection: listener.Connection) {
+fn check_still_there(edit connection: listener.Connection) {
   loop {
     known = connection.buffered_size()
-    if known > max_bytes_ahead { fail Refusal.too_far_ahead }
+    check_bytes_ahead(known)
     if not has_unread_input(connection.socket) { return }
 
     // This reads without waiting. It reports a close only once, and after that just finds no more.
@@ -122,9 +158,4 @@ fn check_console(edit connection: listener.Connection) {
       fail listener.EndReason.closed
     }
   }
-}
-
-fn try_to_take(sector: Name) -> Attempt? {
-  handoff = engine.hand_off(sector) catch failure { return :failed(failure) }
-  :taken(try handoff)
 }
