@@ -29,7 +29,7 @@ pub type Exercise {
   // A queue has only strips and notices that are due to its sector.
   claim every sector, queue in @queues {
     every callsign in queue {
-      @flights.get(callsign) is some(filed) and filed.is_due(sector)
+      @flights.get(callsign) is some(filed) and filed.is_due_spec(sector)
     }
   }
 
@@ -37,7 +37,7 @@ pub type Exercise {
   claim every callsign, filed in @flights {
     every sector, _ in filed.strips {
       @queues.get(sector) is some(queue)
-        and (if filed.is_due(sector) { queue.count(queued => queued == callsign) == 1 })
+        and (if filed.is_due_spec(sector) { queue.count(queued => queued == callsign) == 1 })
     }
   }
 
@@ -195,11 +195,11 @@ pub fn Exercise.report(edit self, callsign: Name, fix: Name, visit: Visit? = non
 
   // What's queued already stays due.
   prove every sector, _ in (old @flights)[callsign].strips {
-    if (old @flights)[callsign].is_due(sector) { filed.is_due(sector) }
+    if (old @flights)[callsign].is_due_spec(sector) { filed.is_due_spec(sector) }
   }
 
   prove every sector, queue in old @queues {
-    every other in queue { @flights.get(other) is some(now) and now.is_due(sector) }
+    every other in queue { @flights.get(other) is some(now) and now.is_due_spec(sector) }
   }
 
   if outcome is :accepted(released) {
@@ -208,8 +208,8 @@ pub fn Exercise.report(edit self, callsign: Name, fix: Name, visit: Visit? = non
 
     // The strips that have become due are the ones that were queued, and none was queued before.
     prove every sector: Name {
-      @flights[callsign].is_due(sector)
-        == ((old @flights)[callsign].is_due(sector) or released.has(sector))
+      @flights[callsign].is_due_spec(sector)
+        == ((old @flights)[callsign].is_due_spec(sector) or released.has(sector))
     }
 
     prove every sector, queue in @queues {
@@ -232,7 +232,7 @@ pub fn Exercise.report(edit self, callsign: Name, fix: Name, visit: Visit? = non
 
     prove every sector, _ in @flights[callsign].strips {
       @queues.get(sector) is some(queue)
-        and (if @flights[callsign].is_due(sector) {
+        and (if @flights[callsign].is_due_spec(sector) {
           queue.count(queued => queued == callsign) == 1
         })
     }
@@ -319,8 +319,8 @@ pub fn Exercise.reroute(edit self, callsign: Name, tokens: [Text]) -> Rerouted {
   claim if succeeds {
     result.route == @flights[callsign].route and every sector: Name {
       result.released.count_of(sector)
-        == if @flights[callsign].is_due(sector)
-            and not (old @flights)[callsign].is_due(sector)
+        == if @flights[callsign].is_due_spec(sector)
+            and not (old @flights)[callsign].is_due_spec(sector)
             and not (old @flights)[callsign].has_sent(sector) {
               1
             } else {
@@ -372,8 +372,8 @@ pub fn Exercise.rewind(
   // No console is sent anything because of it, except a REVISED about a strip that it has taken.
   claim if succeeds {
     every sector: Name {
-      if @flights[callsign].is_due(sector) {
-        (old @flights)[callsign].is_due(sector)
+      if @flights[callsign].is_due_spec(sector) {
+        (old @flights)[callsign].is_due_spec(sector)
           or (rule is :revising and @flights[callsign].strips[sector].notice == :revised)
       }
     }
@@ -455,17 +455,17 @@ fn replace_flight(edit exercise: Exercise, callsign: Name, take now: Flight) {
 
   // The flight is in a queue once if it's now due there.
   prove every sector, queue in old exercise.queues {
-    queue.count(queued => queued == callsign) == if was.is_due(sector) { 1 } else { 0 }
+    queue.count(queued => queued == callsign) == if was.is_due_spec(sector) { 1 } else { 0 }
   }
 
   prove every sector, queue in exercise.queues {
-    queue.count(queued => queued == callsign) == if now.is_due(sector) { 1 } else { 0 }
+    queue.count(queued => queued == callsign) == if now.is_due_spec(sector) { 1 } else { 0 }
   }
 
   prove every sector, queue in exercise.queues {
     every other in queue {
       if other == callsign {
-        now.is_due(sector)
+        now.is_due_spec(sector)
       } else {
         (old exercise.queues)[sector].items().has(other)
       }
@@ -474,7 +474,8 @@ fn replace_flight(edit exercise: Exercise, callsign: Name, take now: Flight) {
 
   prove every sector, queue in exercise.queues {
     every other in queue {
-      other == callsign or (exercise.flights.get(other) is some(filed) and filed.is_due(sector))
+      other == callsign
+        or (exercise.flights.get(other) is some(filed) and filed.is_due_spec(sector))
     }
   }
 
@@ -500,12 +501,12 @@ fn requeue(edit queues: Map<Name, Deque<Name>>, callsign: Name, was: Flight, now
           == if _rest.has(done) {
             earlier.items()
           } else {
-            requeued(earlier.items(), callsign, was.is_due(done), now.is_due(done))
+            requeued(earlier.items(), callsign, was.is_due_spec(done), now.is_due_spec(done))
           }
     }
 
-    if now.has_waiting(sector) == was.has_waiting(sector) { continue }
-    if now.has_waiting(sector) {
+    if now.is_due(sector) == was.is_due(sector) { continue }
+    if now.is_due(sector) {
       queue.push_back(callsign)
     } else {
       queue.retain(queued => queued != callsign)
@@ -523,7 +524,7 @@ spec fn is_requeued(
   (every sector, _ in after { before.has(sector) }) and every sector, earlier in before {
     after.get(sector) is some(queue)
       and queue.items()
-        == requeued(earlier.items(), callsign, was.is_due(sector), now.is_due(sector))
+        == requeued(earlier.items(), callsign, was.is_due_spec(sector), now.is_due_spec(sector))
   }
 }
 
@@ -553,7 +554,7 @@ pub fn Exercise.hand_off(edit self, sector: Name) -> Handoff? {
 
   // A console is never turned away while a strip or a notice is due to its sector.
   claim if succeeds {
-    (result is none) == every _, filed in old @flights { not filed.is_due(sector) }
+    (result is none) == every _, filed in old @flights { not filed.is_due_spec(sector) }
   }
 
   // It gets a strip for its own sector, which wasn't sent before and is now marked as sent, from a
@@ -572,7 +573,7 @@ pub fn Exercise.hand_off(edit self, sector: Name) -> Handoff? {
         notice: none,
         has_current_route: handoff.notice != :dropped,
       }
-      and handoff.boundary_fix == was.listed_fix(strip)
+      and handoff.boundary_fix == was.boundary_fix_spec(strip)
       and handoff.route == was.route
   }
 

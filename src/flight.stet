@@ -1,5 +1,8 @@
 // One flight: its route, how far along it has reported, and the strips for the sectors that it
 // enters.
+//
+// A spec function named `x_spec` says what the code's `x` has to return, and shares no code with
+// it.
 import bytes { Bytes }
 import ./chart { Chart }
 import ./geometry { Boundary, Point }
@@ -105,13 +108,9 @@ pub spec fn Flight.keeps_taken(self, earlier: Flight) -> Bool {
       @strips.get(sector) is some(now)
         and now.is_sent
         and now.boundary_index == was.boundary_index
-        and @listed_fix(now) == earlier.listed_fix(was)
+        and @boundary_fix_spec(now) == earlier.boundary_fix_spec(was)
     }
   }
-}
-
-pub spec fn Flight.listed_fix(self, strip: Strip) -> Name? {
-  strip.former_fix else @route.get(strip.boundary_index)
 }
 
 // Whether this is the earlier flight, with the same route and strips, and nothing undone.
@@ -172,7 +171,13 @@ fn in_route_order(strips: Map<Name, Strip>) -> Map<Name, Strip> {
 }
 
 pub fn Flight.boundary_fix(self, strip: Strip) -> Name {
+  claim result == @boundary_fix_spec(strip)
+
   strip.former_fix else @route[strip.boundary_index]
+}
+
+pub spec fn Flight.boundary_fix_spec(self, strip: Strip) -> Name? {
+  strip.former_fix else @route.get(strip.boundary_index)
 }
 
 // Returns the last fix reported, and which visit to it that was.
@@ -185,24 +190,24 @@ pub fn Flight.last_report(self) -> (Name, Int)? {
 }
 
 // Whether the sector has yet to take the flight's released strip, or a notice about it.
-pub spec fn Flight.is_due(self, sector: Name) -> Bool {
-  @strips.get(sector) is some(strip)
-    and strip.status is :released
-    and (not strip.is_sent or strip.notice is not none)
-}
-
-pub fn Flight.has_waiting(self, sector: Name) -> Bool {
-  claim result == @is_due(sector)
+pub fn Flight.is_due(self, sector: Name) -> Bool {
+  claim result == @is_due_spec(sector)
 
   strip = @strips.get(sector) else return false
   if strip.is_sent { strip.notice is not none } else { strip.status is :released }
 }
 
+pub spec fn Flight.is_due_spec(self, sector: Name) -> Bool {
+  @strips.get(sector) is some(strip)
+    and strip.status is :released
+    and (not strip.is_sent or strip.notice is not none)
+}
+
 // Marks a sector's strip or its notice as sent, and returns the strip as it was. Returns none if
 // neither is due.
 pub fn Flight.send(edit self, sector: Name) -> Strip? {
-  claim result == if (old self).is_due(sector) { (old @strips).get(sector) } else { none }
-  claim not @is_due(sector)
+  claim result == if (old self).is_due_spec(sector) { (old @strips).get(sector) } else { none }
+  claim not @is_due_spec(sector)
 
   // Nothing else changes.
   claim @passed == old @passed and @route == old @route and @strips.size == old @strips.size
@@ -215,7 +220,7 @@ pub fn Flight.send(edit self, sector: Name) -> Strip? {
       }
   }
 
-  if not @has_waiting(sector) { return none }
+  if not @is_due(sector) { return none }
   was = @strips[sector]
   has_current_route = was.notice is none | some(:revised)
   @strips[sector] = Strip { ..was, is_sent: true, notice: none, has_current_route }

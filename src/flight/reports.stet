@@ -119,13 +119,13 @@ spec fn is_visit(route: [Name], index: Int, fix: Name, visit: Int) -> Bool {
 // A fix that's further on is accepted unless it skips a boundary fix, and then exactly the strips
 // that it skips are held, apart from any that's taken. Those are named with their fixes.
 spec fn Flight.is_answer_ahead(self, index: Int, outcome: Outcome, now_passed: Int) -> Bool {
-  if every _, strip in @strips { not @is_skipped(strip, index) } {
+  if every _, strip in @strips { not @is_skipped_spec(strip, index) } {
     outcome is :accepted(_) and now_passed == index + 1
   } else {
     outcome is :rejected(:skips_boundary, held, taken)
       and @are_taken_fixes(taken, index)
       and every sector, strip in @strips {
-        held.has(sector) == (@is_skipped(strip, index) and not strip.is_sent)
+        held.has(sector) == (@is_skipped_spec(strip, index) and not strip.is_sent)
       }
   }
 }
@@ -133,16 +133,14 @@ spec fn Flight.is_answer_ahead(self, index: Int, outcome: Outcome, now_passed: I
 spec fn Flight.are_taken_fixes(self, taken: Map<Name, Name>, index: Int) -> Bool {
   every sector: Name {
     taken.get(sector)
-      == if @strips.get(sector) is some(strip) and strip.is_sent and @is_skipped(strip, index) {
-        @listed_fix(strip)
-      } else {
-        none
-      }
+      == if @strips.get(sector) is some(strip)
+          and strip.is_sent
+          and @is_skipped_spec(strip, index) {
+            @boundary_fix_spec(strip)
+          } else {
+            none
+          }
   }
-}
-
-spec fn Flight.is_skipped(self, strip: Strip, index: Int) -> Bool {
-  strip.former_fix is none and @passed <= strip.boundary_index < index
 }
 
 // A report that goes backwards is rejected, and holds exactly the strips that were next to be
@@ -213,11 +211,18 @@ fn Flight.locate(self, fix: Name) -> Place {
 
 // After a rewind, even a taken strip's boundary fix may have to be reported again.
 fn Flight.skips_boundary(self, index: Size) -> Bool {
-  @strips.any((_, strip) => @awaits_before(strip, index))
+  @strips.any((_, strip) => @is_skipped(strip, index))
 }
 
-fn Flight.awaits_before(self, strip: Strip, index: Size) -> Bool {
+// Whether a report of the fix at `index` would skip the strip's boundary fix.
+fn Flight.is_skipped(self, strip: Strip, index: Size) -> Bool {
+  claim result == @is_skipped_spec(strip, index)
+
   @passed <= strip.boundary_index < index and strip.former_fix is none
+}
+
+spec fn Flight.is_skipped_spec(self, strip: Strip, index: Int) -> Bool {
+  strip.former_fix is none and @passed <= strip.boundary_index < index
 }
 
 // The boundary fixes that have to be reported before `index`, of the strips that are taken.
@@ -226,7 +231,7 @@ fn Flight.taken_fixes_before(self, index: Size) -> Map<Name, Name> {
 
   var fixes = Map<Name, Name>()
   for sector, strip in @strips {
-    if strip.is_sent and @awaits_before(strip, index) { fixes[sector] = @boundary_fix(strip) }
+    if strip.is_sent and @is_skipped(strip, index) { fixes[sector] = @boundary_fix(strip) }
   }
 
   fixes
@@ -266,7 +271,7 @@ spec fn count_between(strips: Map<Name, Strip>, sector: Name, first: Int, last: 
 
 fn Flight.advance_to(edit self, index: Size) -> List<Name> {
   proved require @passed <= index < @route.size
-  proved require every _, strip in @strips { not @is_skipped(strip, index) }
+  proved require every _, strip in @strips { not @is_skipped_spec(strip, index) }
   claim @route == old @route and @passed == index + 1 and @strips.size == old @strips.size
   claim every sector, was in old @strips {
     @strips.get(sector)

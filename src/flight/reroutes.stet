@@ -50,7 +50,7 @@ pub fn Flight.rerouted(self, chart: Chart, diversion: Diversion) -> Flight {
             has_current_route: false,
           }
             and (strip.former_fix else diversion.route.get(strip.boundary_index))
-              == @listed_fix(@strips[done])
+              == @boundary_fix_spec(@strips[done])
             and @is_right_notice(chart, done, diversion.route, strip.notice)
             and (strip.boundary_index < @passed
               or is_rightly_awaited(chart, done, diversion.route, strip))
@@ -143,7 +143,7 @@ fn Flight.status_after_reroute(
 pub fn Flight.released_since(self, earlier: Flight) -> List<Name> {
   claim every sector: Name {
     result.count_of(sector)
-      == if @is_due(sector) and not @has_sent(sector) and not earlier.is_due(sector) {
+      == if @is_due_spec(sector) and not @has_sent(sector) and not earlier.is_due_spec(sector) {
         1
       } else {
         0
@@ -151,8 +151,6 @@ pub fn Flight.released_since(self, earlier: Flight) -> List<Name> {
   }
 
   @strips.keys().filter(
-    sector => @has_waiting(sector)
-      and not @strips[sector].is_sent
-      and not earlier.has_waiting(sector)
+    sector => @is_due(sector) and not @strips[sector].is_sent and not earlier.is_due(sector)
   )
 }

@@ -85,7 +85,7 @@ pub fn Flight.rewound(self, chart: Chart, passed: Size, rule: RewindRule) -> Fli
           now == Strip { ..was, notice: now.notice }
         } else if was.is_sent {
           now == Strip { ..was, notice: now.notice, former_fix: now.former_fix }
-            and @listed_fix(now) == @listed_fix(was)
+            and @boundary_fix_spec(now) == @boundary_fix_spec(was)
             and is_rightly_awaited(chart, done, @route, now)
         } else {
           now == Strip { ..was, status: :pending }
