@@ -10,7 +10,7 @@ import ./names { Name }
 import ./refusal { Refusal }
 import ./route { Diversion }
 
-part flight/reports, flight/reroutes, flight/rewinds
+part flight/former_fixes, flight/reports, flight/reroutes, flight/rewinds
 
 pub type Status = pending | held | released
 
@@ -24,8 +24,8 @@ pub data Strip {
   status: Status = :pending,
   is_sent: Bool = false,
   notice: Notice? = none,  // the one that's waiting for a console
-  // A taken strip's boundary fix, if a rewind has put that ahead and the route no longer crosses
-  // there. Its index then only orders the strips, and may be past the end of the route.
+  // A taken strip's boundary fix, if the route no longer crosses there (flight/former_fixes.stet).
+  // Its index then only orders the strips, and may be past the end of the route.
   former_fix: Name? = none,
   // Whether the sector has taken the strip or a REVISED since the route last changed. Earlier
   // builds didn't save this, so their strips are taken to be out of date.
@@ -168,16 +168,6 @@ fn in_route_order(strips: Map<Name, Strip>) -> Map<Name, Strip> {
 
   sectors = strips.keys().sorted_by(sector => strips[sector].boundary_index)
   Map.of(sectors, sector => (sector, strips[sector]))
-}
-
-pub fn Flight.boundary_fix(self, strip: Strip) -> Name {
-  claim result == @boundary_fix_spec(strip)
-
-  strip.former_fix else @route[strip.boundary_index]
-}
-
-pub spec fn Flight.boundary_fix_spec(self, strip: Strip) -> Name? {
-  strip.former_fix else @route.get(strip.boundary_index)
 }
 
 // Returns the last fix reported, and which visit to it that was.

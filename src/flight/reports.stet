@@ -218,7 +218,7 @@ fn Flight.skips_boundary(self, index: Size) -> Bool {
 fn Flight.is_skipped(self, strip: Strip, index: Size) -> Bool {
   claim result == @is_skipped_spec(strip, index)
 
-  @passed <= strip.boundary_index < index and strip.former_fix is none
+  @passed <= strip.boundary_index < index and strip.stops_reports()
 }
 
 spec fn Flight.is_skipped_spec(self, strip: Strip, index: Int) -> Bool {

@@ -11,7 +11,7 @@ pub fn Flight.rerouted(self, chart: Chart, diversion: Diversion) -> Flight {
   claim result.route == diversion.route and result.passed == @passed
   claim result.has_right_strips(chart) and result.keeps_past(self) and result.keeps_taken(self)
   claim every sector: Name { result.has_sent(sector) == @has_sent(sector) }
-  claim result.awaits_right_fixes(chart)
+  claim result.has_right_former_fixes(chart)
 
   // A strip that's taken stays as it was, and its sector is told if it has to be.
   claim every sector, was in @strips {
@@ -53,7 +53,7 @@ pub fn Flight.rerouted(self, chart: Chart, diversion: Diversion) -> Flight {
               == @boundary_fix_spec(@strips[done])
             and @is_right_notice(chart, done, diversion.route, strip.notice)
             and (strip.boundary_index < @passed
-              or is_rightly_awaited(chart, done, diversion.route, strip))
+              or has_right_former_fix(chart, done, diversion.route, strip))
         } else {
           strip.notice is none
             and strip.former_fix is none
@@ -73,12 +73,7 @@ pub fn Flight.rerouted(self, chart: Chart, diversion: Diversion) -> Flight {
 
     if @strips.get(sector) is some(taken) and taken.is_sent {
       notice = notice_for(boundary, old_points[start..], points[start..])
-      former_fix = if taken.boundary_index < @passed {
-        taken.former_fix
-      } else {
-        @former_fix_on(taken, diversion.route, boundary.fix_before_crossing(points))
-      }
-
+      former_fix = @former_fix_on(taken, boundary, diversion.route, points, @passed)
       strips[sector] = Strip {
         ..taken,
         notice: notice else taken.notice,

@@ -46,7 +46,7 @@ pub fn Flight.rewound(self, chart: Chart, passed: Size, rule: RewindRule) -> Fli
   proved require every sector, _ in @strips { chart.sectors.has(sector) }
   claim never panics
   claim result.route == @route and result.passed == passed and result.keeps_taken(self)
-  claim result.has_same_strips(self) and result.awaits_right_fixes(chart)
+  claim result.has_same_strips(self) and result.has_right_former_fixes(chart)
   claim if @has_right_strips(chart) { result.has_right_strips(chart) }
 
   // Held strips become pending, and so do waiting ones whose boundary fix is now ahead.
@@ -86,7 +86,7 @@ pub fn Flight.rewound(self, chart: Chart, passed: Size, rule: RewindRule) -> Fli
         } else if was.is_sent {
           now == Strip { ..was, notice: now.notice, former_fix: now.former_fix }
             and @boundary_fix_spec(now) == @boundary_fix_spec(was)
-            and is_rightly_awaited(chart, done, @route, now)
+            and has_right_former_fix(chart, done, @route, now)
         } else {
           now == Strip { ..was, status: :pending }
         }
@@ -99,8 +99,7 @@ pub fn Flight.rewound(self, chart: Chart, passed: Size, rule: RewindRule) -> Fli
 
     if strip.boundary_index < passed { continue }
     if strip.is_sent {
-      crossing = chart.sectors[sector].fix_before_crossing(points)
-      strip.former_fix = @former_fix_on(strip, @route, crossing)
+      strip.former_fix = @former_fix_on(strip, chart.sectors[sector], @route, points, passed)
     } else {
       strip.status = :pending
     }
@@ -128,32 +127,6 @@ pub spec fn Flight.has_same_strips(self, earlier: Flight) -> Bool {
         and now.is_sent == was.is_sent
         and now.has_current_route == was.has_current_route
     }
-}
-
-// Whether each taken strip whose boundary fix is ahead needs a report of it exactly when the route
-// still first crosses into its sector after that fix.
-spec fn Flight.awaits_right_fixes(self, chart: Chart) -> Bool {
-  every sector, strip in @strips {
-    if strip.is_sent and strip.boundary_index >= @passed {
-      is_rightly_awaited(chart, sector, @route, strip)
-    }
-  }
-}
-
-spec fn is_rightly_awaited(chart: Chart, sector: Name, route: [Name], taken: Strip) -> Bool {
-  crosses_there =
-    chart.sectors[sector].fix_before_crossing(positions(chart, route)) == taken.boundary_index
-  match taken.former_fix {
-    none => crosses_there
-    some(fix) => not crosses_there or route.get(taken.boundary_index) != fix
-  }
-}
-
-// Returns a taken strip's boundary fix, unless it's still the fix before this route's crossing.
-fn Flight.former_fix_on(self, taken: Strip, route: [Name], before_crossing: Size?) -> Name? {
-  fix = @boundary_fix(taken)
-  is_current = before_crossing == taken.boundary_index and route.get(taken.boundary_index) == fix
-  if is_current { none } else { fix }
 }
 
 // The sectors whose strips are pending now, and weren't before.
