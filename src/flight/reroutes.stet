@@ -32,89 +32,48 @@ pub fn Flight.rerouted(self, chart: Chart, diversion: Diversion) -> Flight {
   }
 
   (old_points, points) = (positions(chart, @route), positions(chart, diversion.route))
-  start = max(@passed - 1, 0)  // A rewind may have left a taken strip and no report.
   var strips = Map<Name, Strip>()
   for sector, boundary in chart.sectors {
-    invariant every done, strip in strips {
-      chart.sectors.has(done)
-        and not _rest.has(done)
-        and (strip.former_fix is not none or strip.boundary_index < diversion.route.size)
-        and (strip.status is :held) == @keeps_hold(done, strip, diversion.turn_index)
-        and strip.is_sent == @has_sent(done)
-        and not strip.has_current_route
-        and if strip.is_sent {
-          strip == Strip {
-            ..@strips[done],
-            notice: strip.notice,
-            former_fix: strip.former_fix,
-            has_current_route: false,
-          }
-            and (strip.former_fix else diversion.route.get(strip.boundary_index))
-              == @boundary_fix_spec(@strips[done])
-            and @is_right_notice(chart, done, diversion.route, strip.notice)
-            and (strip.boundary_index < @passed
-              or has_right_former_fix(chart, done, diversion.route, strip))
-        } else {
-          strip.notice is none
-            and strip.former_fix is none
-            and (strip.status is :released) == (strip.boundary_index < @passed)
-        }
-    }
-
+    invariant every done, _ in strips { chart.sectors.has(done) and not _rest.has(done) }
     invariant every done, outline in chart.sectors {
-      if not _rest.has(done) {
-        if @has_sent(done) {
-          strips.has(done)
-        } else {
-          strips.get(done)?.boundary_index == outline.fix_before_crossing(points)
-        }
-      }
+      _rest.has(done)
+        or strips.get(done) == @strip_after_reroute(done, outline, diversion, old_points, points)
     }
 
-    if @strips.get(sector) is some(taken) and taken.is_sent {
-      notice = notice_for(boundary, old_points[start..], points[start..])
-      former_fix = @former_fix_on(taken, boundary, diversion.route, points, @passed)
-      strips[sector] = Strip {
-        ..taken,
-        notice: notice else taken.notice,
-        former_fix,
-        has_current_route: false,
-      }
-    } else if boundary.fix_before_crossing(points) is some(boundary_index) {
-      status = @status_after_reroute(sector, boundary_index, diversion.turn_index)
-      strips[sector] = Strip { boundary_index, status }
+    if @strip_after_reroute(sector, boundary, diversion, old_points, points) is some(strip) {
+      strips[sector] = strip
     }
   }
 
   Flight { route: diversion.route, strips: in_route_order(strips), passed: @passed }
 }
 
-// Whether this is the notice that should be waiting for a sector that has taken its strip.
-spec fn Flight.is_right_notice(
+// Returns the sector's strip, if it's to have one. The points are those of the two whole routes.
+fn Flight.strip_after_reroute(
   self,
-  chart: Chart,
   sector: Name,
-  new_route: [Name],
-  notice: Notice?,
-) -> Bool {
-  boundary = chart.sectors[sector]
-  start = if @passed == 0 { 0 } else { @passed - 1 }
-  if boundary.has_part_of(positions(chart, new_route)[start..]) {
-    notice == :revised
-  } else if boundary.has_part_of(positions(chart, @route)[start..]) {
-    notice == :dropped
-  } else {
-    notice == @strips[sector].notice
-  }
-}
+  boundary: Boundary,
+  diversion: Diversion,
+  old_points: [Point],
+  points: [Point],
+) -> Strip? {
+  proved require @passed <= old_points.size and @passed <= points.size
 
-// Whether the sector's strip was held at the same place as `now`, in the part of the route that's
-// kept.
-spec fn Flight.keeps_hold(self, sector: Name, now: Strip, turn_index: Int) -> Bool {
-  @strips.get(sector) is some(was)
-    and was.status is :held
-    and was.boundary_index == now.boundary_index
-    and was.boundary_index <= turn_index
+  if @strips.get(sector) is some(taken) and taken.is_sent {
+    start = max(@passed - 1, 0)  // A rewind may have left a taken strip and no report.
+    return Strip {
+      ..taken,
+      notice: notice_for(boundary, old_points[start..], points[start..]) else taken.notice,
+      former_fix: @former_fix_on(taken, boundary, diversion.route, points, @passed),
+      has_current_route: false,
+    }
+  }
+
+  boundary_index = try boundary.fix_before_crossing(points)
+  Strip {
+    boundary_index,
+    status: @status_after_reroute(sector, boundary_index, diversion.turn_index),
+  }
 }
 
 // `before` and `after` are the two routes, from the last reported fix onward.
@@ -148,4 +107,34 @@ pub fn Flight.released_since(self, earlier: Flight) -> List<Name> {
   @strips.keys().filter(
     sector => @is_due(sector) and not @strips[sector].is_sent and not earlier.is_due(sector)
   )
+}
+
+// ## What the claims above mean
+
+// Whether this is the notice that should be waiting for a sector that has taken its strip.
+spec fn Flight.is_right_notice(
+  self,
+  chart: Chart,
+  sector: Name,
+  new_route: [Name],
+  notice: Notice?,
+) -> Bool {
+  boundary = chart.sectors[sector]
+  start = if @passed == 0 { 0 } else { @passed - 1 }
+  if boundary.has_part_of(positions(chart, new_route)[start..]) {
+    notice == :revised
+  } else if boundary.has_part_of(positions(chart, @route)[start..]) {
+    notice == :dropped
+  } else {
+    notice == @strips[sector].notice
+  }
+}
+
+// Whether the sector's strip was held at the same place as `now`, in the part of the route that's
+// kept.
+spec fn Flight.keeps_hold(self, sector: Name, now: Strip, turn_index: Int) -> Bool {
+  @strips.get(sector) is some(was)
+    and was.status is :held
+    and was.boundary_index == now.boundary_index
+    and was.boundary_index <= turn_index
 }
