@@ -60,3 +60,61 @@ test "corners make an outline exactly when the model says so" (spots: [Spot; 16]
     if is_outline or (longer.size < 3 and not corners.has(at(spot.x, spot.y))) { corners = longer }
   }
 }
+
+// ## Crossings
+
+fn crossing(corners: [Point], route: [Point]) -> Int? {
+  (Boundary.through(corners) else panic("not an outline")).fix_before_crossing(route)
+}
+
+// A leg along y = 2 can leave this, come back, run along an edge and come off it into the inside.
+fn stepped() -> List<Point> {
+  corners = [(0, 0), (4, 0), (4, 4), (3, 4), (3, 2), (2, 2), (1, 1), (1, 3), (0, 3)]
+  corners.map(((x, y)) => at(x, y))
+}
+
+test "every leg on the grid crosses into a stepped sector as a slow walk does, around a turn" {
+  start = at(each(0..=4), each(0..=4))
+  for x in 0..=4 {
+    for y in 0..=4 {
+      route = [start, at(x, y), at(2, 1)]
+      expect crossing(stepped(), route) == grid.model_boundary(stepped(), route)
+    }
+  }
+}
+
+test "a leg that leaves a sector and comes back is judged exactly at the map's far corners" {
+  far = 1_000_000
+  notched = [at(-far, -far), at(far, -far), at(far, far), at(0, 0), at(-far, far)]
+
+  // The first passes half a unit above the notch's tip, and the second just meets it.
+  expect crossing(notched, [at(1 - far, 1), at(far - 1, 0)]) == 0
+  expect crossing(notched, [at(1 - far, 1), at(far - 1, -1)]) is none
+}
+
+// ## Routes that are partly inside
+
+fn model_has_part_of(corners: [Point], route: [Point]) -> Bool {
+  for i, end in route {
+    start = route[max(i - 1, 0)]
+    for step in 0..=steps {
+      x = start.x * (steps - step) + end.x * step
+      y = start.y * (steps - step) + end.y * step
+      if grid.place_of(corners, x, y) is :inside { return true }
+    }
+  }
+
+  false
+}
+
+test "a sector has part of a route exactly when a slow walk along it gets inside" (
+  drawn: [Spot; 8],
+  spots: [Spot; 4],
+) {
+  corners = grid.outline_from(drawn)
+  boundary = Boundary.through(corners) else return
+  route = spots.map(spot => Point { x: spot.x, y: spot.y })
+  for reported in 0..route.size {
+    expect boundary.has_part_of(route[reported..]) == model_has_part_of(corners, route[reported..])
+  }
+}

@@ -37,3 +37,24 @@ pub fn outline_from(spots: [Spot]) -> List<Point> {
 
   corners
 }
+
+// Returns the index of the last fix before the flight first leaves the line for the inside. It
+// walks slowly along the whole route, and shares no code with geometry.stet.
+pub fn model_boundary(corners: [Point], route: [Point]) -> Int? {
+  var has_been_out = place_of(corners, route[0].x * steps, route[0].y * steps) is not :inside
+  var last_fix_behind = 0
+  for i in 1..route.size {
+    (start, end) = (route[i - 1], route[i])
+    if start == end { continue }
+    for step in 1..=steps {
+      x = start.x * (steps - step) + end.x * step
+      y = start.y * (steps - step) + end.y * step
+      place = place_of(corners, x, y)
+      if place is :inside and has_been_out { return last_fix_behind }
+      if place is :outside { has_been_out = true }
+      last_fix_behind = i - 1
+    }
+  }
+
+  none
+}
