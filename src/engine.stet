@@ -108,7 +108,7 @@ fn apply(edit exercise: Exercise, command: Command) -> Answer {
       :loaded
     }
     :file_by_crossing(callsign, tokens) => :filed(exercise.file(callsign, tokens))
-    :file_by_touch(callsign, tokens) => :filed(exercise.file(callsign, tokens, :touching))
+    :file_by_touch(callsign, tokens) => :filed(exercise.file_by_touch(callsign, tokens))
     :report(callsign, fix) => :reported(exercise.report(callsign, fix))
     :report_visit(callsign, fix, visit) => :reported(exercise.report(callsign, fix, visit))
     :hand_off(sector) => :handed_off(exercise.hand_off(sector))

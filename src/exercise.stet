@@ -1,11 +1,13 @@
 // All that the server saves, and the ways to change it.
 import bytes { Bytes }
 import ./chart { Chart }
-import ./flight { EntryRule, Flight, Notice, Outcome, RewindRule, Status, Strip, Target, Visit }
+import ./flight { Flight, Notice, Outcome, RewindRule, Status, Strip, Target, Visit }
 import ./geometry { Point }
 import ./names { Name }
 import ./refusal { Refusal }
 import ./route
+
+part earlier_builds/commands
 
 const max_flights = 5_000
 const max_strips = 50_000
@@ -72,8 +74,8 @@ pub type Exercise {
 
   // Every flight has the right strips for the chart as it is now. This isn't a claim on each value,
   // because loading a snapshot would then test every leg against every sector, and an earlier
-  // build's flights keep the strips that it gave them. `file` makes this claim for itself.
-  claim every method except [file] {
+  // build's flights keep the strips that it gave them.
+  claim every method except [file_by_touch] {
     if (old self).has_right_strips() { @has_right_strips() }
   }
 
@@ -118,22 +120,15 @@ pub fn Exercise.add_sector(edit self, name: Name, corners: [Point]) {
 }
 
 // Returns the expanded route.
-pub fn Exercise.file(
-  edit self,
-  callsign: Name,
-  tokens: [Text],
-  rule: EntryRule = :crossing,
-) -> List<Name> {
+pub fn Exercise.file(edit self, callsign: Name, tokens: [Text]) -> List<Name> {
   claim if fails { identical(self, old self) }
   claim if succeeds {
     result == route.fixes_up_to(@chart, tokens, tokens.size)
       and @flights.get(callsign) is some(filed)
       and filed.route == result
       and filed.passed == 0
-      and (if rule is :crossing { filed.has_right_strips(@chart) })
+      and filed.has_right_strips(@chart)
   }
-
-  claim if rule is :crossing and (old self).has_right_strips() { @has_right_strips() }
 
   // With a new callsign, a valid route is filed if there's room, and a bad one gets its own fault.
   spec may_add = not (old @flights).has(callsign) and old @flights.size < max_flights
@@ -141,20 +136,28 @@ pub fn Exercise.file(
 
   claim if succeeds { route.is_valid(@chart, tokens, 0) }
   claim if may_add and route.expand(@chart, tokens) returns fixes {
-    succeeds == (Flight.new(@chart, fixes, rule).strips.size <= spare_strips)
+    succeeds == (Flight.new(@chart, fixes).strips.size <= spare_strips)
   }
 
   claim if may_add and route.expand(@chart, tokens) fails fault {
     fails :bad_route(given) and given == fault
   }
 
-  if @flights.has(callsign) { fail Refusal.exists }
-  if @flights.size >= max_flights { fail Refusal.over_quota }
-  fixes = route.expand(@chart, tokens) catch fault { fail Refusal.bad_route(fault) }
-  filed = Flight.new(@chart, fixes, rule)
-  if @strip_count() + filed.strips.size > max_strips { fail Refusal.over_quota }
+  fixes = @route_for_new_flight(callsign, tokens)
+  filed = Flight.new(@chart, fixes)
+  @check_room_for_strips(filed.strips.size)
   @flights[callsign] = filed
   fixes
+}
+
+fn Exercise.route_for_new_flight(self, callsign: Name, tokens: [Text]) -> List<Name> {
+  if @flights.has(callsign) { fail Refusal.exists }
+  if @flights.size >= max_flights { fail Refusal.over_quota }
+  route.expand(@chart, tokens) catch fault { fail Refusal.bad_route(fault) }
+}
+
+fn Exercise.check_room_for_strips(self, more: Int) {
+  if more > max_strips - @strip_count() { fail Refusal.over_quota }
 }
 
 fn Exercise.strip_count(self) -> Int {
@@ -340,7 +343,7 @@ pub fn Exercise.reroute(edit self, callsign: Name, tokens: [Text]) -> Rerouted {
 
   if diversion.route == was.route { return Rerouted { route: was.route, released: [] } }
   now = was.rerouted(@chart, diversion)
-  if @strip_count() - was.strips.size + now.strips.size > max_strips { fail Refusal.over_quota }
+  @check_room_for_strips(now.strips.size - was.strips.size)
 
   released = now.released_since(was)
   prove now.keeps_past(was)

@@ -11,6 +11,7 @@ import ./refusal { Refusal }
 import ./route { Diversion }
 
 part flight/former_fixes, flight/reports, flight/reroutes, flight/rewinds
+part earlier_builds/flights
 
 pub type Status = pending | held | released
 
@@ -66,9 +67,6 @@ pub type Flight {
   claim every method { @continues(old self) }
 
 pub Flight is Bytes
-
-// What gives a sector a strip. Only a filing that an earlier build logged goes by `touching`.
-pub type EntryRule = crossing | touching
 
 fn positions(chart: Chart, route: [Name]) -> List<Point> {
   proved require every fix in route { chart.fixes.has(fix) }
@@ -127,11 +125,11 @@ pub spec fn Flight.continues(self, earlier: Flight) -> Bool {
 }
 
 // Makes a strip for each sector that the route enters.
-pub fn Flight.new(chart: Chart, take route: List<Name>, rule: EntryRule = :crossing) -> Flight {
+pub fn Flight.new(chart: Chart, take route: List<Name>) -> Flight {
   proved require every fix in route { chart.fixes.has(fix) }
   claim never panics
   claim result.route == old route and result.passed == 0
-  claim if rule is :crossing { result.has_right_strips(chart) }
+  claim result.has_right_strips(chart)
   claim every sector, strip in result.strips {
     chart.sectors.has(sector) and strip.status is :pending
   }
@@ -144,18 +142,12 @@ pub fn Flight.new(chart: Chart, take route: List<Name>, rule: EntryRule = :cross
     }
 
     invariant every done, outline in chart.sectors {
-      if rule is :crossing {
-        strips.get(done)?.boundary_index
-          == if _rest.has(done) { none } else { outline.fix_before_crossing(points) }
-      }
+      strips.get(done)?.boundary_index
+        == if _rest.has(done) { none } else { outline.fix_before_crossing(points) }
     }
 
-    index = match rule {
-      :crossing => boundary.fix_before_crossing(points)
-      :touching => boundary.fix_before_touch(points)
-    }
-
-    if index is some(boundary_index) { strips[sector] = Strip { boundary_index } }
+    boundary_index = boundary.fix_before_crossing(points) else continue
+    strips[sector] = Strip { boundary_index }
   }
 
   Flight { route, strips: in_route_order(strips) }

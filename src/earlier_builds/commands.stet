@@ -1,0 +1,33 @@
+// The commands that only earlier builds logged. A start runs its log again, so each has to do just
+// what it did then. No request leads here, so you can skip this folder unless you're changing a
+// rule.
+part of exercise
+
+// As `file`, except that the line counts as part of the sector.
+pub fn Exercise.file_by_touch(edit self, callsign: Name, tokens: [Text]) -> List<Name> {
+  claim if fails { identical(self, old self) }
+  claim if succeeds {
+    result == route.fixes_up_to(@chart, tokens, tokens.size)
+      and @flights.get(callsign) is some(filed)
+      and filed.route == result
+      and filed.passed == 0
+  }
+
+  spec may_add = not (old @flights).has(callsign) and old @flights.size < max_flights
+  spec spare_strips = max_strips - (old @flights).values().sum(filed => filed.strips.size)
+
+  claim if succeeds { route.is_valid(@chart, tokens, 0) }
+  claim if may_add and route.expand(@chart, tokens) returns fixes {
+    succeeds == (Flight.new_by_touch(@chart, fixes).strips.size <= spare_strips)
+  }
+
+  claim if may_add and route.expand(@chart, tokens) fails fault {
+    fails :bad_route(given) and given == fault
+  }
+
+  fixes = @route_for_new_flight(callsign, tokens)
+  filed = Flight.new_by_touch(@chart, fixes)
+  @check_room_for_strips(filed.strips.size)
+  @flights[callsign] = filed
+  fixes
+}
