@@ -19,9 +19,8 @@ pub type Command =
   | hand_off(sector: Name)
   | reroute(callsign: Name, tokens: List<Text>)
   | rewind_and_revise(callsign: Name, target: Target?)
-  // Only earlier builds logged this. Its flight has to get the strips that it had then.
+  // Only earlier builds logged the rest, which are in earlier_builds/commands.stet.
   | file_by_touch(callsign: Name, tokens: List<Text>)
-  // Only earlier builds logged this too. It has to leave the queues as it did then.
   | rewind_silently(callsign: Name, target: Target?)
 
 pub Command is Bytes { file_by_touch as "file", rewind_silently as "rewind" }
@@ -108,13 +107,13 @@ fn apply(edit exercise: Exercise, command: Command) -> Answer {
       :loaded
     }
     :file_by_crossing(callsign, tokens) => :filed(exercise.file(callsign, tokens))
-    :file_by_touch(callsign, tokens) => :filed(exercise.file_by_touch(callsign, tokens))
     :report(callsign, fix) => :reported(exercise.report(callsign, fix))
     :report_visit(callsign, fix, visit) => :reported(exercise.report(callsign, fix, visit))
     :hand_off(sector) => :handed_off(exercise.hand_off(sector))
     :reroute(callsign, tokens) => :rerouted(exercise.reroute(callsign, tokens))
     :rewind_and_revise(callsign, target) => :rewound(exercise.rewind(callsign, target))
-    :rewind_silently(callsign, target) => :rewound(exercise.rewind(callsign, target, :silent))
+    :file_by_touch(callsign, tokens) => :filed(exercise.file_by_touch(callsign, tokens))
+    :rewind_silently(callsign, target) => :rewound(exercise.rewind_silently(callsign, target))
   }
 }
 

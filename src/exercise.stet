@@ -1,7 +1,7 @@
 // All that the server saves, and the ways to change it.
 import bytes { Bytes }
 import ./chart { Chart }
-import ./flight { Flight, Notice, Outcome, RewindRule, Status, Strip, Target, Visit }
+import ./flight { Flight, Notice, Outcome, Status, Strip, Target, Visit }
 import ./geometry { Point }
 import ./names { Name }
 import ./refusal { Refusal }
@@ -52,7 +52,7 @@ pub type Exercise {
   }
 
   // Only a rewind moves a flight back.
-  claim every method except [rewind] {
+  claim every method except [rewind, rewind_silently] {
     every callsign, was in old @flights {
       @flights.get(callsign) is some(now) and now.keeps_past(was)
     }
@@ -60,7 +60,7 @@ pub type Exercise {
 
   // Only a reroute or a rewind takes back a strip. Only a reroute changes a route or moves a strip,
   // as `rewind` claims for itself.
-  claim every method except [reroute, rewind] {
+  claim every method except [reroute, rewind, rewind_silently] {
     every callsign, was in old @flights {
       @flights.get(callsign) is some(now) and now.continues(was)
     }
@@ -68,7 +68,7 @@ pub type Exercise {
 
   // Only a report moves a flight on, and only a handoff marks a strip as sent. `reroute` and
   // `rewind` make their own claims about that.
-  claim every method except [report, hand_off, reroute, rewind] {
+  claim every method except [report, hand_off, reroute, rewind, rewind_silently] {
     every callsign, was in old @flights { identical(@flights.get(callsign), was) }
   }
 
@@ -356,12 +356,7 @@ pub fn Exercise.reroute(edit self, callsign: Name, tokens: [Text]) -> Rerouted {
 }
 
 // Returns the sectors whose strips it made pending.
-pub fn Exercise.rewind(
-  edit self,
-  callsign: Name,
-  target: Target?,
-  rule: RewindRule = :revising,
-) -> List<Name> {
+pub fn Exercise.rewind(edit self, callsign: Name, target: Target?) -> List<Name> {
   claim if fails { identical(self, old self) }
   claim has_only_changed(old @flights, @flights, callsign)
 
@@ -377,15 +372,13 @@ pub fn Exercise.rewind(
     every sector: Name {
       if @flights[callsign].is_due_spec(sector) {
         (old @flights)[callsign].is_due_spec(sector)
-          or (rule is :revising and @flights[callsign].strips[sector].notice == :revised)
+          or @flights[callsign].strips[sector].notice == :revised
       }
     }
   }
 
   // If the flight has moved, no sector that it's still to fly in is left with an old route.
-  claim if succeeds
-      and rule is :revising
-      and @flights[callsign].passed < (old @flights)[callsign].passed {
+  claim if succeeds and @flights[callsign].passed < (old @flights)[callsign].passed {
     every sector, strip in @flights[callsign].strips {
       if @flights[callsign].needs_route(@chart, sector, @flights[callsign].passed) {
         strip.notice == :revised
@@ -401,7 +394,7 @@ pub fn Exercise.rewind(
           and if passed == was.passed {
             identical(self, old self)
           } else {
-            identical(@flights[callsign], was.rewound(@chart, passed, rule))
+            identical(@flights[callsign], was.rewound(@chart, passed))
           }
       }
   } else {
@@ -429,7 +422,7 @@ pub fn Exercise.rewind(
   passed = was.passed_at(target)
   if passed == was.passed { return [] }
 
-  now = was.rewound(@chart, passed, rule)
+  now = was.rewound(@chart, passed)
   pending = now.pending_since(was)
   replace_flight(edit self, callsign, now)
   pending

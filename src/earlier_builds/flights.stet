@@ -23,3 +23,12 @@ pub fn Flight.new_by_touch(chart: Chart, take route: List<Name>) -> Flight {
 
   Flight { route, strips: in_route_order(strips) }
 }
+
+// As `rewound`, except that it gives no notices. `moved_back` has the claims.
+pub fn Flight.rewound_silently(self, chart: Chart, passed: Size) -> Flight {
+  proved require passed <= @passed
+  proved require every fix in @route { chart.fixes.has(fix) }
+  proved require every sector, _ in @strips { chart.sectors.has(sector) }
+
+  @moved_back(chart, positions(chart, @route), passed)
+}

@@ -35,12 +35,9 @@ pub fn Flight.passed_at(self, target: Target?) -> Size fails Refusal {
   latest + 1
 }
 
-// Whether a rewind gives notices. Only one that an earlier build logged is `silent`.
-pub type RewindRule = revising | silent
-
 // Returns this flight as if it had got no further than `passed`. Only what consoles have taken, and
 // the notices about that, aren't undone.
-pub fn Flight.rewound(self, chart: Chart, passed: Size, rule: RewindRule) -> Flight {
+pub fn Flight.rewound(self, chart: Chart, passed: Size) -> Flight {
   proved require passed <= @passed
   proved require every fix in @route { chart.fixes.has(fix) }
   proved require every sector, _ in @strips { chart.sectors.has(sector) }
@@ -62,50 +59,76 @@ pub fn Flight.rewound(self, chart: Chart, passed: Size, rule: RewindRule) -> Fli
   // A sector is told the route if it's still to be flown in, and has missed a change to it.
   claim every sector, was in @strips {
     result.strips[sector].notice
-      == if rule is :revising and @needs_route(chart, sector, passed) {
-        :revised
-      } else {
-        was.notice
-      }
+      == if @needs_route(chart, sector, passed) { :revised } else { was.notice }
   }
 
   points = positions(chart, @route)
-  ahead = points[max(passed - 1, 0)..]
+  var now = @moved_back(chart, points, passed)
+  now.revise_notices(chart, points)
+  now
+}
+
+// The first half of a rewind, which changes no notice. `points` has the position of each fix.
+fn Flight.moved_back(self, chart: Chart, points: [Point], passed: Size) -> Flight {
+  proved require passed <= @passed
+  proved require every fix in @route { chart.fixes.has(fix) }
+  proved require every sector, _ in @strips { chart.sectors.has(sector) }
+  proved require points == positions(chart, @route)
+  claim never panics
+  claim result.route == @route and result.passed == passed and result.keeps_taken(self)
+  claim result.has_same_strips(self) and result.has_right_former_fixes(chart)
+  claim if @has_right_strips(chart) { result.has_right_strips(chart) }
+
+  claim every sector, was in @strips {
+    result.strips[sector].status
+      == if was.status is :held or (not was.is_sent and was.boundary_index >= passed) {
+        :pending
+      } else {
+        was.status
+      }
+  }
+
+  claim every sector, was in @strips { result.strips[sector].notice == was.notice }
+
   var strips = copy @strips
   for sector, edit strip in strips {
     invariant every done, was in @strips {
-      strips.get(done) is some(now)
-        and now.notice
-          == (if not _rest.has(done) and rule is :revising and @needs_route(chart, done, passed) {
-            :revised
-          } else {
-            was.notice
-          })
-        and if _rest.has(done) or was.boundary_index < passed {
-          now == Strip { ..was, notice: now.notice }
-        } else if was.is_sent {
-          now == Strip { ..was, notice: now.notice, former_fix: now.former_fix }
-            and @boundary_fix_spec(now) == @boundary_fix_spec(was)
-            and has_right_former_fix(chart, done, @route, now)
-        } else {
-          now == Strip { ..was, status: :pending }
-        }
+      strips.get(done)
+        == if _rest.has(done) { was } else { @strip_moved_back(chart, done, was, points, passed) }
     }
 
-    is_out_of_date = strip.is_sent and not strip.has_current_route
-    if rule is :revising and is_out_of_date and chart.sectors[sector].has_part_of(ahead) {
-      strip.notice = :revised
-    }
-
-    if strip.boundary_index < passed { continue }
-    if strip.is_sent {
-      strip.former_fix = @former_fix_on(strip, chart.sectors[sector], @route, points, passed)
-    } else {
-      strip.status = :pending
-    }
+    strip = @strip_moved_back(chart, sector, strip, points, passed)
   }
 
   Flight { route: @route, strips, passed }
+}
+
+fn Flight.strip_moved_back(
+  self,
+  chart: Chart,
+  sector: Name,
+  strip: Strip,
+  points: [Point],
+  passed: Size,
+) -> Strip {
+  if strip.boundary_index < passed { return strip }
+  if not strip.is_sent { return Strip { ..strip, status: :pending } }
+  Strip {
+    ..strip,
+    former_fix: @former_fix_on(strip, chart.sectors[sector], @route, points, passed),
+  }
+}
+
+// The second half, which gives REVISED to each sector that needs the route.
+fn Flight.revise_notices(edit self, chart: Chart, points: [Point]) {
+  proved require points.size == @route.size
+  proved require every sector, _ in @strips { chart.sectors.has(sector) }
+
+  ahead = points[max(@passed - 1, 0)..]
+  for sector, edit strip in @strips {
+    is_out_of_date = strip.is_sent and not strip.has_current_route
+    if is_out_of_date and chart.sectors[sector].has_part_of(ahead) { strip.notice = :revised }
+  }
 }
 
 // Whether the sector has taken its strip but not the current route, some of which is inside it from
