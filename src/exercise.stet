@@ -7,6 +7,7 @@ import ./names { Name }
 import ./refusal { Refusal }
 import ./route
 
+part exercise/queues
 part earlier_builds/commands
 
 const max_flights = 5_000
@@ -89,12 +90,7 @@ pub type Exercise {
   }
 
   // Consoles ignore a backlog that's no newer than theirs, so they'd miss an uncounted change.
-  claim every method {
-    @queue_changes > old @queue_changes
-      or (@queue_changes == old @queue_changes and every sector, queue in @queues {
-        queue.size == ((old @queues).get(sector)?.size else 0)
-      })
-  }
+  claim every method { @has_counted_changes(old self) }
 
 pub Exercise is Bytes
 
@@ -181,66 +177,22 @@ pub fn Exercise.report(edit self, callsign: Name, fix: Name, visit: Visit? = non
 
   // A strip joins the back of its sector's queue as it's released.
   claim if succeeds {
-    is_enqueued(
+    has_moved(
       old @queues,
       @queues,
-      if result is :accepted(released) { released } else { [] },
       callsign,
+      if result is :accepted(released) { released } else { [] },
+      [],
     )
   }
 
   edit filed = @flights.get(callsign) else fail Refusal.unknown_flight
   outcome = filed.report(fix, visit)
-  prove filed.keeps_past((old @flights)[callsign])
-
-  // This step makes the proof that every flight keeps the right strips much quicker.
-  prove if (old @flights)[callsign].has_right_strips(@chart) { filed.has_right_strips(@chart) }
-
-  // What's queued already stays due.
-  prove every sector, _ in (old @flights)[callsign].strips {
-    if (old @flights)[callsign].is_due_spec(sector) { filed.is_due_spec(sector) }
-  }
-
-  prove every sector, queue in old @queues {
-    every other in queue { @flights.get(other) is some(now) and now.is_due_spec(sector) }
-  }
-
   if outcome is :accepted(released) {
-    enqueue(edit @queues, released, callsign)
-    count_changes(edit @queue_changes, released.size)
-
-    // The strips that have become due are the ones that were queued, and none was queued before.
-    prove every sector: Name {
-      @flights[callsign].is_due_spec(sector)
-        == ((old @flights)[callsign].is_due_spec(sector) or released.has(sector))
-    }
-
-    prove every sector, queue in @queues {
-      every other in queue {
-        (old @queues)[sector].items().has(other) or (other == callsign and released.has(sector))
-      }
-    }
-
-    prove every sector, queue in @queues {
-      every other, _ in @flights {
-        queue.count(queued => queued == other)
-          == (old @queues)[sector].count(queued => queued == other)
-            + if other == callsign and released.has(sector) { 1 } else { 0 }
-      }
-    }
-
-    prove every sector in released {
-      (old @queues)[sector].count(queued => queued == callsign) == 0
-    }
-
-    prove every sector, _ in @flights[callsign].strips {
-      @queues.get(sector) is some(queue)
-        and (if @flights[callsign].is_due_spec(sector) {
-          queue.count(queued => queued == callsign) == 1
-        })
-    }
+    requeue(edit @queues, edit @queue_changes, callsign, released, [])
   }
 
+  proof queues_still_match(old @queues, @queues, old @flights, @flights, callsign)
   outcome
 }
 
@@ -257,30 +209,6 @@ spec fn has_only_changed(
 ) -> Bool {
   every other: Name {
     other == callsign or identical(after.get(other), before.get(other))
-  }
-}
-
-// Puts the flight at the back of each of these sectors' queues.
-fn enqueue(edit queues: Map<Name, Deque<Name>>, sectors: [Name], callsign: Name) {
-  proved require every sector in sectors { queues.has(sector) and sectors.count_of(sector) == 1 }
-  claim is_enqueued(old queues, queues, sectors, callsign)
-
-  for i, sector in sectors {
-    invariant is_enqueued(old queues, queues, sectors[..i], callsign)
-
-    queues[sector].push_back(callsign)
-  }
-}
-
-spec fn is_enqueued(
-  before: Map<Name, Deque<Name>>,
-  after: Map<Name, Deque<Name>>,
-  sectors: [Name],
-  callsign: Name,
-) -> Bool {
-  (every sector, _ in after { before.has(sector) }) and every sector, was in before {
-    after.get(sector) is some(now)
-      and now.items() == was.items() + if sectors.has(sector) { [callsign] } else { [] }
   }
 }
 
@@ -434,7 +362,7 @@ fn replace_flight(edit exercise: Exercise, callsign: Name, take now: Flight) {
   proved require every fix in now.route { exercise.chart.fixes.has(fix) }
   proved require every sector, _ in now.strips { exercise.chart.sectors.has(sector) }
   claim identical(exercise.chart, old exercise.chart)
-  claim exercise.queue_changes > old exercise.queue_changes
+  claim exercise.has_counted_changes(old exercise)
   claim identical(exercise.flights.get(callsign), old now)
   claim has_only_changed(old exercise.flights, exercise.flights, callsign)
   claim is_requeued(
@@ -446,92 +374,16 @@ fn replace_flight(edit exercise: Exercise, callsign: Name, take now: Flight) {
   )
 
   was = exercise.flights[callsign]
-  requeue(edit exercise.queues, callsign, was, now)
-  count_changes(edit exercise.queue_changes, 1)
-
-  // The flight is in a queue once if it's now due there.
-  prove every sector, queue in old exercise.queues {
-    queue.count(queued => queued == callsign) == if was.is_due_spec(sector) { 1 } else { 0 }
-  }
-
-  prove every sector, queue in exercise.queues {
-    queue.count(queued => queued == callsign) == if now.is_due_spec(sector) { 1 } else { 0 }
-  }
-
-  prove every sector, queue in exercise.queues {
-    every other in queue {
-      if other == callsign {
-        now.is_due_spec(sector)
-      } else {
-        (old exercise.queues)[sector].items().has(other)
-      }
-    }
-  }
-
-  prove every sector, queue in exercise.queues {
-    every other in queue {
-      other == callsign
-        or (exercise.flights.get(other) is some(filed) and filed.is_due_spec(sector))
-    }
-  }
-
+  (joining, leaving) = (now.due_since(was), was.due_since(now))
   exercise.flights[callsign] = now
-}
-
-// A flight that's due to a sector both before and after a change keeps its place in that queue.
-// That goes for a notice that replaces another, as it does for a strip.
-fn requeue(edit queues: Map<Name, Deque<Name>>, callsign: Name, was: Flight, now: Flight) {
-  claim is_requeued(old queues, queues, callsign, was, now)
-  claim every sector, queue in queues {
-    every other: Name {
-      other == callsign
-        or queue.count(queued => queued == other)
-          == (old queues)[sector].count(queued => queued == other)
-    }
-  }
-
-  for sector, edit queue in queues {
-    invariant every done, earlier in old queues {
-      queues.get(done) is some(after)
-        and after.items()
-          == if _rest.has(done) {
-            earlier.items()
-          } else {
-            requeued(earlier.items(), callsign, was.is_due_spec(done), now.is_due_spec(done))
-          }
-    }
-
-    if now.is_due(sector) == was.is_due(sector) { continue }
-    if now.is_due(sector) {
-      queue.push_back(callsign)
-    } else {
-      queue.retain(queued => queued != callsign)
-    }
-  }
-}
-
-spec fn is_requeued(
-  before: Map<Name, Deque<Name>>,
-  after: Map<Name, Deque<Name>>,
-  callsign: Name,
-  was: Flight,
-  now: Flight,
-) -> Bool {
-  (every sector, _ in after { before.has(sector) }) and every sector, earlier in before {
-    after.get(sector) is some(queue)
-      and queue.items()
-        == requeued(earlier.items(), callsign, was.is_due_spec(sector), now.is_due_spec(sector))
-  }
-}
-
-// The flight joins the back of a queue as it becomes due, and leaves as it stops. No other moves.
-spec fn requeued(queue: [Name], callsign: Name, was_due: Bool, is_due: Bool) -> [Name] {
-  claim every other: Name {
-    other == callsign or result.count_of(other) == queue.count_of(other)
-  }
-
-  if is_due == was_due { return queue }
-  if is_due { queue + [callsign] } else { queue.filter(queued => queued != callsign) }
+  requeue(edit exercise.queues, edit exercise.queue_changes, callsign, joining, leaving)
+  proof queues_still_match(
+    old exercise.queues,
+    exercise.queues,
+    old exercise.flights,
+    exercise.flights,
+    callsign,
+  )
 }
 
 // What a console receives: a strip, or else a notice about one that its sector took earlier.
@@ -589,25 +441,17 @@ pub fn Exercise.hand_off(edit self, sector: Name) -> Handoff? {
       }
   }
 
-  edit queue = @queues.get(sector) else fail Refusal.unknown_sector
-  callsign = try queue.pop_front()
+  callsign = try dequeue(edit @queues, edit @queue_changes, sector)
 
-  // The flight was in the queue only once, so the strips that are left stay due.
-  prove every other in queue {
-    other != callsign and (old @queues)[sector].items().has(other)
-  }
+  // The flight was in the queue only once, so taking the first is the same as taking it out.
+  prove (old @queues)[sector].count(queued => queued == callsign) == 1
+  prove has_moved(old @queues, @queues, callsign, [], [sector])
 
-  count_changes(edit @queue_changes, 1)
   edit filed = @flights[callsign]
   strip = filed.send(sector) else panic("a queue has only what's due")
-  prove filed.keeps_past((old @flights)[callsign])
-  prove every other, was in old @flights {
-    @flights.get(other) is some(now) and now.keeps_past(was)
-  }
-
-  // This step makes the proof that every flight keeps the right strips much quicker.
-  prove if (old @flights)[callsign].has_right_strips(@chart) { filed.has_right_strips(@chart) }
-
+  prove has_only_changed(old @flights, @flights, callsign)
+  prove is_requeued(old @queues, @queues, callsign, (old @flights)[callsign], filed)
+  proof queues_still_match(old @queues, @queues, old @flights, @flights, callsign)
   Handoff {
     callsign,
     sector,
@@ -615,22 +459,6 @@ pub fn Exercise.hand_off(edit self, sector: Name) -> Handoff? {
     route: filed.route,
     notice: strip.notice,
   }
-}
-
-// A command adds at most one for each sector, so no exercise runs long enough for this to overflow.
-fn count_changes(edit count: Int, more: Size) { count += more }
-
-// How many strips and notices each sector has yet to take. Of two backlogs, the newer has the
-// higher version.
-pub data Backlog { version: Int = 0, sizes: Map<Name, Size> = Map() }
-
-pub fn Exercise.backlog(self) -> Backlog {
-  claim result.version == @queue_changes
-  claim every sector: Name { result.sizes.get(sector) == @queues.get(sector)?.size }
-
-  var sizes = Map<Name, Size>()
-  for sector, queue in @queues { sizes[sector] = queue.size }
-  Backlog { version: @queue_changes, sizes }
 }
 
 pub fn Exercise.find_flight(self, callsign: Name) -> Flight? { @flights.get(callsign) }

@@ -66,6 +66,14 @@ pub type Flight {
   // Nothing makes a sent strip unsent, so it can't be sent again.
   claim every method { @continues(old self) }
 
+  // These follow from that. Stating them here saves each command from working them out.
+  claim every method { @keeps_past(old self) and @keeps_taken(old self) }
+  claim every method {
+    every chart: Chart {
+      if (old self).has_right_strips(chart) { @has_right_strips(chart) }
+    }
+  }
+
 pub Flight is Bytes
 
 fn positions(chart: Chart, route: [Name]) -> List<Point> {
@@ -183,6 +191,16 @@ pub spec fn Flight.is_due_spec(self, sector: Name) -> Bool {
   @strips.get(sector) is some(strip)
     and strip.status is :released
     and (not strip.is_sent or strip.notice is not none)
+}
+
+// The sectors to which the flight is due now, and wasn't before.
+pub fn Flight.due_since(self, earlier: Flight) -> List<Name> {
+  claim every sector: Name {
+    result.count_of(sector)
+      == if @is_due_spec(sector) and not earlier.is_due_spec(sector) { 1 } else { 0 }
+  }
+
+  @strips.keys().filter(sector => @is_due(sector) and not earlier.is_due(sector))
 }
 
 // Marks a sector's strip or its notice as sent, and returns the strip as it was. Returns none if
