@@ -183,8 +183,11 @@ pub fn Flight.last_report(self) -> (Name, Int)? {
 pub fn Flight.is_due(self, sector: Name) -> Bool {
   claim result == @is_due_spec(sector)
 
-  strip = @strips.get(sector) else return false
-  if strip.is_sent { strip.notice is not none } else { strip.status is :released }
+  @strips.get(sector) is some(strip) and strip.is_due()
+}
+
+fn Strip.is_due(self) -> Bool {
+  if @is_sent { @notice is not none } else { @status is :released }
 }
 
 pub spec fn Flight.is_due_spec(self, sector: Name) -> Bool {
@@ -200,7 +203,21 @@ pub fn Flight.due_since(self, earlier: Flight) -> List<Name> {
       == if @is_due_spec(sector) and not earlier.is_due_spec(sector) { 1 } else { 0 }
   }
 
-  @strips.keys().filter(sector => @is_due(sector) and not earlier.is_due(sector))
+  var sectors = List<Name>()
+  for sector, strip in @strips {
+    invariant every done: Name {
+      sectors.count_of(done)
+        == if not _rest.has(done) and @is_due_spec(done) and not earlier.is_due_spec(done) {
+          1
+        } else {
+          0
+        }
+    }
+
+    if strip.is_due() and not earlier.is_due(sector) { sectors.push(sector) }
+  }
+
+  sectors
 }
 
 // Marks a sector's strip or its notice as sent, and returns the strip as it was. Returns none if

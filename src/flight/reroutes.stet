@@ -104,9 +104,7 @@ pub fn Flight.released_since(self, earlier: Flight) -> List<Name> {
       }
   }
 
-  @strips.keys().filter(
-    sector => @is_due(sector) and not @strips[sector].is_sent and not earlier.is_due(sector)
-  )
+  @due_since(earlier).filter(sector => not @strips[sector].is_sent)
 }
 
 // ## What the claims above mean
