@@ -30,21 +30,12 @@ None.
 ## Other rules
 - A flight flies straight from fix to fix, so it may enter a sector where it has no fix.
 - If a crossing is at a point that two fixes in a row share, the strip is at the fix before both.
-- A flight that departs inside a sector gives it no strip, unless it leaves and comes back.
 - Sectors may overlap or leave gaps, but a boundary may not touch or cross itself.
-- Nothing that's loaded can be changed or removed. No flight can be removed, and a callsign is used
-  once in an exercise. No sector can be added after the first flight is filed, since that flight
-  would have no strip for it. Fixes and airways can be added at any time.
 - An airway runs both ways. If a leg's exit is listed before its entry, the leg has the fixes
   between them in the opposite order.
 - An airway can't list a fix twice, or be named `DCT`.
-- A held strip stays held until its boundary fix is reported in order, which releases it, until
-  a reroute moves that fix or replaces the part of the route that has it, or until a rewind moves
-  the flight.
-- A released strip waits until a console takes it or a reroute or a rewind takes it back. A sector's
-  strips and notices go out in the order that they joined its queue. If a sector has several
-  consoles, only the one that has waited longest gets each, even if another took the strip that a
-  notice is about.
+- If a sector has several consoles, only the one that has waited longest gets each strip or notice,
+  even if another took the strip that a notice is about.
 - A notice is never taken back. It still goes out if the flight has since left the sector, and a
   later reroute that gives that sector no notice leaves it waiting.
 - A sector counts as having missed a reroute even if a later one put the route back as it was.
@@ -52,10 +43,8 @@ None.
   sent before it's written to the console, so it's lost, and still listed as sent, if the
   connection, the server or the disk fails just then. The same goes for a console that has lost its
   network unnoticed, or hung up after `NEXT sector 0`. A notice can be lost in the same ways.
-- There's no sign-in, so every client may use every command.
 - A connection that begins like an HTTP request is closed with no reply, since a web page may have
   sent it. That includes a first line such as `# see HTTP/1.1`.
-- A connection is closed after an hour of silence, unless it's a console that's waiting. It's
-  closed with no reply if a line takes over 30 seconds to arrive.
+- A connection is closed after an hour of silence, unless it's a console that's waiting.
 - A client that closes its sending side behind a `NEXT` that waits has hung up, so nothing after
   that `NEXT` is answered, not even with `ERR no-newline`.
